@@ -1,0 +1,96 @@
+// Refuses input that would give a wrong award. The other modules rely on these checks.
+import unicode
+import ./process { Idea, Process, Record }
+
+pub data Problem { place: Text, reason: Reason }
+
+pub table Reason      | message: Str {
+  repeated_name       | "that name is used twice"
+  no_steps            | "it names no step"
+  unknown_step        | "the process has no such step"
+  missing_step        | "its figures are missing"
+  empty_baseline      | "it has no good pieces to compare with"
+  priced_baseline     | "its material prices belong in the process's steps"
+  overlap             | "it begins before the baseline or the previous record has ended"
+  gap                 | "the days before it have no record; give idle days one with 0 good pieces"
+  adopted_too_early   | "it was adopted before the output records begin, or the baseline ended"
+  adopted_too_late    | "its award year would end after the year 9999"
+  withdrawn_too_early | "it was withdrawn before it was adopted"
+}
+
+Problem is Shown {
+  fn text(self) -> Text { "{@place}: {@reason.message}" }
+}
+
+pub fn check_process(process: Process) {
+  place = named("process", process.name)
+  if process.steps.is_empty() { fail Problem { place, reason: :no_steps } }
+  check_distinct("{place}, step", process.steps.map(step => Text(step.name)))
+  check_baseline("{place}, baseline", process)
+  check_output(place, process)
+  for idea in process.ideas { check_idea(named("{place}, idea", idea.name), process, idea) }
+}
+
+fn check_baseline(place: Str, process: Process) {
+  baseline = process.baseline
+  if baseline.good_pieces == 0 { fail Problem { place, reason: :empty_baseline } }
+  if not baseline.material_prices.is_empty() { fail Problem { place, reason: :priced_baseline } }
+  check_record(place, process, baseline)
+}
+
+// A day that was recorded twice would be paid twice, and one that was left out could hide a loss.
+fn check_output(process_place: Str, process: Process) {
+  var last_day = process.baseline.days().last
+  for at, record in process.output_by_date() {
+    place = "{process_place}, output from {record.from}"
+    days = record.days()
+    if days.first <= last_day { fail Problem { place, reason: :overlap } }
+    if at > 0 and days.first > last_day + 1 { fail Problem { place, reason: :gap } }
+    check_record(place, process, record)
+    last_day = days.last
+  }
+}
+
+fn check_record(place: Str, process: Process, record: Record) {
+  check_steps_exist(place, process, record.steps.keys() + record.material_prices.keys())
+  if record.stood_still() { return }
+
+  // A step that was left out would look as if it had cost nothing.
+  if process.steps.first_where(step => not record.steps.has(step.name)) is some(missing) {
+    fail Problem { place: named("{place}, step", missing.name), reason: :missing_step }
+  }
+}
+
+fn check_idea(place: Str, process: Process, idea: Idea) {
+  if idea.changes.is_empty() { fail Problem { place, reason: :no_steps } }
+  check_steps_exist(place, process, idea.changes.keys())
+
+  if idea.adopted <= process.baseline.to
+      or (process.output.size > 0 and process.output.all(record => idea.adopted < record.from)) {
+    fail Problem { place, reason: :adopted_too_early }
+  }
+
+  if idea.adopted.plus_months(12) is none { fail Problem { place, reason: :adopted_too_late } }
+  if idea.withdrawn is some(withdrawn) and withdrawn < idea.adopted {
+    fail Problem { place, reason: :withdrawn_too_early }
+  }
+}
+
+fn check_steps_exist(place: Str, process: Process, names: [Text]) {
+  for name in names {
+    if not process.steps.any(step => step.name == name) {
+      fail Problem { place: named("{place}, step", name), reason: :unknown_step }
+    }
+  }
+}
+
+fn check_distinct(kind: Str, names: [Text]) {
+  var seen = Set<Text>()
+  for name in names {
+    if not seen.add(unicode.name_key(name)) {
+      fail Problem { place: named(kind, name), reason: :repeated_name }
+    }
+  }
+}
+
+fn named(kind: Str, name: Str) -> Text { "{kind} \"{name}\"" }

@@ -1,0 +1,20 @@
+// Runs of consecutive days.
+import time { Date, DayNumber }
+
+// The days from `first` to `last`, including both.
+pub data Days { first: DayNumber, last: DayNumber } where first <= last
+
+pub fn Days.count(self) -> Int { @last - @first + 1 }
+
+// Returns how many days are in both runs.
+pub fn Days.shared_with(self, other: Days) -> Int {
+  max(min(@last, other.last) - max(@first, other.first) + 1, 0)
+}
+
+pub fn Days.first_date(self) -> Date { Date.from_day_number(@first) }
+
+pub fn Days.last_date(self) -> Date { Date.from_day_number(@last) }
+
+expect Days { first: 3, last: 3 }.count() == 1
+expect Days { first: 1, last: 5 }.shared_with(Days { first: 5, last: 9 }) == 1
+expect Days { first: 1, last: 5 }.shared_with(Days { first: 8, last: 9 }) == 0

@@ -1,0 +1,63 @@
+// What the caller tells us about one process: its steps, its records and the ideas that changed it.
+import json { Json }
+import time { Date }
+import ./days { Days }
+import ./money { Amount }
+
+pub type Name = Text where not it.is_blank(), "can't be blank"
+pub type Count = Int where it >= 0
+pub type Hours = Millionths where it >= 0
+pub type Price = Millionths where it >= 0
+pub type Percent = Hundredths where 0 <= it <= 100
+
+pub type Millionths = Decimal(6)
+pub type Hundredths = Decimal(2)
+
+pub data Process {
+  name: Name,
+  steps: List<Step>,  // in the order in which a piece goes through them
+  baseline: Record,
+  output: List<Record> = [],
+  ideas: List<Idea> = [],
+}
+
+pub Process is Json
+
+// These are the baseline's prices. Every saving is valued at them.
+pub data Step {
+  name: Name,
+  material_price: Price = 0,  // of the material that this step adds to one piece
+  machine_hour_price: Price = 0,
+}
+
+// The lots that were finished from one date to another, including both. So the pieces that entered
+// a step are the good ones, plus those scrapped at that step or a later one.
+pub data Record {
+  from: Date,
+  to: Date,
+  good_pieces: Count,
+  steps: Map<Text, Usage> = Map(),  // for every step, or for none if the process stood still
+  material_prices: Map<Text, Price> = Map(),  // for the steps where it differed from the baseline's
+} where from.day_number() <= to.day_number(), "`to` is before `from`"
+
+pub data Usage { scrapped: Count, machine_hours: Hours }
+
+pub data Idea {
+  name: Name,
+  team: Name,
+  changes: Map<Text, Forecast>,  // for each step that the idea changes
+  adopted: Date,                 // its first day in use
+  withdrawn: Date? = none,       // its first day out of use
+  forecast_pieces: Count,        // the good pieces that the advance assumed for the award year
+  advance: Amount,
+}
+
+// How much of a step's baseline scrap and machine time an idea was expected to cut.
+pub data Forecast { scrap_cut_percent: Percent = 0, time_cut_percent: Percent = 0 }
+
+pub fn Record.days(self) -> Days { Days { first: @from.day_number(), last: @to.day_number() } }
+
+pub fn Record.stood_still(self) -> Bool { @good_pieces == 0 and @steps.is_empty() }
+
+// Returns the output records, earliest first.
+pub fn Process.output_by_date(self) -> List<Record> { @output.sorted_by(record => record.from) }
