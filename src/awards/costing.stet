@@ -1,0 +1,82 @@
+// Turns records into rates for each piece, and rates into costs at the baseline's prices. Comparing
+// two sets of rates for the same pieces at the same prices is what removes volume and price.
+import ./days { Days }
+import ./fraction { Fraction }
+import ./money { Money }
+import ./process { Record, Step, Usage }
+
+// How well one step runs.
+pub data Rates {
+  scrap: Fraction,  // pieces scrapped for each one that leaves the step good
+  hours: Fraction,  // machine hours for each piece that enters it
+}
+
+// What a process did on some days. A record that's partly outside them counts by its share of days.
+pub type Period { days: Days, records: List<Record> }
+
+pub fn Period.new(records: [Record], days: Days) -> Period {
+  Period { days, records: records.filter(record => record.days().shared_with(days) > 0) }
+}
+
+pub fn Period.good_pieces(self) -> Fraction { @total(record => Fraction(record.good_pieces)) }
+
+// Returns the rates of one step, or none if no good piece was finished.
+pub fn Period.rates_at(self, steps: [Step], at: Int) -> Rates? {
+  if @good_pieces().is_zero() { return none }
+
+  leaving = @total(record => pieces_entering(record, steps[at + 1..]))
+  scrapped = @total(record => Fraction(usage(record, steps[at]).scrapped))
+  hours = @total(record => Fraction.from_decimal(usage(record, steps[at]).machine_hours))
+  Rates { scrap: scrapped.over(leaving), hours: hours.over(leaving.plus(scrapped)) }
+}
+
+pub fn Period.rates(self, steps: [Step]) -> List<Rates>? {
+  var rates = List<Rates>()
+  for at in 0..steps.size { rates.push(try @rates_at(steps, at)) }
+  rates
+}
+
+fn Period.total(self, figure: fn(Record) -> Fraction) -> Fraction {
+  // Whole records are added apart from the others, because they share a denominator.
+  var whole = Fraction(0), partial = Fraction(0)
+  for record in @records {
+    length = record.days().count()
+    inside = record.days().shared_with(@days)
+    if inside == length {
+      whole = whole.plus(figure(record))
+    } else {
+      partial = partial.plus(figure(record).times(Fraction(inside, length)))
+    }
+  }
+
+  whole.plus(partial)
+}
+
+fn usage(record: Record, step: Step) -> Usage {
+  if record.stood_still() { return Usage { scrapped: 0, machine_hours: 0 } }
+  record.steps.get(step.name) else panic("a checked record has figures for every step")
+}
+
+// Returns how many pieces entered these steps, which are the last ones of the process.
+fn pieces_entering(record: Record, last_steps: [Step]) -> Fraction {
+  var pieces = Fraction(record.good_pieces)
+  for step in last_steps { pieces = pieces.plus(Fraction(usage(record, step).scrapped)) }
+  pieces
+}
+
+// Returns the cost of a good piece that leaves a step. A scrapped piece takes with it all that the
+// earlier steps spent on it, which is why ideas at different steps overlap too.
+pub fn piece_cost_after(step: Step, rates: Rates, cost_before: Fraction) -> Fraction {
+  material = Fraction.from_decimal(step.material_price)
+  machine = rates.hours.times(Fraction.from_decimal(step.machine_hour_price))
+  cost_before.plus(material.plus(machine)).times(rates.scrap.plus(Fraction(1)))
+}
+
+// Returns what it costs to finish this many good pieces, if each step runs at the given rates.
+pub fn cost(steps: [Step], rates: [Rates], good_pieces: Fraction) -> Money {
+  require rates.size == steps.size
+
+  var piece_cost = Fraction(0)
+  for at, step in steps { piece_cost = piece_cost_after(step, rates[at], piece_cost) }
+  piece_cost.times(good_pieces).to_money()
+}
