@@ -24,7 +24,7 @@ pub fn Fraction.compare(self, other: Fraction) -> Int { @minus(other).numerator.
 pub fn Fraction.plus(self, other: Fraction) -> Fraction {
   // This keeps a long sum of similar figures from growing.
   if @denominator == other.denominator {
-    return Fraction { numerator: @numerator.add(other.numerator), denominator: @denominator }
+    return Fraction { numerator: @numerator.add(other.numerator), denominator: copy @denominator }
   }
 
   Fraction {

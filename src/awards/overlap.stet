@@ -1,0 +1,115 @@
+// Separates the savings of ideas that were in use at the same time.
+//
+// The process starts at its baseline rates. In order of adoption, each idea moves the rates of the
+// steps that it changed, and is credited with what that takes off the cost. So a later idea is
+// measured against a process that the earlier ones have already improved.
+import ./costing { Rates, piece_cost_after }
+import ./fraction { Fraction }
+import ./money { Money }
+import ./process { Step }
+
+// One period's actual rates beside the baseline's.
+pub data Comparison {
+  steps: List<Step>,
+  baseline: List<Rates>,
+  actual: List<Rates>,
+  good_pieces: Fraction,
+} where baseline.size == steps.size and actual.size == steps.size
+
+// How far an idea is known to lower a step's rates. It's negative if the idea raises them.
+pub data Cut { scrap: Fraction, hours: Fraction }
+
+// An idea's cut at each step that it changed, by the step's position.
+pub data Effect { cuts: Map<Int, Cut> }
+
+// What one idea saved, and the rates that the ideas before it had reached.
+pub data Turn { saving: Money, before: List<Rates> }
+
+pub data Separation { verified_saving: Money, turns: List<Turn> }
+
+pub fn is_changed(step: Int, ideas: [Effect]) -> Bool { ideas.any(idea => idea.cuts.has(step)) }
+
+// Returns the actual rates at the steps that these ideas changed, and the baseline's elsewhere. The
+// ideas' order and their cuts play no part.
+fn Comparison.verified_rates(self, ideas: [Effect]) -> List<Rates> {
+  List.filled_by(@steps.size, at => if is_changed(at, ideas) { @actual[at] } else { @baseline[at] })
+}
+
+// Gives each idea its turn. They have to be in order of adoption.
+pub fn Comparison.separate(self, ideas: [Effect]) -> Separation {
+  claim if succeeds { result.turns.size == ideas.size }
+  claim if succeeds {
+    result.turns.sum(turn => turn.saving) == result.verified_saving
+  }
+
+  baseline_cost = @cost(@baseline)
+  verified_saving = money.subtract(baseline_cost, @cost(@verified_rates(ideas)))
+
+  var turns = List<Turn>(), rates = @baseline, cost = baseline_cost
+  for at, idea in ideas {
+    invariant turns.size == at and rates.size == @steps.size
+    invariant cost == @cost(rates) and turns.sum(turn => turn.saving) == baseline_cost - cost
+    invariant every step in 0..@steps.size {
+      if not is_changed(step, ideas) {
+        rates[step] == @baseline[step]
+      } else if not is_changed(step, ideas[at..]) {
+        rates[step] == @actual[step]
+      }
+    }
+
+    rates_after = @apply(idea, rates, later: ideas[at + 1..])
+    cost_after = @cost(rates_after)
+    turns.push(Turn { saving: money.subtract(cost, cost_after), before: rates })
+    rates = rates_after
+    cost = cost_after
+  }
+
+  prove rates == @verified_rates(ideas)
+  Separation { verified_saving, turns }
+}
+
+// Returns the rates after an idea's turn. The newest idea at a step takes it to its actual rates.
+fn Comparison.apply(self, idea: Effect, before: [Rates], later: [Effect]) -> List<Rates> {
+  require before.size == @steps.size
+  claim result.size == @steps.size
+  claim every step in 0..@steps.size {
+    if not idea.cuts.has(step) {
+      result[step] == before[step]
+    } else if not is_changed(step, later) {
+      result[step] == @actual[step]
+    }
+  }
+
+  var after = List<Rates>(), piece_cost = Fraction(0)
+  for at, step in @steps {
+    rates = match idea.cuts.get(at) {
+      none => before[at]
+      some(cut) if is_changed(at, later) => kept(step, piece_cost, before[at], cut, @actual[at])
+      some(_) => @actual[at]
+    }
+
+    piece_cost = piece_cost_after(step, rates, piece_cost)
+    after.push(rates)
+  }
+
+  after
+}
+
+// Returns the rates that an idea keeps at a step which a later idea changed too: those of its own
+// cut, as far as the actual rates bear it out. So it gets no saving that the step didn't make, and
+// no loss but its own. Those are the middle ones, by cost, of three candidates.
+fn kept(step: Step, cost_before: Fraction, before: Rates, cut: Cut, actual: Rates) -> Rates {
+  own = Rates { scrap: lowered(before.scrap, cut.scrap), hours: lowered(before.hours, cut.hours) }
+  var candidates =
+    [before, own, actual].map(rates => { (rates, piece_cost_after(step, rates, cost_before)) })
+
+  candidates.sort_with((a, b) => a.1.compare(b.1) < 0)
+  candidates[1].0
+}
+
+// Earlier ideas may have left less to cut than this one was expected to.
+fn lowered(rate: Fraction, cut: Fraction) -> Fraction {
+  if cut.compare(rate) > 0 { Fraction(0) } else { rate.minus(cut) }
+}
+
+fn Comparison.cost(self, rates: [Rates]) -> Money { costing.cost(@steps, rates, @good_pieces) }

@@ -1,0 +1,72 @@
+import ./costing { Period }
+import ./process { Count, Hours, Record }
+import ./samples { record, rings }
+
+const turning = 0
+const grinding = 1
+
+fn rates_of(record: Record) -> List<Rates> {
+  Period([record], record.days()).rates(rings().steps) else panic("it has good pieces")
+}
+
+fn month(scrapped: Count = 100, turning_pace: Hours = 1, grinding_pace: Hours = 2) -> Comparison {
+  Comparison {
+    steps: rings().steps,
+    baseline: rates_of(rings().baseline),
+    actual: rates_of(
+      record("2025-01-01", "2025-01-31", 1000, scrapped, turning_pace, grinding_pace)
+    ),
+    good_pieces: Fraction(1000),
+  }
+}
+
+// An idea that's known to save this many scrapped pieces for every thousand good ones.
+fn cutting(step: Int, scrapped: Int = 0) -> Effect {
+  Effect {
+    cuts: Map.of_pairs([(step, Cut { scrap: Fraction(scrapped, 1000), hours: Fraction(0) })]),
+  }
+}
+
+fn savings(comparison: Comparison, ideas: [Effect]) -> List<Money> {
+  comparison.separate(ideas).turns.map(turn => turn.saving)
+}
+
+test "an idea by itself gets what was measured, whatever was expected" {
+  expect savings(month(scrapped: 40), [cutting(grinding, 10)]) == [240]
+  expect savings(month(scrapped: 110), [cutting(grinding, 10)]) == [-40]
+}
+
+test "time that's bought with scrap isn't a saving" {
+  expect savings(month(scrapped: 200, grinding_pace: 1.8), [cutting(grinding)]) == [-160]
+}
+
+test "a change at a step that no idea names is nobody's" {
+  expect savings(month(scrapped: 40, turning_pace: 0.5), [cutting(grinding)]) == [240]
+  expect month(scrapped: 40).separate([]).verified_saving == 0
+}
+
+test "at different steps, the overlap goes to the earlier idea" {
+  both = month(scrapped: 0, turning_pace: 0.5)
+  expect both.separate([cutting(turning), cutting(grinding)]).verified_saving == 900
+  expect savings(both, [cutting(turning), cutting(grinding)]) == [550, 350]
+  expect savings(both, [cutting(grinding), cutting(turning)]) == [400, 500]
+}
+
+test "at one step, the earlier idea keeps its cut as far as the step bears it out" {
+  ideas = [cutting(grinding, 30), cutting(grinding, 99)]
+  expect savings(month(scrapped: 20), ideas) == [120, 200]
+  expect savings(month(scrapped: 90), ideas) == [40, 0]
+  expect savings(month(scrapped: 150), ideas) == [0, -200]
+}
+
+test "an idea that did harm keeps its own loss, and undoing that is no saving" {
+  ideas = [cutting(grinding, -30), cutting(grinding)]
+  expect savings(month(scrapped: 150), ideas) == [-120, -80]
+  expect savings(month(scrapped: 110), ideas) == [-40, 0]
+  expect savings(month(scrapped: 90), ideas) == [0, 40]
+}
+
+test "an idea can't keep more scrap than was left to cut" {
+  ideas = [cutting(grinding, 80), cutting(grinding, 80), cutting(grinding)]
+  expect savings(month(scrapped: 0, grinding_pace: 1), ideas) == [320, 80, 1000]
+}
