@@ -11,6 +11,21 @@ pub fn Days.shared_with(self, other: Days) -> Int {
   max(min(@last, other.last) - max(@first, other.first) + 1, 0)
 }
 
+// Returns true if some of these days come before `day`, and some don't.
+pub fn Days.is_split_by(self, day: Int) -> Bool { @first < day <= @last }
+
+// Splits the run so that each of these days, if it's inside, begins a new one.
+pub fn Days.split(self, starts: [Int]) -> List<Days> {
+  var runs = List<Days>(), rest = self
+  for start in starts.sorted() {
+    if not rest.is_split_by(start) { continue }
+    runs.push(Days { first: rest.first, last: start - 1 })
+    rest = Days { first: start, last: rest.last }
+  }
+
+  runs + [rest]
+}
+
 pub fn Days.first_date(self) -> Date { Date.from_day_number(@first) }
 
 pub fn Days.last_date(self) -> Date { Date.from_day_number(@last) }
@@ -18,3 +33,6 @@ pub fn Days.last_date(self) -> Date { Date.from_day_number(@last) }
 expect Days { first: 3, last: 3 }.count() == 1
 expect Days { first: 1, last: 5 }.shared_with(Days { first: 5, last: 9 }) == 1
 expect Days { first: 1, last: 5 }.shared_with(Days { first: 8, last: 9 }) == 0
+
+expect Days { first: 1, last: 5 }.split([5, 1, 9, 5])
+  == [Days { first: 1, last: 4 }, Days { first: 5, last: 5 }]

@@ -9,12 +9,8 @@ import ./money { Money }
 import ./process { Step }
 
 // One period's actual rates beside the baseline's.
-pub data Comparison {
-  steps: List<Step>,
-  baseline: List<Rates>,
-  actual: List<Rates>,
-  good_pieces: Fraction,
-} where baseline.size == steps.size and actual.size == steps.size
+pub data Comparison { steps: [Step], baseline: [Rates], actual: List<Rates>, good_pieces: Fraction }
+  where baseline.size == steps.size and actual.size == steps.size
 
 // How far an idea is known to lower a step's rates. It's negative if the idea raises them.
 pub data Cut { scrap: Fraction, hours: Fraction }
@@ -45,7 +41,7 @@ pub fn Comparison.separate(self, ideas: [Effect]) -> Separation {
   baseline_cost = @cost(@baseline)
   verified_saving = money.subtract(baseline_cost, @cost(@verified_rates(ideas)))
 
-  var turns = List<Turn>(), rates = @baseline, cost = baseline_cost
+  var turns = List<Turn>(), rates = copy @baseline, cost = baseline_cost
   for at, idea in ideas {
     invariant turns.size == at and rates.size == @steps.size
     invariant cost == @cost(rates) and turns.sum(turn => turn.saving) == baseline_cost - cost

@@ -9,10 +9,13 @@ fn rates_of(record: Record) -> List<Rates> {
   Period([record], record.days()).rates(rings().steps) else panic("it has good pieces")
 }
 
+const steps: List<Step> = rings().steps
+const baseline: List<Rates> = rates_of(rings().baseline)
+
 fn month(scrapped: Count = 100, turning_pace: Hours = 1, grinding_pace: Hours = 2) -> Comparison {
   Comparison {
-    steps: rings().steps,
-    baseline: rates_of(rings().baseline),
+    steps,
+    baseline,
     actual: rates_of(
       record("2025-01-01", "2025-01-31", 1000, scrapped, turning_pace, grinding_pace)
     ),

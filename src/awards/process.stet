@@ -1,6 +1,6 @@
 // What the caller tells us about one process: its steps, its records and the ideas that changed it.
 import json { Json }
-import time { Date }
+import time { Date, DayNumber }
 import ./days { Days }
 import ./money { Amount }
 
@@ -61,3 +61,28 @@ pub fn Record.stood_still(self) -> Bool { @good_pieces == 0 and @steps.is_empty(
 
 // Returns the output records, earliest first.
 pub fn Process.output_by_date(self) -> List<Record> { @output.sorted_by(record => record.from) }
+
+// Returns the days from the first output record to the last, or none if there are no records.
+pub fn Process.recorded_days(self) -> Days? {
+  first = try @output.map(record => record.days().first).min()
+  last = try @output.map(record => record.days().last).max()
+  Days { first, last }
+}
+
+pub fn Idea.is_in_use(self, days: Days) -> Bool {
+  @adopted.day_number() <= days.first
+    and not (@withdrawn is some(withdrawn) and withdrawn.day_number() <= days.last)
+}
+
+// Returns the days on which the idea came into use and went out of it.
+pub fn Idea.change_days(self) -> List<DayNumber> {
+  var days: List<DayNumber> = [@adopted.day_number()]
+  if @withdrawn is some(withdrawn) { days.push(withdrawn.day_number()) }
+  days
+}
+
+// Returns the days from adoption to the eve of its first anniversary.
+pub fn Idea.award_year(self) -> Days {
+  anniversary = @adopted.plus_months(12) else panic("a checked idea has an anniversary")
+  Days { first: @adopted.day_number(), last: anniversary.day_number() - 1 }
+}

@@ -1,0 +1,109 @@
+// Credits one process's savings to its ideas, over all of its records.
+//
+// The recorded days are split into stretches in which the same ideas were in use. Each stretch is
+// measured as a whole, so that good and bad weeks cancel out before the ideas are separated.
+import ./costing { Period }
+import ./days { Days }
+import ./evidence { Evidence }
+import ./fraction { Fraction }
+import ./money { Money }
+import ./overlap { Comparison, Turn }
+import ./process { Idea, Process }
+
+// What an idea saved in one stretch. It's negative for a loss.
+pub data Credit { days: Days, good_pieces: Fraction, saving: Money }
+
+pub type Account {
+  pub readonly idea: Idea,
+  pub readonly credits: List<Credit> = [],
+  pub readonly saving: Money = 0,
+}
+  // An idea has no saving but its credits, and no credit before adoption or after withdrawal.
+  claim @saving == @credits.sum(credit => credit.saving)
+  claim every credit in @credits { @idea.adopted.day_number() <= credit.days.first }
+  claim if @idea.withdrawn is some(withdrawn) {
+    every credit in @credits { credit.days.last < withdrawn.day_number() }
+  }
+
+// The accounts are in order of adoption. Ideas that were adopted on one day are in the order given.
+pub type Ledger { pub readonly accounts: List<Account>, pub readonly verified_saving: Money }
+  claim @accounts.sum(account => account.saving) == @verified_saving
+
+// The process has to have passed its checks.
+pub fn Ledger.new(process: Process) -> Ledger {
+  steps = process.steps
+  baseline = Period([process.baseline], process.baseline.days()).rates(steps)
+    else panic("a checked baseline has good pieces")
+  ideas = process.ideas.sorted_by(idea => idea.adopted)
+  evidence = ideas.map(idea => Evidence(idea, steps, baseline))
+
+  var accounts = ideas.map(idea => Account { idea }), verified_saving: Money = 0
+  for days in stretches(process) {
+    period = Period(process.output, days)
+    actual = period.rates(steps) else continue  // Without a good piece, there's nothing to compare.
+    good_pieces = period.good_pieces()
+    in_use = positions_in_use(accounts, days)
+    separation = Comparison { steps, baseline, actual, good_pieces }.separate(
+      in_use.map(at => evidence[at].effect)
+    )
+
+    post(edit accounts, in_use, separation.turns, days, good_pieces)
+    verified_saving = money.add(verified_saving, separation.verified_saving)
+  }
+
+  Ledger { accounts, verified_saving }
+}
+
+// An anniversary begins a stretch too, so that a credit is either in an award year or outside it.
+fn stretches(process: Process) -> List<Days> {
+  recorded = process.recorded_days() else return []
+  var starts = List<Int>()
+  for idea in process.ideas {
+    for day in idea.change_days() { starts.push(day) }
+    starts.push(idea.award_year().last + 1)
+  }
+
+  recorded.split(starts)
+}
+
+fn positions_in_use(accounts: [Account], days: Days) -> List<Int> {
+  claim every at in result {
+    0 <= at < accounts.size and accounts[at].idea.is_in_use(days)
+  }
+
+  var positions = List<Int>()
+  for at, account in accounts {
+    if account.idea.is_in_use(days) { positions.push(at) }
+  }
+
+  positions
+}
+
+fn post(
+  edit accounts: List<Account>,
+  in_use: [Int],
+  turns: [Turn],
+  days: Days,
+  good_pieces: Fraction,
+) {
+  proved require turns.size == in_use.size
+  proved require every at in in_use {
+    0 <= at < accounts.size and accounts[at].idea.is_in_use(days)
+  }
+
+  claim if succeeds {
+    accounts.sum(account => account.saving)
+      == (old accounts).sum(account => account.saving) + turns.sum(turn => turn.saving)
+  }
+
+  for at, turn in turns {
+    accounts[in_use[at]].add(Credit { days, good_pieces, saving: turn.saving })
+  }
+}
+
+fn Account.add(edit self, take credit: Credit) {
+  proved require @idea.is_in_use(credit.days)
+
+  @saving = money.add(@saving, credit.saving)
+  @credits.push(credit)
+}
