@@ -18,6 +18,12 @@ pub fn Period.new(records: [Record], days: Days) -> Period {
   Period { days, records: records.filter(record => record.days().shared_with(days) > 0) }
 }
 
+// Leaves out each record that has figures from both before and after one of these days.
+pub fn Period.without_records_split_by(self, days: [Int]) -> Period {
+  records = @records.filter(record => not days.any(day => record.days().is_split_by(day)))
+  Period { days: @days, records }
+}
+
 pub fn Period.good_pieces(self) -> Fraction { @total(record => Fraction(record.good_pieces)) }
 
 // Returns the rates of one step, or none if no good piece was finished.

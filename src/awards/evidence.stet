@@ -4,7 +4,10 @@ import ./fraction { Fraction }
 import ./overlap { Cut, Effect }
 import ./process { Idea, Percent, Step }
 
-pub type Evidence { pub readonly effect: Effect }
+pub type Evidence {
+  pub readonly effect: Effect,
+  measured_pieces: Map<Int, Fraction> = Map(),  // how many good pieces each step's cut rests on
+}
 
 // At first, there's only the idea's forecast to go by.
 pub fn Evidence.new(idea: Idea, steps: [Step], baseline: [Rates]) -> Evidence {
@@ -18,6 +21,21 @@ pub fn Evidence.new(idea: Idea, steps: [Step], baseline: [Rates]) -> Evidence {
   }
 
   Evidence { effect: Effect { cuts } }
+}
+
+// Adds a measurement of the idea's cut at one of its steps. The first replaces the forecast, and
+// later ones are averaged with it by their pieces.
+pub fn Evidence.observe(edit self, step: Int, before: Rates, after: Rates, pieces: Fraction) {
+  edit cut = @effect.cuts.get(step) else panic("the idea changed this step")
+  edit measured = @measured_pieces.get_or_insert(step, Fraction(0))
+  measured = measured.plus(pieces)
+  weight = pieces.over(measured)
+  cut.scrap = moved_toward(cut.scrap, before.scrap.minus(after.scrap), weight)
+  cut.hours = moved_toward(cut.hours, before.hours.minus(after.hours), weight)
+}
+
+fn moved_toward(average: Fraction, value: Fraction, weight: Fraction) -> Fraction {
+  average.plus(value.minus(average).times(weight)).shortened()
 }
 
 fn percent_of(rate: Fraction, percent: Percent) -> Fraction {

@@ -34,7 +34,7 @@ pub fn Fraction.plus(self, other: Fraction) -> Fraction {
 }
 
 pub fn Fraction.minus(self, other: Fraction) -> Fraction {
-  @plus(Fraction { numerator: other.numerator.neg(), denominator: other.denominator })
+  @plus(Fraction { numerator: other.numerator.neg(), denominator: copy other.denominator })
 }
 
 pub fn Fraction.times(self, other: Fraction) -> Fraction {
@@ -48,6 +48,12 @@ pub fn Fraction.over(self, divisor: Fraction) -> Fraction {
   require divisor.numerator.sign() > 0
 
   @times(Fraction { numerator: divisor.denominator, denominator: divisor.numerator })
+}
+
+// Rounds to 18 decimal places, for a value that's fed back into itself and would keep growing.
+pub fn Fraction.shortened(self) -> Fraction {
+  scale = Fraction(1_000_000_000_000_000_000)
+  Fraction { numerator: @times(scale).whole(:half_even), denominator: scale.numerator }
 }
 
 pub fn Fraction.to_int(self, rounding: Round) -> Int {

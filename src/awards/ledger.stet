@@ -8,7 +8,7 @@ import ./evidence { Evidence }
 import ./fraction { Fraction }
 import ./money { Money }
 import ./overlap { Comparison, Turn }
-import ./process { Idea, Process }
+import ./process { Idea, Process, Step }
 
 // What an idea saved in one stretch. It's negative for a loss.
 pub data Credit { days: Days, good_pieces: Fraction, saving: Money }
@@ -35,8 +35,9 @@ pub fn Ledger.new(process: Process) -> Ledger {
   baseline = Period([process.baseline], process.baseline.days()).rates(steps)
     else panic("a checked baseline has good pieces")
   ideas = process.ideas.sorted_by(idea => idea.adopted)
-  evidence = ideas.map(idea => Evidence(idea, steps, baseline))
+  change_days = steps.map(step => process.change_days(step))
 
+  var evidence = ideas.map(idea => Evidence(idea, steps, baseline))
   var accounts = ideas.map(idea => Account { idea }), verified_saving: Money = 0
   for days in stretches(process) {
     period = Period(process.output, days)
@@ -47,6 +48,7 @@ pub fn Ledger.new(process: Process) -> Ledger {
       in_use.map(at => evidence[at].effect)
     )
 
+    learn(edit evidence, in_use, separation.turns, period, steps, change_days)
     post(edit accounts, in_use, separation.turns, days, good_pieces)
     verified_saving = money.add(verified_saving, separation.verified_saving)
   }
@@ -57,13 +59,7 @@ pub fn Ledger.new(process: Process) -> Ledger {
 // An anniversary begins a stretch too, so that a credit is either in an award year or outside it.
 fn stretches(process: Process) -> List<Days> {
   recorded = process.recorded_days() else return []
-  var starts = List<Int>()
-  for idea in process.ideas {
-    for day in idea.change_days() { starts.push(day) }
-    starts.push(idea.award_year().last + 1)
-  }
-
-  recorded.split(starts)
+  recorded.split(process.ideas.flat_map(idea => idea.change_days() + [idea.award_year().last + 1]))
 }
 
 fn positions_in_use(accounts: [Account], days: Days) -> List<Int> {
@@ -77,6 +73,24 @@ fn positions_in_use(accounts: [Account], days: Days) -> List<Int> {
   }
 
   positions
+}
+
+// Measures the newest idea at each step, so that it can keep its cut once another is adopted there.
+// A record in which the step's ideas changed mixes their effects, so it isn't evidence for either.
+fn learn(
+  edit evidence: List<Evidence>,
+  in_use: [Int],
+  turns: [Turn],
+  period: Period,
+  steps: [Step],
+  change_days: [List<Int>],
+) {
+  for step in 0..steps.size {
+    newest = in_use.find_last_where(at => evidence[at].effect.cuts.has(step)) else continue
+    unmixed = period.without_records_split_by(change_days[step])
+    after = unmixed.rates_at(steps, step) else continue
+    evidence[in_use[newest]].observe(step, turns[newest].before[step], after, unmixed.good_pieces())
+  }
 }
 
 fn post(

@@ -52,3 +52,70 @@ test "a record is split at an idea's anniversary" {
   output = [record("2025-01-01", "2026-12-31", scrapped: 0)]
   expect credits(output, [idea("a", "grinding", "2025-01-01")]) == [[200, 200]]
 }
+
+test "an earlier idea keeps what it was measured to save, whatever it forecast" {
+  output = [
+    record("2025-01-01", "2025-01-31", scrapped: 70),
+    record("2025-02-01", "2025-02-28", good: 2000, scrapped: 40),
+  ]
+
+  forecast = Forecast { scrap_cut_percent: each(0, 100) }
+  ideas = [
+    idea("a", "grinding", "2025-01-01", forecast: forecast),
+    idea("b", "grinding", "2025-02-01"),
+  ]
+  expect credits(output, ideas) == [[120, 240], [400]]
+}
+
+test "a cut is averaged over all the pieces that it was measured on" {
+  output = [
+    record("2025-01-01", "2025-01-31", good: 3000, scrapped: 240),
+    record("2025-02-01", "2025-02-28", scrapped: 40),
+    record("2025-03-01", "2025-03-31", scrapped: 0),
+  ]
+
+  ideas = [
+    idea("a", "grinding", "2025-01-01"),
+    idea("elsewhere", "turning", "2025-02-01"),
+    idea("b", "grinding", "2025-03-01"),
+  ]
+
+  expect credits(output, ideas) == [[240, 240, 120], [0, 0], [280]]
+}
+
+test "a record that mixes two ideas isn't evidence for the earlier one" {
+  output = [
+    record("2025-01-01", "2025-01-31", scrapped: 80),
+    record("2025-02-01", "2025-02-28", scrapped: 50),
+    record("2025-03-01", "2025-03-31", scrapped: 20),
+  ]
+
+  ideas = [idea("a", "grinding", "2025-01-01"), idea("b", "grinding", "2025-02-15")]
+  expect credits(output, ideas)[0][1] == 120  // That's January's cut, on 1,500 pieces.
+}
+
+test "when the first idea is withdrawn, the second doesn't take the third's saving" {
+  output = [
+    record("2025-01-01", "2025-01-31", scrapped: 70),
+    record("2025-02-01", "2025-02-28", scrapped: 50),
+    record("2025-03-01", "2025-03-31", scrapped: 10),
+    record("2025-04-01", "2025-04-30", scrapped: 40),
+  ]
+
+  ideas = [
+    idea("a", "grinding", "2025-01-01", "2025-04-01"),
+    idea("b", "grinding", "2025-02-01"),
+    idea("c", "grinding", "2025-03-01"),
+  ]
+
+  expect credits(output, ideas) == [[120, 120, 120], [80, 80, 80], [160, 160]]
+}
+
+test "an idea's saving doesn't pass to another when its award year ends" {
+  output = [
+    record("2025-01-01", "2025-12-31", scrapped: 50),
+    record("2026-01-01", "2026-12-31", scrapped: 40),
+  ]
+  ideas = [idea("a", "grinding", "2025-01-01"), idea("b", "grinding", "2026-01-01")]
+  expect credits(output, ideas) == [[200, 200], [40]]
+}

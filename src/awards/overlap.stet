@@ -23,7 +23,7 @@ pub data Turn { saving: Money, before: List<Rates> }
 
 pub data Separation { verified_saving: Money, turns: List<Turn> }
 
-pub fn is_changed(step: Int, ideas: [Effect]) -> Bool { ideas.any(idea => idea.cuts.has(step)) }
+fn is_changed(step: Int, ideas: [Effect]) -> Bool { ideas.any(idea => idea.cuts.has(step)) }
 
 // Returns the actual rates at the steps that these ideas changed, and the baseline's elsewhere. The
 // ideas' order and their cuts play no part.

@@ -1,6 +1,6 @@
 // What the caller tells us about one process: its steps, its records and the ideas that changed it.
 import json { Json }
-import time { Date, DayNumber }
+import time { Date }
 import ./days { Days }
 import ./money { Amount }
 
@@ -69,14 +69,18 @@ pub fn Process.recorded_days(self) -> Days? {
   Days { first, last }
 }
 
+// Returns the days on which an idea came into use at this step, or went out of use.
+pub fn Process.change_days(self, step: Step) -> List<Int> {
+  @ideas.filter(idea => idea.changes.has(step.name)).flat_map(idea => idea.change_days())
+}
+
 pub fn Idea.is_in_use(self, days: Days) -> Bool {
   @adopted.day_number() <= days.first
     and not (@withdrawn is some(withdrawn) and withdrawn.day_number() <= days.last)
 }
 
-// Returns the days on which the idea came into use and went out of it.
-pub fn Idea.change_days(self) -> List<DayNumber> {
-  var days: List<DayNumber> = [@adopted.day_number()]
+pub fn Idea.change_days(self) -> List<Int> {
+  var days: List<Int> = [@adopted.day_number()]
   if @withdrawn is some(withdrawn) { days.push(withdrawn.day_number()) }
   days
 }
