@@ -1,12 +1,14 @@
 // Refuses input that would give a wrong award. The other modules rely on these checks.
 import unicode
 import ./process { Idea, Process, Record }
+import ./team { Team }
 
 pub data Problem { place: Text, reason: Reason }
 
 pub table Reason      | message: Str {
   repeated_name       | "that name is used twice"
   no_steps            | "it names no step"
+  unknown_team        | "its team isn't listed"
   unknown_step        | "the process has no such step"
   missing_step        | "its figures are missing"
   empty_baseline      | "it has no good pieces to compare with"
@@ -22,7 +24,26 @@ Problem is Shown {
   fn text(self) -> Text { "{@place}: {@reason.message}" }
 }
 
-pub fn check_process(process: Process) {
+pub fn check_plant(teams: [Team], processes: [Process]) {
+  check_distinct("team", teams.map(team => Text(team.name)))
+  for team in teams {
+    place = named("team", team.name)
+    check_distinct("{place}, member", team.members.map(member => Text(member.name)))
+  }
+
+  check_distinct("process", processes.map(process => Text(process.name)))
+  for process in processes { check_process(process) }
+
+  ideas = processes.flat_map(process => process.ideas)
+  check_distinct("idea", ideas.map(idea => Text(idea.name)))
+  for idea in ideas {
+    if not teams.any(team => team.name == idea.team) {
+      fail Problem { place: named("idea", idea.name), reason: :unknown_team }
+    }
+  }
+}
+
+fn check_process(process: Process) {
   place = named("process", process.name)
   if process.steps.is_empty() { fail Problem { place, reason: :no_steps } }
   check_distinct("{place}, step", process.steps.map(step => Text(step.name)))

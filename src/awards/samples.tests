@@ -2,9 +2,24 @@
 // of steel, 1.00 of turning and 2.00 of grinding, and grinding scraps one piece for every ten good
 // ones. So at the baseline, a good piece costs 4.40.
 import time { Date }
+import ./plant { Plant }
 import ./process { Count, Forecast, Hours, Idea, Process, Record, Step, Usage }
+import ./scale { Band, Scale }
+import ./team { Member, Team }
 
 pub fn date(text: Str) -> Date { Date.read(text) else panic("{text} isn't a date") }
+
+// Its scale pays a fifth of every saving.
+pub fn plant_with(process: Process) -> Plant {
+  Plant {
+    scale: Scale { bands: [Band { above: 0, percent: 20 }] },
+    teams: [
+      Team { name: "days", members: [Member { name: "Ann", shares: 2 }, Member { name: "Bo" }] },
+      Team { name: "nights", members: [Member { name: "Cy" }] },
+    ],
+    processes: [process],
+  }
+}
 
 pub fn rings(output: [Record] = [], ideas: [Idea] = []) -> Process {
   Process {

@@ -1,0 +1,153 @@
+// What the library gives back, and how each part is drawn up from a ledger.
+import json { Json }
+import time { Date }
+import ./days { Days }
+import ./fraction { Fraction }
+import ./ledger { Account, Credit, Ledger }
+import ./money { Money, TooLarge }
+import ./process { Idea, Process }
+import ./scale { Scale }
+import ./settlement { Performance, Settlement, settle }
+import ./team { Portion, Team }
+
+pub data Statement is Json { processes: List<ProcessStatement>, teams: List<TeamStatement> }
+
+pub data ProcessStatement {
+  name: Text,
+  verified_saving: Money,
+  ideas: List<IdeaStatement>,  // in order of adoption
+}
+
+pub data IdeaStatement {
+  name: Text,
+  team: Text,
+  adopted: Date,
+  withdrawn: Date?,
+  credits: List<CreditLine>,
+  verified_saving: Money,  // the sum of its credits, including any after its award year
+  award_year_ends: Date,
+  award_year: Performance,  // as far as the records go
+  advance: Money,
+  settlement: Settlement?,  // none until the records reach the end of the award year
+}
+
+pub data CreditLine { from: Date, to: Date, saving: Money }
+
+// The advance, the final award and the balance cover only the ideas that are settled.
+pub data TeamStatement {
+  name: Text,
+  verified_saving: Money,
+  advance: Money,
+  final_award: Money,
+  balance: Money,
+  members: List<Portion>,
+  open_ideas: List<Text>,
+}
+
+// The ideas' savings add up to the process's, and each is made of credits within the idea's dates.
+pub spec fn ProcessStatement.is_sound(self) -> Bool {
+  @ideas.sum(idea => idea.verified_saving) == @verified_saving
+    and every idea in @ideas { idea.is_sound() }
+}
+
+spec fn IdeaStatement.is_sound(self) -> Bool {
+  @credits.sum(line => line.saving) == @verified_saving and every line in @credits {
+    @adopted.day_number() <= line.from.day_number()
+      and if @withdrawn is some(withdrawn) { line.to.day_number() < withdrawn.day_number() }
+  }
+}
+
+pub spec fn TeamStatement.is_sound(self) -> Bool {
+  @members.sum(portion => portion.final_award) == @final_award
+    and @members.sum(portion => portion.balance) == @balance
+}
+
+// The process has to have passed its checks.
+pub fn ProcessStatement.new(process: Process, scale: Scale) -> ProcessStatement {
+  claim if succeeds { result.is_sound() }
+
+  ledger = Ledger(process)
+  recorded = process.recorded_days()
+  var ideas = List<IdeaStatement>()
+  for account in ledger.accounts { ideas.push(IdeaStatement(account, scale, recorded)) }
+  ProcessStatement { name: process.name, verified_saving: ledger.verified_saving, ideas }
+}
+
+fn IdeaStatement.new(account: Account, scale: Scale, recorded: Days?) -> IdeaStatement {
+  claim if succeeds {
+    result.is_sound() and result.verified_saving == account.saving
+  }
+
+  idea = account.idea
+  year = idea.award_year()
+  award_year = performance(idea, account.credits.filter(credit => credit.days.last <= year.last))
+  is_due = recorded is some(days) and days.last >= year.last
+  IdeaStatement {
+    name: idea.name,
+    team: idea.team,
+    adopted: idea.adopted,
+    withdrawn: idea.withdrawn,
+    credits: account.credits.map(credit => CreditLine {
+      from: credit.days.first_date(),
+      to: credit.days.last_date(),
+      saving: credit.saving,
+    }),
+    verified_saving: account.saving,
+    award_year_ends: year.last_date(),
+    award_year,
+    advance: idea.advance,
+    settlement: if is_due { settle(scale, idea.advance, award_year) } else { none },
+  }
+}
+
+// Adds up the credits of an award year. The counts of pieces are rounded in the team's favor.
+fn performance(idea: Idea, credits: [Credit]) -> Performance {
+  var pieces = Fraction(0)
+  for credit in credits { pieces = pieces.plus(credit.good_pieces) }
+
+  // The plant isn't short of its forecast just because the idea was withdrawn early.
+  year = idea.award_year()
+  days_in_use = match idea.withdrawn {
+    some(withdrawn) => min(withdrawn.day_number() - year.first, year.count())
+    none => year.count()
+  }
+
+  Performance {
+    saving: money.total(credits.map(credit => credit.saving)),
+    rounding: Money.units(credits.size),  // A credit is the difference of two rounded costs.
+    pieces: pieces.to_int(:floor),
+    forecast_pieces: idea.forecast_pieces.mul_div(days_in_use, year.count(), :ceiling)
+      else fail TooLarge {},
+  }
+}
+
+pub fn TeamStatement.new(team: Team, processes: [ProcessStatement]) -> TeamStatement {
+  claim if succeeds { result.is_sound() }
+
+  var verified_saving: Money = 0, advance: Money = 0, final_award: Money = 0
+  var open_ideas = List<Text>()
+  for process in processes {
+    for idea in process.ideas {
+      if idea.team != team.name { continue }
+      verified_saving = money.add(verified_saving, idea.verified_saving)
+      if idea.settlement is some(settlement) {
+        advance = money.add(advance, idea.advance)
+        final_award = money.add(final_award, settlement.final_award)
+      } else {
+        open_ideas.push(idea.name)
+      }
+    }
+  }
+
+  balance = money.subtract(final_award, advance)
+  members = team.portions(final_award, balance)
+  TeamStatement {
+    name: team.name,
+    verified_saving,
+    advance,
+    final_award,
+    balance,
+    members,
+    open_ideas,
+  }
+}
