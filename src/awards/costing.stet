@@ -42,6 +42,27 @@ pub fn Period.rates(self, steps: [Step]) -> List<Rates>? {
   rates
 }
 
+pub type Prices = baseline | actual
+
+// Returns what was spent on material and machine time.
+pub fn Period.spending(self, steps: [Step], prices: Prices) -> Fraction {
+  @total(record => {
+    var spent = Fraction(0)
+    for at, step in steps {
+      material_price = match prices {
+        :baseline => step.material_price
+        :actual => record.material_prices.get(step.name) else step.material_price
+      }
+
+      material = pieces_entering(record, steps[at..]).times(Fraction.from_decimal(material_price))
+      hours = Fraction.from_decimal(usage(record, step).machine_hours)
+      spent = spent.plus(material.plus(hours.times(Fraction.from_decimal(step.machine_hour_price))))
+    }
+
+    spent
+  })
+}
+
 fn Period.total(self, figure: fn(Record) -> Fraction) -> Fraction {
   // Whole records are added apart from the others, because they share a denominator.
   var whole = Fraction(0), partial = Fraction(0)

@@ -6,6 +6,7 @@ import ./fraction { Fraction }
 import ./ledger { Account, Credit, Ledger }
 import ./money { Money, TooLarge }
 import ./process { Idea, Process }
+import ./reconciliation { Reconciliation, reconcile }
 import ./scale { Scale }
 import ./settlement { Performance, Settlement, settle }
 import ./team { Portion, Team }
@@ -15,7 +16,8 @@ pub data Statement is Json { processes: List<ProcessStatement>, teams: List<Team
 pub data ProcessStatement {
   name: Text,
   verified_saving: Money,
-  ideas: List<IdeaStatement>,  // in order of adoption
+  reconciliation: Reconciliation?,  // none if there are no output records
+  ideas: List<IdeaStatement>,       // in order of adoption
 }
 
 pub data IdeaStatement {
@@ -70,7 +72,12 @@ pub fn ProcessStatement.new(process: Process, scale: Scale) -> ProcessStatement 
   recorded = process.recorded_days()
   var ideas = List<IdeaStatement>()
   for account in ledger.accounts { ideas.push(IdeaStatement(account, scale, recorded)) }
-  ProcessStatement { name: process.name, verified_saving: ledger.verified_saving, ideas }
+  ProcessStatement {
+    name: process.name,
+    verified_saving: ledger.verified_saving,
+    reconciliation: reconcile(process, ledger.verified_saving),
+    ideas,
+  }
 }
 
 fn IdeaStatement.new(account: Account, scale: Scale, recorded: Days?) -> IdeaStatement {
