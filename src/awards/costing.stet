@@ -2,7 +2,6 @@
 // two sets of rates for the same pieces at the same prices is what removes volume and price.
 import ./days { Days }
 import ./fraction { Fraction }
-import ./money { Money }
 import ./process { Record, Step, Usage }
 
 // How well one step runs.
@@ -100,10 +99,10 @@ pub fn piece_cost_after(step: Step, rates: Rates, cost_before: Fraction) -> Frac
 }
 
 // Returns what it costs to finish this many good pieces, if each step runs at the given rates.
-pub fn cost(steps: [Step], rates: [Rates], good_pieces: Fraction) -> Money {
+pub fn cost(steps: [Step], rates: [Rates], good_pieces: Fraction) -> Fraction {
   require rates.size == steps.size
 
   var piece_cost = Fraction(0)
   for at, step in steps { piece_cost = piece_cost_after(step, rates[at], piece_cost) }
-  piece_cost.times(good_pieces).to_money()
+  piece_cost.times(good_pieces)
 }

@@ -1,3 +1,4 @@
+import ./money { Money }
 import ./process { Count }
 import ./samples { date, idle, record, rings }
 
@@ -8,7 +9,7 @@ fn between(first: Str, last: Str) -> Days {
 fn cost_of(records: [Record], days: Days) -> Money? {
   steps = rings().steps
   period = Period(records, days)
-  cost(steps, try period.rates(steps), period.good_pieces())
+  cost(steps, try period.rates(steps), period.good_pieces()).to_money()
 }
 
 test "the cost at a record's own rates is what it spent" {
@@ -41,5 +42,5 @@ test "volume doesn't change the cost of a piece" (tens: u32) {
   good: Count = 10 * (Int(tens) + 1)
   january = record("2025-01-01", "2025-01-31", good, good / 10)
   rates = Period([january], january.days()).rates(steps) else panic("it has good pieces")
-  expect cost(steps, rates, Fraction(1000)) == 4400
+  expect cost(steps, rates, Fraction(1000)).to_money() == 4400
 }

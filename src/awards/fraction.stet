@@ -50,7 +50,7 @@ pub fn Fraction.over(self, divisor: Fraction) -> Fraction {
   @times(Fraction { numerator: divisor.denominator, denominator: divisor.numerator })
 }
 
-// Rounds to 18 decimal places, for a value that's fed back into itself and would keep growing.
+// Rounds to 18 decimal places, for a value that goes into a long sum, which would keep growing.
 pub fn Fraction.shortened(self) -> Fraction {
   scale = Fraction(1_000_000_000_000_000_000)
   Fraction { numerator: @times(scale).whole(:half_even), denominator: scale.numerator }

@@ -11,7 +11,7 @@ import ./overlap { Comparison, Turn }
 import ./process { Idea, Process, Step }
 
 // What an idea saved in one stretch. It's negative for a loss.
-pub data Credit { days: Days, good_pieces: Fraction, saving: Money }
+pub data Credit { days: Days, good_pieces: Fraction, saving: Money, unrounded_saving: Fraction }
 
 pub type Account {
   pub readonly idea: Idea,
@@ -111,7 +111,8 @@ fn post(
   }
 
   for at, turn in turns {
-    accounts[in_use[at]].add(Credit { days, good_pieces, saving: turn.saving })
+    Turn { saving, unrounded_saving, .. } = turn
+    accounts[in_use[at]].add(Credit { days, good_pieces, saving, unrounded_saving })
   }
 }
 

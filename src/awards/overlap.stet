@@ -19,7 +19,7 @@ pub data Cut { scrap: Fraction, hours: Fraction }
 pub data Effect { cuts: Map<Int, Cut> }
 
 // What one idea saved, and the rates that the ideas before it had reached.
-pub data Turn { saving: Money, before: List<Rates> }
+pub data Turn { saving: Money, unrounded_saving: Fraction, before: List<Rates> }
 
 pub data Separation { verified_saving: Money, turns: List<Turn> }
 
@@ -39,12 +39,13 @@ pub fn Comparison.separate(self, ideas: [Effect]) -> Separation {
   }
 
   baseline_cost = @cost(@baseline)
-  verified_saving = money.subtract(baseline_cost, @cost(@verified_rates(ideas)))
+  verified_saving = saving_between(baseline_cost, @cost(@verified_rates(ideas)))
 
-  var turns = List<Turn>(), rates = copy @baseline, cost = baseline_cost
+  var turns = List<Turn>(), rates = copy @baseline, cost = copy baseline_cost
   for at, idea in ideas {
     invariant turns.size == at and rates.size == @steps.size
-    invariant cost == @cost(rates) and turns.sum(turn => turn.saving) == baseline_cost - cost
+    invariant cost == @cost(rates)
+    invariant turns.sum(turn => turn.saving) == baseline_cost.to_money() - cost.to_money()
     invariant every step in 0..@steps.size {
       if not is_changed(step, ideas) {
         rates[step] == @baseline[step]
@@ -55,7 +56,12 @@ pub fn Comparison.separate(self, ideas: [Effect]) -> Separation {
 
     rates_after = @apply(idea, rates, later: ideas[at + 1..])
     cost_after = @cost(rates_after)
-    turns.push(Turn { saving: money.subtract(cost, cost_after), before: rates })
+    turns.push(Turn {
+      saving: saving_between(cost, cost_after),
+      unrounded_saving: cost.minus(cost_after).shortened(),
+      before: rates,
+    })
+
     rates = rates_after
     cost = cost_after
   }
@@ -108,4 +114,9 @@ fn lowered(rate: Fraction, cut: Fraction) -> Fraction {
   if cut.compare(rate) > 0 { Fraction(0) } else { rate.minus(cut) }
 }
 
-fn Comparison.cost(self, rates: [Rates]) -> Money { costing.cost(@steps, rates, @good_pieces) }
+// The costs are rounded, and not their difference, so that a chain of savings adds up to the cent.
+fn saving_between(cost_before: Fraction, cost_after: Fraction) -> Money {
+  money.subtract(cost_before.to_money(), cost_after.to_money())
+}
+
+fn Comparison.cost(self, rates: [Rates]) -> Fraction { costing.cost(@steps, rates, @good_pieces) }

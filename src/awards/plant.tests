@@ -63,6 +63,12 @@ test "an idea that works keeps its whole advance at any lower output" {
   expect true_up(plant_with(process)).teams[0].balance == 0
 }
 
+test "an idea that saves nothing keeps not a cent, however little the plant made" {
+  good: Count = each(10, 500, 1000)
+  expect settlement_of(dresser(80), [record("2025-01-01", "2025-12-31", good, good / 10)])?.balance
+    == -80
+}
+
 test "a withdrawal isn't mistaken for low output" {
   // It's in use for a fifth of the year.
   withdrawn = dresser(80, "2025-03-15")

@@ -1,13 +1,15 @@
 // Trues up one idea's advance against what it saved in its award year.
 import json { Json }
 import ./money { Amount, Money, TooLarge }
-import ./process { Count }
+import ./process { Count, Millionths }
 import ./scale { Scale, saving_more_never_earns_less }
+
+const millionths_in_a_cent = 10_000
 
 // How an idea did on the days of its award year that it was in use.
 pub data Performance {
   saving: Money,
-  rounding: Amount,  // the most that rounding to cents can have taken off the saving
+  precise_saving: Millionths,  // the same, but not rounded to cents
   pieces: Count,
   forecast_pieces: Count,
 }
@@ -51,14 +53,15 @@ fn advance_kept(scale: Scale, advance: Amount, year: Performance) -> Amount {
   // With no output, nothing shows that the idea fell short.
   if year.pieces == 0 { return advance }
 
-  // Scaling up would magnify a lost fraction of a cent, so the team gets the benefit of the doubt.
-  saving = money.add(year.saving, year.rounding)
-  at_forecast = saving.mul_div(year.forecast_pieces, year.pieces, :floor) else fail TooLarge {}
-  min(advance, scale.award(at_forecast))
+  // Scaling up would magnify a lost fraction of a cent, so this starts from the precise saving.
+  scaled_up = i128(year.precise_saving.units) * year.forecast_pieces
+  cents = scaled_up.div_round(i128(year.pieces) * millionths_in_a_cent, :half_up)
+    else panic("there are pieces")
+  min(advance, scale.award(Money.units(Int.of(cents) else fail TooLarge {})))
 }
 
-// Takes two years in which an idea saves the same on each piece, to within rounding. In one the
-// plant makes its forecast, and in the other it makes less. No more is reclaimed in the second.
+// Takes two years in which the plant has the same forecast. In one it makes that, and in the other
+// it makes less, while the idea saves no less on each piece. No more is reclaimed in the second.
 pub fn low_output_alone_reclaims_nothing(
   scale: Scale,
   advance: Amount,
@@ -67,18 +70,21 @@ pub fn low_output_alone_reclaims_nothing(
 ) -> ProofOnly<Bool> {
   proved require low.pieces < as_forecast.pieces
   proved require as_forecast.pieces == as_forecast.forecast_pieces == low.forecast_pieces
-  proved require as_forecast.saving.units * low.pieces
-    <= (low.saving.units + low.rounding.units) * as_forecast.pieces
+  proved require as_forecast.saving.units * 10_000 * low.pieces
+    <= low.precise_saving.units * as_forecast.pieces
 
   claim if succeeds { result }
 
   balance_as_forecast = settle(scale, advance, as_forecast).balance
   balance_if_low = settle(scale, advance, low).balance
-  if low.pieces > 0 {
-    spec scaled_up =
-      ((low.saving.units + low.rounding.units) * low.forecast_pieces).floor_div(low.pieces)
-    prove as_forecast.saving.units <= scaled_up
-    proof saving_more_never_earns_less(scale, as_forecast.saving.units, scaled_up)
+  prove every more: Int {
+    if as_forecast.saving.units <= more {
+      scale.award_in_cents(as_forecast.saving.units) <= scale.award_in_cents(more)
+    }
+  } by {
+    if as_forecast.saving.units <= more {
+      saving_more_never_earns_less(scale, as_forecast.saving.units, more)
+    }
   }
 
   proof_only(balance_if_low >= min(balance_as_forecast, 0))

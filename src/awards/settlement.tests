@@ -4,7 +4,8 @@ const a_fifth = Scale { bands: [Band { above: 0, percent: 20 }] }
 
 // The advance is 100.00, on a forecast of 1,000 pieces.
 fn settled(saving: Money, pieces: Count) -> Settlement {
-  settle(a_fifth, 100, Performance { saving, rounding: 0.01, pieces, forecast_pieces: 1000 })
+  precise_saving = Millionths.units(saving.units * 10_000)
+  settle(a_fifth, 100, Performance { saving, precise_saving, pieces, forecast_pieces: 1000 })
 }
 
 test "a team that earned more than its advance gets the balance, whatever the output" {
@@ -33,6 +34,6 @@ test "if both fell short, only the idea's own shortfall is reclaimed" {
 
 test "a saving that was rounded down on a few pieces doesn't cost the advance" {
   // 1,000 pieces at 0.504 each would have earned 100.80.
-  year = Performance { saving: 0.50, rounding: 0.01, pieces: 1, forecast_pieces: 1000 }
+  year = Performance { saving: 0.50, precise_saving: 0.504, pieces: 1, forecast_pieces: 1000 }
   expect settle(a_fifth, 100.80, year).balance == 0
 }

@@ -5,7 +5,7 @@ import ./days { Days }
 import ./fraction { Fraction }
 import ./ledger { Account, Credit, Ledger }
 import ./money { Money, TooLarge }
-import ./process { Idea, Process }
+import ./process { Idea, Millionths, Process }
 import ./reconciliation { Reconciliation, reconcile }
 import ./scale { Scale }
 import ./settlement { Performance, Settlement, settle }
@@ -107,10 +107,13 @@ fn IdeaStatement.new(account: Account, scale: Scale, recorded: Days?) -> IdeaSta
   }
 }
 
-// Adds up the credits of an award year. The counts of pieces are rounded in the team's favor.
+// Adds up the credits of an award year. What `settle` scales by is rounded in the team's favor.
 fn performance(idea: Idea, credits: [Credit]) -> Performance {
-  var pieces = Fraction(0)
-  for credit in credits { pieces = pieces.plus(credit.good_pieces) }
+  var pieces = Fraction(0), saving = Fraction(0)
+  for credit in credits {
+    pieces = pieces.plus(credit.good_pieces)
+    saving = saving.plus(credit.unrounded_saving)
+  }
 
   // The plant isn't short of its forecast just because the idea was withdrawn early.
   year = idea.award_year()
@@ -121,7 +124,7 @@ fn performance(idea: Idea, credits: [Credit]) -> Performance {
 
   Performance {
     saving: money.total(credits.map(credit => credit.saving)),
-    rounding: Money.units(credits.size),  // A credit is the difference of two rounded costs.
+    precise_saving: Millionths.units(saving.times(Fraction(1_000_000)).to_int(:ceiling)),
     pieces: pieces.to_int(:floor),
     forecast_pieces: idea.forecast_pieces.mul_div(days_in_use, year.count(), :ceiling)
       else fail TooLarge {},
