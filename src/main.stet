@@ -4,10 +4,14 @@ import io
 import json
 import system
 import ./awards/plant { Plant, true_up }
+import ./report
 
 // Trues up the awards of the plant that a JSON file describes. Reads standard input if there's no
 // file.
-data Options { file: cli.File? }
+data Options {
+  file: cli.File?,
+  json: Bool,  // print the statement as JSON
+}
 
 Options is cli.Cli { file as "FILE" }
 
@@ -27,7 +31,12 @@ fn main() -> u8 {
   // The reading is strict, since a misspelled "withdrawn" would otherwise go on earning.
   statement = true_up(json.decode_strict<Plant>(input)) catch e { return report_error(1, "{e}") }
 
-  output = json.pretty(json.encode(statement)) + "\n"
+  output = if options.json {
+    json.pretty(json.encode(statement)) + "\n"
+  } else {
+    report.render(statement)
+  }
+
   io.with_stdout(add => add(output)) catch e {
     return report_error(3, "the output is incomplete: {e}")
   }

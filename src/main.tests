@@ -3,6 +3,7 @@ import server/scenarios { CommandResult, run_command, start_command }
 import ./awards/statement { Statement }
 
 const example_bytes: [u8] = embed "../examples/bearings.json"
+const report_bytes: [u8] = embed "../examples/bearings.txt"
 
 fn example() -> Text { example_bytes.utf8_lossy() }
 
@@ -21,10 +22,23 @@ fn refused(message: Str) -> CommandResult {
 
 test "the command prints the library's statement, from a file or standard input" with scenarios {
   with_tool(() => {
-    result = run_command("plant.json")
+    result = run_command("plant.json --json")
     expect result.exit_code == 0
     expect json.decode<Statement>(result.stdout) == true_up(json.decode<Plant>(example()))
-    expect run_command("", input: example()) == result
+    expect run_command("--json", input: example()) == result
+  })
+}
+
+test "the example's report" with scenarios {
+  with_tool(() => {
+    expect run_command("plant.json") == CommandResult { stdout: report_bytes.utf8_lossy() }
+  })
+}
+
+test "a name can't forge a line of the report" with scenarios {
+  with_tool(() => {
+    output = run_with(each("Toolroom", "Femi", "spark-out", "outer"), `x\nTEAM forged`).stdout
+    expect output.contains("TEAM forged") and not output.contains("\nTEAM forged")
   })
 }
 

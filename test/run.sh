@@ -21,6 +21,9 @@ expect_text() {
 example=$(dirname "$0")/../examples/bearings.json
 
 expect_exit 0 "$PROGRAM" "$example"
+diff "${example%.json}.txt" out
+
+expect_exit 0 "$PROGRAM" --json "$example"
 expect_text out '"verified_saving": 39979.59'
 
 echo '{}' > empty.json
