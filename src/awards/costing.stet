@@ -90,19 +90,18 @@ fn pieces_entering(record: Record, last_steps: [Step]) -> Fraction {
   pieces
 }
 
-// Returns the cost of a good piece that leaves a step. A scrapped piece takes with it all that the
-// earlier steps spent on it, which is why ideas at different steps overlap too.
-pub fn piece_cost_after(step: Step, rates: Rates, cost_before: Fraction) -> Fraction {
-  material = Fraction.from_decimal(step.material_price)
-  machine = rates.hours.times(Fraction.from_decimal(step.machine_hour_price))
-  cost_before.plus(material.plus(machine)).times(rates.scrap.plus(Fraction(1)))
-}
-
-// Returns what it costs to finish this many good pieces, if each step runs at the given rates.
+// Returns what it costs to finish this many good pieces, if each step runs at the given rates. A
+// scrapped piece takes with it all that the earlier steps spent on it, which is why ideas at
+// different steps overlap too.
 pub fn cost(steps: [Step], rates: [Rates], good_pieces: Fraction) -> Fraction {
   require rates.size == steps.size
 
   var piece_cost = Fraction(0)
-  for at, step in steps { piece_cost = piece_cost_after(step, rates[at], piece_cost) }
+  for at, step in steps {
+    material = Fraction.from_decimal(step.material_price)
+    machine = rates[at].hours.times(Fraction.from_decimal(step.machine_hour_price))
+    piece_cost = piece_cost.plus(material.plus(machine)).times(rates[at].scrap.plus(Fraction(1)))
+  }
+
   piece_cost.times(good_pieces)
 }

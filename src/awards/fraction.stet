@@ -21,6 +21,8 @@ pub fn Fraction.is_zero(self) -> Bool { @numerator.is_zero() }
 // Returns -1, 0 or 1, as this fraction is less than, equal to or greater than the other.
 pub fn Fraction.compare(self, other: Fraction) -> Int { @minus(other).numerator.sign() }
 
+pub fn Fraction.is_below(self, other: Fraction) -> Bool { @compare(other) < 0 }
+
 pub fn Fraction.plus(self, other: Fraction) -> Fraction {
   // This keeps a long sum of similar figures from growing.
   if @denominator == other.denominator {

@@ -3,7 +3,7 @@
 // The process starts at its baseline rates. In order of adoption, each idea moves the rates of the
 // steps that it changed, and is credited with what that takes off the cost. So a later idea is
 // measured against a process that the earlier ones have already improved.
-import ./costing { Rates, piece_cost_after }
+import ./costing { Rates }
 import ./fraction { Fraction }
 import ./money { Money }
 import ./process { Step }
@@ -54,7 +54,8 @@ pub fn Comparison.separate(self, ideas: [Effect]) -> Separation {
       }
     }
 
-    rates_after = @apply(idea, rates, later: ideas[at + 1..])
+    later = ideas[at + 1..]
+    rates_after = @apply(idea, @fair_share(idea, rates, later), rates, later)
     cost_after = @cost(rates_after)
     turns.push(Turn {
       saving: saving_between(cost, cost_after),
@@ -70,48 +71,74 @@ pub fn Comparison.separate(self, ideas: [Effect]) -> Separation {
   Separation { verified_saving, turns }
 }
 
-// Returns the rates after an idea's turn. The newest idea at a step takes it to its actual rates.
-fn Comparison.apply(self, idea: Effect, before: [Rates], later: [Effect]) -> List<Rates> {
-  require before.size == @steps.size
-  claim result.size == @steps.size
-  claim every step in 0..@steps.size {
-    if not idea.cuts.has(step) {
-      result[step] == before[step]
-    } else if not is_changed(step, later) {
-      result[step] == @actual[step]
-    }
-  }
+// What an idea keeps at the steps that later ideas changed too.
+type Share = nothing | own_cut | all_that_is_left(linked_steps: Set<Int>)
 
-  var after = List<Rates>(), piece_cost = Fraction(0)
-  for at, step in @steps {
-    rates = match idea.cuts.get(at) {
-      none => before[at]
-      some(cut) if is_changed(at, later) => kept(step, piece_cost, before[at], cut, @actual[at])
-      some(_) => @actual[at]
-    }
+// An idea keeps its own cut, as far as the actual rates bear it out. So it gets no saving that
+// wasn't made, and no loss but its own. That's the middle one, by cost, of its three choices.
+fn Comparison.fair_share(self, idea: Effect, before: [Rates], later: [Effect]) -> Share {
+  if not idea.cuts.any((step, _) => is_changed(step, later)) { return :nothing }
 
-    piece_cost = piece_cost_after(step, rates, piece_cost)
-    after.push(rates)
-  }
+  choices: List<Share> = [:nothing, :own_cut, :all_that_is_left(linked_steps(idea, later))]
+  var costs = choices.map(share => (share, @cost(@apply(idea, share, before, later))))
 
-  after
+  // Harm that paid for a saving at another step stays with the idea, whoever mends it later.
+  if costs[0].1.is_below(@cost(before)) and costs[0].1.is_below(costs[1].1) { return :own_cut }
+
+  costs.sort_with((a, b) => a.1.is_below(b.1))
+  costs[1].0
 }
 
-// Returns the rates that an idea keeps at a step which a later idea changed too: those of its own
-// cut, as far as the actual rates bear it out. So it gets no saving that the step didn't make, and
-// no loss but its own. Those are the middle ones, by cost, of three candidates.
-fn kept(step: Step, cost_before: Fraction, before: Rates, cut: Cut, actual: Rates) -> Rates {
-  own = Rates { scrap: lowered(before.scrap, cut.scrap), hours: lowered(before.hours, cut.hours) }
-  var candidates =
-    [before, own, actual].map(rates => { (rates, piece_cost_after(step, rates, cost_before)) })
+// Returns an idea's steps, and those that later ideas tie to them. They're judged together, or a
+// later idea could move cost onto the earlier one's step, and be credited for the step it relieved.
+fn linked_steps(idea: Effect, later: [Effect]) -> Set<Int> {
+  var steps = Set.of(idea.cuts.keys())
+  loop {
+    known = steps.size
+    for other in later {
+      if other.cuts.any((step, _) => steps.has(step)) { steps.extend(other.cuts.keys()) }
+    }
 
-  candidates.sort_with((a, b) => a.1.compare(b.1) < 0)
-  candidates[1].0
+    if steps.size == known { return steps }
+  }
+}
+
+// Returns the rates after an idea's turn. The newest idea at a step takes it to its actual rates.
+fn Comparison.apply(
+  self,
+  idea: Effect,
+  share: Share,
+  before: [Rates],
+  later: [Effect],
+) -> List<Rates> {
+  require before.size == @steps.size
+
+  claim result.size == @steps.size
+  claim every step in 0..@steps.size {
+    if not is_changed(step, later) {
+      result[step] == if idea.cuts.has(step) { @actual[step] } else { before[step] }
+    }
+  }
+
+  List.filled_by(@steps.size, step => {
+    if not is_changed(step, later) {
+      return if idea.cuts.has(step) { @actual[step] } else { before[step] }
+    }
+
+    match share {
+      :own_cut if idea.cuts.get(step) is some(cut) => Rates {
+        scrap: lowered(before[step].scrap, cut.scrap),
+        hours: lowered(before[step].hours, cut.hours),
+      }
+      :all_that_is_left(linked) if linked.has(step) => @actual[step]
+      else => before[step]
+    }
+  })
 }
 
 // Earlier ideas may have left less to cut than this one was expected to.
 fn lowered(rate: Fraction, cut: Fraction) -> Fraction {
-  if cut.compare(rate) > 0 { Fraction(0) } else { rate.minus(cut) }
+  if rate.is_below(cut) { Fraction(0) } else { rate.minus(cut) }
 }
 
 // The costs are rounded, and not their difference, so that a chain of savings adds up to the cent.

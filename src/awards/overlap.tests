@@ -23,11 +23,11 @@ fn month(scrapped: Count = 100, turning_pace: Hours = 1, grinding_pace: Hours = 
   }
 }
 
-// An idea that's known to save this many scrapped pieces for every thousand good ones.
+// A cut of this many scrapped pieces for every thousand good ones.
+fn scrap_cut(scrapped: Int) -> Cut { Cut { scrap: Fraction(scrapped, 1000), hours: Fraction(0) } }
+
 fn cutting(step: Int, scrapped: Int = 0) -> Effect {
-  Effect {
-    cuts: Map.of_pairs([(step, Cut { scrap: Fraction(scrapped, 1000), hours: Fraction(0) })]),
-  }
+  Effect { cuts: Map.of_pairs([(step, scrap_cut(scrapped))]) }
 }
 
 fn savings(comparison: Comparison, ideas: [Effect]) -> List<Money> {
@@ -72,4 +72,18 @@ test "an idea that did harm keeps its own loss, and undoing that is no saving" {
 test "an idea can't keep more scrap than was left to cut" {
   ideas = [cutting(grinding, 80), cutting(grinding, 80), cutting(grinding)]
   expect savings(month(scrapped: 0, grinding_pace: 1), ideas) == [320, 80, 1000]
+}
+
+test "a later idea that moves cost onto an earlier one's step doesn't take its saving" {
+  // Turning faster saves time, but brings back some of the scrap that the first idea had cut.
+  faster = Effect { cuts: Map.of_pairs([(turning, scrap_cut(0)), (grinding, scrap_cut(0))]) }
+  expect savings(month(scrapped: 50, turning_pace: 0.8), [cutting(grinding, 100), faster])
+    == [400, 10]
+  expect savings(month(scrapped: 80, turning_pace: 0.8), [cutting(grinding, 100), faster])
+    == [296, 0]
+}
+
+test "an idea that bought its saving with scrap goes on paying for it" {
+  faster = Effect { cuts: Map.of_pairs([(turning, scrap_cut(0)), (grinding, scrap_cut(-50))]) }
+  expect savings(month(scrapped: 0, turning_pace: 0.8), [faster, cutting(grinding)]) == [30, 570]
 }
