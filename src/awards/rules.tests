@@ -1,0 +1,104 @@
+// Tries the rules on untidy plants: idle and ruined months, ideas that do harm, ties, and dates in
+// the middle of a record.
+import time { Date }
+import ./plant { true_up }
+import ./process { Forecast, Idea, Millionths, Percent, Record }
+import ./samples { date, idea, plant_with, record, rings }
+import ./statement { ProcessStatement }
+
+type Small = Int where 0 <= it <= 4
+type Day = Int where 0 <= it <= 450
+type Where = turning | grinding | both
+
+data Run { hundreds: Small, scrapped: u8, turning_pace: Small, grinding_pace: Small }
+data Proposal { steps: Where, adopted: Day, withdrawn_after: Day?, forecast: Percent }
+
+// Each run is one record of 50 days.
+type Runs = [Run; 12]
+type Proposals = List<Proposal> where it.size <= 6
+
+fn day(number: Int) -> Date {
+  date("2025-01-01").plus_days(number) else panic("it's near 2025")
+}
+
+fn records(runs: Runs) -> List<Record> {
+  List.filled_by(
+    runs.size,
+    at => record(
+      "{day(50 * at)}",
+      "{day(50 * at + 49)}",
+      good: 100 * runs[at].hundreds,
+      scrapped: runs[at].scrapped,
+      turning_pace: Millionths(runs[at].turning_pace),
+      grinding_pace: Millionths(runs[at].grinding_pace),
+    ),
+  )
+}
+
+fn ideas(proposals: Proposals) -> List<Idea> {
+  List.filled_by(proposals.size, at => {
+    Proposal { steps, adopted, withdrawn_after, forecast } = proposals[at]
+    cuts = Forecast { scrap_cut_percent: forecast, time_cut_percent: forecast }
+    names: List<Text> = if steps is :both { ["turning", "grinding"] } else { [steps.name] }
+    Idea {
+      ..idea("{at}", "turning", "{day(adopted)}"),
+      changes: Map.of(names, name => (name, cuts)),
+      withdrawn: withdrawn_after.map(days => day(adopted + days)),
+      advance: 50,
+    }
+  })
+}
+
+fn statement_of(output: [Record], proposals: Proposals) -> ProcessStatement {
+  true_up(plant_with(rings(output, ideas(proposals)))).processes[0]
+}
+
+test "volume alone is never a saving or a loss" (runs: Runs, proposals: Proposals) {
+  var unimproved = runs
+  for edit run in unimproved {
+    run = Run { ..run, scrapped: u8(10 * run.hundreds), turning_pace: 1, grinding_pace: 2 }
+  }
+
+  for each_idea in statement_of(records(unimproved), proposals).ideas {
+    expect each_idea.credits.all(credit => credit.saving == 0)
+  }
+}
+
+test "material prices change no saving and no award" (runs: Runs, proposals: Proposals, price: u8) {
+  var repriced = records(runs)
+  for edit each_record in repriced { each_record.material_prices["turning"] = Millionths(price) }
+  expect statement_of(repriced, proposals).ideas == statement_of(records(runs), proposals).ideas
+}
+
+test "later records change no settled award, and nothing of a withdrawn idea" (
+  runs: Runs,
+  proposals: Proposals,
+) {
+  finally = statement_of(records(runs), proposals).ideas
+  for at, so_far in statement_of(records(runs)[..9], proposals).ideas {
+    if so_far.settlement is not none { expect finally[at].settlement == so_far.settlement }
+    if so_far.withdrawn is some(withdrawn) and withdrawn <= day(450) {
+      expect finally[at].credits == so_far.credits
+    }
+  }
+}
+
+test "ideas that cover the whole process are credited with the whole fall in its cost" (
+  runs: Runs,
+  proposals: Proposals,
+) {
+  var busy = runs, saving = 0
+  for edit run in busy {
+    if run.hundreds == 0 { run.hundreds = 1 }
+    pieces = 100 * run.hundreds + run.scrapped
+    saving += 440 * run.hundreds - pieces * (1 + run.turning_pace + run.grinding_pace)
+  }
+
+  first = Proposal { steps: :both, adopted: 0, withdrawn_after: none, forecast: 0 }
+  all_ideas: List<Proposal> = [first]
+  statement = statement_of(records(busy), all_ideas + proposals.first_items(5))
+
+  // Each stretch may be rounded by up to a cent.
+  stretches = statement.ideas[0].credits.size
+  expect (statement.verified_saving.units - 100 * saving).abs() <= stretches
+}
