@@ -4,10 +4,11 @@
 SPEC.md leaves these open. Each says what the program does today.
 
 1. **May an advance be reclaimed for other reasons?** Yes: if the idea was withdrawn, or saved too little on each piece, the part that it wouldn't have earned even at the forecast output is taken back. The pieces that weren't made are assumed to save what the others did on average.
-2. **What does an earlier idea keep when a later one changes the same step?** The cut that it was measured to make before then, as far as the step still shows it. So if the step slips back, the later idea loses its credit first, and then the earlier one. An idea that was never measured by itself keeps its forecast cut instead.
+2. **What does an earlier idea keep when a later one changes the same step?** The cut that it was measured to make before then, as far as the figures still show it. So if the step slips back, the later idea loses its credit first, and then the earlier one. If a later idea changed other steps as well, those are judged together with the shared one. An idea that was never measured as the newest at its step keeps up to its forecast cut instead.
 3. **Does an idea answer for steps that it doesn't name?** No. It answers for both scrap and machine time at the steps that it names, and changes elsewhere are nobody's. If an idea may cause scrap further down the line, name that step too.
 4. **What if a step had already drifted from its baseline when its first idea was adopted?** The idea is measured against the baseline, so from its adoption on, the drift counts for it or against it.
 5. **What if an idea is adopted or withdrawn in the middle of an output record?** The record is shared out evenly over its days. To measure it exactly, split the record at that date.
+6. **Is any machine time fixed, whatever the volume?** All of it is taken to vary with the pieces. So record running hours, since fixed hours in a slow year would look like a slower machine.
 
 ## Rules that must always hold
 1. The savings credited to the ideas on one process add up exactly to its verified saving.
@@ -16,3 +17,19 @@ SPEC.md leaves these open. Each says what the program does today.
 4. Nobody gains or loses a saving because volume or material prices moved.
 5. A later idea never takes the saving that an earlier one was measured to make.
 6. The members' portions add up exactly to their team's award, and each is fair to the cent.
+
+## Other rules
+- Ideas that were adopted on the same day take their turns in the order they're listed.
+- An idea's measured cut is the average, by pieces, over the records in which it was the newest idea at the step. A record in which an idea came or went at that step is left out of the average.
+- A credit can be negative. A loss lowers that idea's saving for the year, but never makes an award negative, and isn't set against the team's other ideas.
+- Undoing an earlier idea's harm isn't a saving, unless that harm bought a saving at another step. Then the earlier idea goes on bearing it.
+- After its award year, an idea is still credited, so that its saving doesn't pass to a later one, but it earns no more award.
+- The award year of an idea adopted on 29 February ends on 27 February.
+- A withdrawn idea is settled at the end of its year, like any other. Its forecast output is scaled down to the days it was in use.
+- If no good piece was finished while an idea was in use, its whole advance is kept. If it was withdrawn on the day of its adoption, all of it is reclaimed.
+- If no good piece was finished between two adoptions, withdrawals or anniversaries, the cost of those days is nobody's loss.
+- The scale and its cap apply to each idea by itself. A team's balance nets what's due on some ideas against what's reclaimed on others, and leaves out those that aren't settled.
+- A final award and a balance are each divided by shares. Spare cents go to whoever lost the most by rounding, and then to whoever is listed first.
+- An idea belongs to one process. It can't be adopted before the baseline has ended, or before the first output record.
+- Names of teams, processes and ideas must each be distinct, as must a team's members and a process's steps, ignoring case and outer spaces. A reference to a team or a step is spelled exactly.
+- Money has two decimal places, as do percentages. Prices and hours have six. An unknown field is refused.
