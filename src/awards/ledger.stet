@@ -31,6 +31,11 @@ pub type Ledger { pub readonly accounts: List<Account>, pub readonly verified_sa
 
 // The process has to have passed its checks.
 pub fn Ledger.new(process: Process) -> Ledger {
+  claim if succeeds { result.accounts.size == process.ideas.size }
+  claim if succeeds {
+    every account in result.accounts { process.ideas.has(account.idea) }
+  }
+
   steps = process.steps
   baseline = Period([process.baseline], process.baseline.days()).rates(steps)
     else panic("a checked baseline has good pieces")

@@ -12,6 +12,10 @@ pub data Plant is Json { scale: Scale, teams: List<Team>, processes: List<Proces
 // Works out every idea's verified saving, every team's final award and every member's portion.
 pub fn true_up(plant: Plant) -> Statement fails Problem | TooLarge {
   claim if succeeds { result.processes.size == plant.processes.size }
+  claim if succeeds {
+    every at, process in plant.processes { result.processes[at].is_about(process) }
+  }
+
   claim if succeeds { result.teams.size == plant.teams.size }
   claim if succeeds {
     every process in result.processes { process.is_sound() }

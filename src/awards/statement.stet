@@ -59,6 +59,17 @@ spec fn IdeaStatement.is_sound(self) -> Bool {
   }
 }
 
+// It has as many ideas as the process, each with the name and the dates that it was given.
+pub spec fn ProcessStatement.is_about(self, process: Process) -> Bool {
+  @ideas.size == process.ideas.size and every idea in @ideas {
+    any given in process.ideas { idea.is_about(given) }
+  }
+}
+
+spec fn IdeaStatement.is_about(self, idea: Idea) -> Bool {
+  @name == idea.name and @adopted == idea.adopted and @withdrawn == idea.withdrawn
+}
+
 pub spec fn TeamStatement.is_sound(self) -> Bool {
   @members.sum(portion => portion.final_award) == @final_award
     and @members.sum(portion => portion.balance) == @balance
@@ -67,6 +78,7 @@ pub spec fn TeamStatement.is_sound(self) -> Bool {
 // The process has to have passed its checks.
 pub fn ProcessStatement.new(process: Process, scale: Scale) -> ProcessStatement {
   claim if succeeds { result.is_sound() }
+  claim if succeeds { result.is_about(process) }
 
   ledger = Ledger(process)
   recorded = process.recorded_days()
@@ -84,6 +96,8 @@ fn IdeaStatement.new(account: Account, scale: Scale, recorded: Days?) -> IdeaSta
   claim if succeeds {
     result.is_sound() and result.verified_saving == account.saving
   }
+
+  claim if succeeds { result.is_about(account.idea) }
 
   idea = account.idea
   year = idea.award_year()
