@@ -1,0 +1,98 @@
+// What a team keeps of its advance when the plant made less than forecast in some of its months.
+import ./money { Amount, Money }
+import ./plant { Plant, true_up }
+import ./process { Count, Forecast, Hours, Idea, Process, Record, Step, Usage }
+import ./samples { date, idea, idle, plant_with }
+import ./scale { Band, Scale }
+
+fn pressed(from: Str, to: Str, good_pieces: Count, machine_hours: Hours) -> Record {
+  steps = Map.of_pairs([(Text("press"), Usage { scrapped: 0, machine_hours })])
+  Record { from: date(from), to: date(to), good_pieces, steps }
+}
+
+fn first_half(pieces: Count = 181_000, hours: Hours = 1719.5) -> Record {
+  pressed("2025-01-01", "2025-06-30", pieces, hours)
+}
+
+fn second_half(pieces: Count, hours: Hours) -> Record {
+  pressed("2025-07-01", "2025-12-31", pieces, hours)
+}
+
+fn faster(adopted: Str = "2025-01-01", withdrawn: Str? = none, advance: Amount = 3600) -> Idea {
+  Idea {
+    ..idea("from {adopted}", "press", adopted, withdrawn, Forecast { time_cut_percent: 10 }),
+    forecast_pieces: 365_000,
+    advance,
+  }
+}
+
+// Returns each idea's saving in its year, its final award and its balance. At the baseline, a piece
+// takes 1.00 of machine time, and the scale pays a tenth.
+fn outcomes(output: [Record], ideas: [Idea] = [faster()]) -> List<(Money, Money, Money)> {
+  process = Process {
+    name: "cages",
+    steps: [Step { name: "press", machine_hour_price: 100 }],
+    baseline: pressed("2024-01-01", "2024-12-31", 100_000, 1000),
+    output: copy output,
+    ideas: copy ideas,
+  }
+
+  plant = Plant { ..plant_with(process), scale: Scale { bands: [Band { above: 0, percent: 10 }] } }
+  true_up(plant).processes[0].ideas.map(idea => {
+    settlement = idea.settlement else panic("the records cover its year")
+    (idea.award_year.saving, Money(settlement.final_award), settlement.balance)
+  })
+}
+
+test "at the forecast, an idea that beds in is due a balance" {
+  expect outcomes([first_half(), second_half(184_000, 1564)]) == [(36_650, 3665, 65)]
+}
+
+test "it keeps its advance if the months in which it did best were slow" {
+  expect outcomes([first_half(), second_half(46_000, 391)]) == [(15_950, 3600, 0)]
+}
+
+test "of too large an advance, it gives back just what it would at the forecast" {
+  expect outcomes([first_half(), second_half(46_000, 391)], [faster(advance: 4000)])
+    == [(15_950, 3665, -335)]
+}
+
+test "busy months make up for some of the missing pieces" {
+  expect outcomes([first_half(250_000, 2375), second_half(46_000, 391)]) == [(19_400, 2975, -625)]
+}
+
+test "an idea that fades keeps what the year's average gives it" {
+  expect outcomes([first_half(181_000, 1538.5), second_half(46_000, 437)], [faster(advance: 4000)])
+    == [(29_450, 4000, 0)]
+}
+
+test "no piece is missing from the days after a withdrawal" {
+  output = [
+    first_half(),
+    pressed("2025-07-01", "2025-09-30", 23_000, 195.5),
+    pressed("2025-10-01", "2025-12-31", 92_000, 920),
+  ]
+
+  expect outcomes(output, [faster(withdrawn: "2025-10-01")]) == [(12_500, 2285, -1315)]
+}
+
+test "an idle record's missing pieces count for the year's average" {
+  output = [
+    first_half(),
+    pressed("2025-07-01", "2025-09-30", 23_000, 195.5),
+    idle("2025-10-01", "2025-12-31"),
+  ]
+
+  expect outcomes(output) == [(12_500, 2848.73, -751.27)]
+}
+
+test "a later idea's missing pieces count for its own part of the saving" {
+  output = [
+    first_half(),
+    second_half(184_000, 1656),
+    pressed("2026-01-01", "2026-06-30", 45_250, 362),
+  ]
+
+  expect outcomes(output, [faster(), faster("2025-07-01")])
+    == [(18_250, 1825, -1775), (15_987.50, 3600, 0)]
+}
