@@ -3,6 +3,7 @@
 // Nothing here calls the library's arithmetic.
 import time { Date }
 import ./money { Money }
+import ./plain_award { Span, final_award, total }
 import ./plant { true_up }
 import ./process { Forecast, Idea, Millionths, Percent, Process, Record, Step, Usage }
 import ./samples { date, plant_with }
@@ -130,12 +131,6 @@ fn is_close(money: Money, quarterly: [F64]) -> Bool {
   (F64(money) - total(quarterly)).abs() <= 0.01 * F64(quarterly.size)
 }
 
-fn total(amounts: [F64]) -> F64 {
-  var sum = 0.0
-  for amount in amounts { sum += amount }
-  sum
-}
-
 test "each idea is credited with what it really saved" (world: World) {
   ideas = statement_of(world.process()).ideas
   expect ideas.size == world.ideas.count(idea => idea is not none)
@@ -169,4 +164,26 @@ test "an advance is reclaimed only if the idea wouldn't have earned it at the fo
       expect is_close(award, earnable)
     }
   }
+}
+
+test "each missing piece counts for what the idea really saved in its quarter" (world: World) {
+  for idea in statement_of(world.process()).ideas {
+    adopted = idea.name.to_int() else panic("an idea is named for its quarter")
+    truth = world.ideas[adopted] else panic("the idea is the world's")
+    savings = world.true_savings(adopted)
+    in_use = min(truth.withdrawn_after else 4, 4)
+    spans = List.filled_by(in_use, at => Span {
+      days: days_in(adopted + at, quarters: 1),
+      pieces: F64(world.quarters[adopted + at].millions) * 1e6,
+      saving: savings[adopted + at],
+    })
+
+    forecast = (20e6 * days_in(adopted, in_use) / days_in(adopted, quarters: 4)).ceil()
+    award = (idea.settlement else panic("the records cover its year")).final_award
+    expect (F64(award) - final_award(spans, forecast, advance: 100_000.0)).abs() <= 0.02
+  }
+}
+
+fn days_in(first: Int, quarters: Int) -> F64 {
+  F64(start_of(first + quarters).day_number() - start_of(first).day_number())
 }

@@ -1,9 +1,12 @@
 // What a team keeps of its advance when the plant made less than forecast in some of its months.
+import time { Date }
 import ./money { Amount, Money }
+import ./plain_award { Span, final_award }
 import ./plant { Plant, true_up }
-import ./process { Count, Forecast, Hours, Idea, Process, Record, Step, Usage }
-import ./samples { date, idea, idle, plant_with }
+import ./process { Count, Forecast, Hours, Idea, Millionths, Process, Record, Step, Usage }
+import ./samples { date, idea, idle, plant_with, record, rings }
 import ./scale { Band, Scale }
+import ./settlement { Settlement }
 
 fn pressed(from: Str, to: Str, good_pieces: Count, machine_hours: Hours) -> Record {
   steps = Map.of_pairs([(Text("press"), Usage { scrapped: 0, machine_hours })])
@@ -95,4 +98,87 @@ test "a later idea's missing pieces count for its own part of the saving" {
 
   expect outcomes(output, [faster(), faster("2025-07-01")])
     == [(18_250, 1825, -1775), (15_987.50, 3600, 0)]
+}
+
+// The rest draw years of the sample process, in which an idea at the grinding step does better and
+// worse from month to month, and may do harm. Its forecast is 400 pieces a day.
+type Small = Int where 0 <= it <= 3
+type Day = Int where 0 <= it <= 419
+type Adoption = Int where 0 <= it <= 55
+type Thousands = Int where 0 <= it <= 70
+
+// These are for each hundred pieces. A month is a record of 30 days.
+data Month { scrap_in_fives: Small, grinding_pace: Small }
+
+// Another idea, at the turning step, may be adopted on any day.
+data Year {
+  months: [Month; 14],
+  adopted: Adoption,
+  withdrawn_after: Day?,
+  advance: Thousands,
+  other_adopted: Day?,
+}
+
+// The plant's output in a month, in hundreds of pieces a day.
+type UpToForecast = Int where 1 <= it <= 4
+type AnyVolume = Int where 0 <= it <= 6
+
+fn day(number: Int) -> Date {
+  date("2025-01-01").plus_days(number) else panic("it's near 2025")
+}
+
+fn Year.settlement(self, volumes: [Int]) -> Settlement {
+  output = List.filled_by(
+    @months.size,
+    at => record(
+      "{day(30 * at)}",
+      "{day(30 * at + 29)}",
+      good: 3000 * volumes[at],
+      scrapped: 150 * volumes[at] * @months[at].scrap_in_fives,
+      grinding_pace: Millionths(@months[at].grinding_pace),
+    ),
+  )
+
+  var ideas: List<Idea> = [
+    Idea {
+      ..idea("dresser", "grinding", "{day(@adopted)}"),
+      withdrawn: @withdrawn_after.map(days => day(@adopted + days)),
+      forecast_pieces: 400 * 365,
+      advance: Money(1000 * @advance),
+    },
+  ]
+
+  if @other_adopted is some(other) { ideas.push(idea("insert", "turning", "{day(other)}")) }
+  statement = true_up(plant_with(rings(output, ideas))).processes[0]
+  statement.ideas.first_where(idea => idea.name == "dresser")?.settlement
+    else panic("the records cover its year")
+}
+
+test "whichever months were slow, no more is reclaimed than at the forecast" (
+  year: Year,
+  volumes: [UpToForecast; 14],
+) {
+  at_forecast = year.settlement([4; 14])
+  slow = year.settlement(volumes.map(volume => Int(volume)))
+  expect slow.balance >= min(at_forecast.balance, 0)
+  expect slow.balance <= 0 or slow.final_award == slow.earned
+}
+
+test "with idle, slow and busy months, the award is the plain rule's" (
+  year: Year,
+  volumes: [AnyVolume; 14],
+) {
+  days_in_use = min(year.withdrawn_after else 365, 365)
+  var spans = List<Span>()
+  for at, month in year.months {
+    days = min(30 * at + 30, year.adopted + days_in_use) - max(30 * at, year.adopted)
+    if days <= 0 { continue }
+    pieces = F64(100 * volumes[at] * days)
+    piece_cost = F64(2 + month.grinding_pace) * (1.0 + 0.05 * F64(month.scrap_in_fives))
+    spans.push(Span { days: F64(days), pieces, saving: pieces * (4.4 - piece_cost) })
+  }
+
+  expected = final_award(spans, F64(400 * days_in_use), F64(1000 * year.advance))
+  award = year.settlement(volumes.map(volume => Int(volume))).final_award
+  expect (F64(award) - expected).abs() <= 0.0051
 }

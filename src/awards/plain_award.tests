@@ -1,0 +1,30 @@
+// The rule for a final award, worked out plainly from what an idea is known to have saved. It calls
+// nothing in the library. Its scale pays a fifth, like that of the sample plant.
+
+// One record, on the days of the award year that the idea was in use.
+pub data Span { days: F64, pieces: F64, saving: F64 }
+
+pub fn final_award(spans: [Span], forecast: F64, advance: F64) -> F64 {
+  saving = total(spans.map(span => span.saving))
+  pieces = total(spans.map(span => span.pieces))
+  earned = max(saving, 0.0) / 5.0
+  if pieces >= forecast { return earned }
+  if pieces == 0.0 { return advance }
+
+  days = total(spans.map(span => span.days))
+  average = saving / pieces
+  shortfalls = spans.map(span => max(forecast * span.days / days - span.pieces, 0.0))
+  var with_missing = saving
+  for at, span in spans {
+    missing = (forecast - pieces) * shortfalls[at] / total(shortfalls)
+    with_missing += missing * if span.pieces == 0.0 { average } else { span.saving / span.pieces }
+  }
+
+  max(earned, min(advance, max(with_missing, average * forecast) / 5.0))
+}
+
+pub fn total(amounts: [F64]) -> F64 {
+  var sum = 0.0
+  for amount in amounts { sum += amount }
+  sum
+}
