@@ -1,24 +1,25 @@
 # Notes
 
 ## Open questions for the owner
-SPEC.md leaves these open. Each says what the program does today.
-
-1. **May an advance be reclaimed for other reasons?** Yes: if the idea was withdrawn, or saved too little on each piece, the part that it wouldn't have earned even at the forecast output is taken back. The pieces that weren't made are assumed to save what the others did on average.
-2. **What does an earlier idea keep when a later one changes the same step?** The cut that it was measured to make before then, as far as the figures still show it. So if the step slips back, the later idea loses its credit first, and then the earlier one. If a later idea changed other steps as well, those are judged together with the shared one. An idea that was never measured as the newest at its step keeps up to its forecast cut instead.
-3. **Does an idea answer for steps that it doesn't name?** No. It answers for both scrap and machine time at the steps that it names, and changes elsewhere are nobody's. If an idea may cause scrap further down the line, name that step too.
-4. **What if a step had already drifted from its baseline when its first idea was adopted?** The idea is measured against the baseline, so from its adoption on, the drift counts for it or against it.
-5. **What if an idea is adopted or withdrawn in the middle of an output record?** The record is shared out evenly over its days. To measure it exactly, split the record at that date.
-6. **Is any machine time fixed, whatever the volume?** All of it is taken to vary with the pieces. So record running hours, since fixed hours in a slow year would look like a slower machine.
+None.
 
 ## Rules that must always hold
 1. The savings credited to the ideas on one process add up exactly to its verified saving.
 2. An idea earns nothing before its adoption or after its withdrawal.
-3. An advance is never reclaimed merely because the plant produced less than forecast.
+3. An advance is never reclaimed merely because the plant produced less than forecast, whichever months were slow, within the limits that README.md gives.
 4. Nobody gains or loses a saving because volume or material prices moved.
 5. A later idea never takes the saving that an earlier one was measured to make.
 6. The members' portions add up exactly to their team's award, and each is fair to the cent.
+7. Low output never lifts an award above its advance.
 
 ## Other rules
+- An advance may be reclaimed if the idea was withdrawn, or saved too little on each piece. What's taken back is the part that it wouldn't have earned even with the missing pieces, which README.md says how to value.
+- What an idea saved on a piece in a record is found by measuring that record by itself, with earlier ideas keeping the same cuts as they do in those days' credits.
+- When a later idea changes the same step, an earlier one keeps the cut that it was measured to make before then, as far as the figures still show it. So if the step slips back, the later idea loses its credit first, and then the earlier one. If a later idea changed other steps as well, those are judged together with the shared one. An idea that was never measured as the newest at its step keeps up to its forecast cut instead.
+- An idea answers for both scrap and machine time at the steps that it names, and changes elsewhere are nobody's. If an idea may cause scrap further down the line, name that step too.
+- An idea is measured against the baseline. If a step had already drifted when its first idea was adopted, the drift counts for that idea or against it from then on.
+- If an idea is adopted or withdrawn in the middle of an output record, the record is shared out evenly over its days. To measure it exactly, split the record at that date.
+- All machine time is taken to vary with the pieces. So record running hours, since fixed hours in a slow year would look like a slower machine.
 - Ideas that were adopted on the same day take their turns in the order they're listed.
 - An idea's measured cut is the average, by pieces, over the records in which it was the newest idea at the step. A record in which an idea came or went at that step is left out of the average.
 - A credit can be negative. A loss lowers that idea's saving for the year, but never makes an award negative, and isn't set against the team's other ideas.
@@ -26,6 +27,7 @@ SPEC.md leaves these open. Each says what the program does today.
 - After its award year, an idea is still credited, so that its saving doesn't pass to a later one, but it earns no more award.
 - The award year of an idea adopted on 29 February ends on 27 February.
 - A withdrawn idea is settled at the end of its year, like any other. Its forecast output is scaled down to the days it was in use.
+- In counting the missing pieces, the forecast is rounded up to a whole piece, and the pieces made are rounded down.
 - If no good piece was finished while an idea was in use, its whole advance is kept. If it was withdrawn on the day of its adoption, all of it is reclaimed.
 - If no good piece was finished between two adoptions, withdrawals or anniversaries, the cost of those days is nobody's loss.
 - The scale and its cap apply to each idea by itself. A team's balance nets what's due on some ideas against what's reclaimed on others, and leaves out those that aren't settled.

@@ -11,7 +11,7 @@ pub data Rates {
 }
 
 // What a process did on some days. A record that's partly outside them counts by its share of days.
-pub type Period { days: Days, records: List<Record> }
+pub type Period { pub readonly days: Days, records: List<Record> }
 
 pub fn Period.new(records: [Record], days: Days) -> Period {
   Period { days, records: records.filter(record => record.days().shared_with(days) > 0) }
@@ -21,6 +21,14 @@ pub fn Period.new(records: [Record], days: Days) -> Period {
 pub fn Period.without_records_split_by(self, days: [Int]) -> Period {
   records = @records.filter(record => not days.any(day => record.days().is_split_by(day)))
   Period { days: @days, records }
+}
+
+// Returns a period for each record, on the days that it shares with this one.
+pub fn Period.by_record(self) -> List<Period> {
+  @records.map(record => {
+    Days { first, last } = record.days()
+    Period([record], Days { first: max(first, @days.first), last: min(last, @days.last) })
+  })
 }
 
 pub fn Period.good_pieces(self) -> Fraction { @total(record => Fraction(record.good_pieces)) }

@@ -2,12 +2,12 @@
 //
 // The recorded days are split into stretches in which the same ideas were in use. Each stretch is
 // measured as a whole, so that good and bad weeks cancel out before the ideas are separated.
-import ./costing { Period }
+import ./costing { Period, Rates }
 import ./days { Days }
 import ./evidence { Evidence }
 import ./fraction { Fraction }
 import ./money { Money }
-import ./overlap { Comparison, Turn }
+import ./overlap { Comparison, Effect, Turn }
 import ./process { Idea, Process, Step }
 
 // What an idea saved in one stretch. It's negative for a loss.
@@ -25,8 +25,16 @@ pub type Account {
     every credit in @credits { credit.days.last < withdrawn.day_number() }
   }
 
+// The accounts that were in use on some days, by position, and what was known of each one's effect.
+pub type Stretch { pub readonly days: Days, pub readonly in_use: List<Int>, effects: List<Effect> }
+
 // The accounts are in order of adoption. Ideas that were adopted on one day are in the order given.
-pub type Ledger { pub readonly accounts: List<Account>, pub readonly verified_saving: Money }
+pub type Ledger {
+  pub readonly accounts: List<Account>,
+  pub readonly verified_saving: Money,
+  pub readonly stretches: List<Stretch>,
+  baseline: List<Rates>,
+}
   claim @accounts.sum(account => account.saving) == @verified_saving
 
 // The process has to have passed its checks.
@@ -44,25 +52,47 @@ pub fn Ledger.new(process: Process) -> Ledger {
 
   var evidence = ideas.map(idea => Evidence(idea, steps, baseline))
   var accounts = ideas.map(idea => Account { idea }), verified_saving: Money = 0
-  for days in stretches(process) {
+  var stretches = List<Stretch>()
+  for days in stretch_days(process) {
+    in_use = positions_in_use(accounts, days)
+    effects = in_use.map(at => evidence[at].effect)
+    stretches.push(Stretch { days, in_use, effects })
+
     period = Period(process.output, days)
     actual = period.rates(steps) else continue  // Without a good piece, there's nothing to compare.
     good_pieces = period.good_pieces()
-    in_use = positions_in_use(accounts, days)
-    separation = Comparison { steps, baseline, actual, good_pieces }.separate(
-      in_use.map(at => evidence[at].effect)
-    )
+    separation = Comparison { steps, baseline, actual, good_pieces }.separate(effects)
 
     learn(edit evidence, in_use, separation.turns, period, steps, change_days)
     post(edit accounts, in_use, separation.turns, days, good_pieces)
     verified_saving = money.add(verified_saving, separation.verified_saving)
   }
 
-  Ledger { accounts, verified_saving }
+  Ledger { accounts, verified_saving, stretches, baseline }
+}
+
+// Measures a part of a stretch by itself. Returns what each account in use saved on a good piece
+// there, by its position, or none if the part has no good piece.
+pub fn Ledger.savings_per_piece(
+  self,
+  steps: [Step],
+  stretch: Stretch,
+  part: Period,
+) -> Map<Int, Fraction>? {
+  actual = try part.rates(steps)
+  good_pieces = part.good_pieces()
+  separation =
+    Comparison { steps, baseline: @baseline, actual, good_pieces }.separate(stretch.effects)
+  var savings = Map<Int, Fraction>()
+  for at, turn in separation.turns {
+    savings[stretch.in_use[at]] = turn.unrounded_saving.over(good_pieces)
+  }
+
+  savings
 }
 
 // An anniversary begins a stretch too, so that a credit is either in an award year or outside it.
-fn stretches(process: Process) -> List<Days> {
+fn stretch_days(process: Process) -> List<Days> {
   recorded = process.recorded_days() else return []
   recorded.split(process.ideas.flat_map(idea => idea.change_days() + [idea.award_year().last + 1]))
 }

@@ -154,7 +154,14 @@ test "an advance is reclaimed only if the idea wouldn't have earned it at the fo
 
     adopted = idea.name.to_int() else panic("an idea is named for its quarter")
     earned = actual.true_savings(adopted)[adopted..adopted + 4].map(saving => saving / 5.0)
-    earnable = at_forecast.true_savings(adopted)[adopted..adopted + 4].map(saving => saving / 5.0)
+    evenly = at_forecast.true_savings(adopted)[adopted..adopted + 4].map(saving => saving / 5.0)
+
+    // The forecast is due by days. Equal quarters are what the year's average gives.
+    by_days = List.filled_by(4, at => {
+      evenly[at] * 4.0 * days_in(adopted + at, quarters: 1) / days_in(adopted, quarters: 4)
+    })
+
+    earnable = if total(by_days) > total(evenly) { by_days } else { evenly }
     award = (idea.settlement else panic("the records cover its year")).final_award
     if millions >= 5 or total(earned) >= 100_000.0 {
       expect is_close(award, earned)

@@ -90,3 +90,12 @@ pub fn Idea.award_year(self) -> Days {
   anniversary = @adopted.plus_months(12) else panic("a checked idea has an anniversary")
   Days { first: @adopted.day_number(), last: anniversary.day_number() - 1 }
 }
+
+// Returns how many days of its award year the idea was in use.
+pub fn Idea.award_days_in_use(self) -> Int {
+  year = @award_year()
+  match @withdrawn {
+    some(withdrawn) => min(withdrawn.day_number() - year.first, year.count())
+    none => year.count()
+  }
+}

@@ -21,7 +21,14 @@ pub data Settlement is Json {
   balance: Money,  // the final award less the advance, so it's negative if some is reclaimed
 }
 
-pub fn settle(scale: Scale, advance: Amount, year: Performance) -> Settlement {
+// `with_missing_pieces` is the year's saving plus that of the pieces that are missing from its
+// forecast. It only has to be given where `may_keep_more`.
+pub fn settle(
+  scale: Scale,
+  advance: Amount,
+  year: Performance,
+  with_missing_pieces: Money? = none,
+) -> Settlement {
   claim if succeeds {
     result.earned.units == scale.award_in_cents(year.saving.units)
       and result.final_award == result.earned + result.protected
@@ -35,7 +42,7 @@ pub fn settle(scale: Scale, advance: Amount, year: Performance) -> Settlement {
 
   earned = scale.award(year.saving)
   final_award = if earned < advance and year.pieces < year.forecast_pieces {
-    max(earned, advance_kept(scale, advance, year))
+    max(earned, advance_kept(scale, advance, year, with_missing_pieces))
   } else {
     earned
   }
@@ -48,8 +55,19 @@ pub fn settle(scale: Scale, advance: Amount, year: Performance) -> Settlement {
   }
 }
 
-// Returns how much of the advance the idea would have earned, had the plant made its forecast.
-fn advance_kept(scale: Scale, advance: Amount, year: Performance) -> Amount {
+// Returns true if output was low, and the year's average alone doesn't keep the whole advance.
+pub fn may_keep_more(scale: Scale, advance: Amount, year: Performance) -> Bool {
+  year.pieces < year.forecast_pieces and settle(scale, advance, year).balance < 0
+}
+
+// Returns how much of the advance the idea would have earned, had the plant made its forecast. The
+// missing pieces count as their records' did, or at the year's average if that gives the team more.
+fn advance_kept(
+  scale: Scale,
+  advance: Amount,
+  year: Performance,
+  with_missing_pieces: Money?,
+) -> Amount {
   // With no output, nothing shows that the idea fell short.
   if year.pieces == 0 { return advance }
 
@@ -57,7 +75,8 @@ fn advance_kept(scale: Scale, advance: Amount, year: Performance) -> Amount {
   scaled_up = i128(year.precise_saving.units) * year.forecast_pieces
   cents = scaled_up.div_round(i128(year.pieces) * millionths_in_a_cent, :half_up)
     else panic("there are pieces")
-  min(advance, scale.award(Money.units(Int.of(cents) else fail TooLarge {})))
+  at_average = Money.units(Int.of(cents) else fail TooLarge {})
+  min(advance, scale.award(max(at_average, with_missing_pieces else at_average)))
 }
 
 // Takes two years in which the plant has the same forecast. In one it makes that, and in the other
@@ -67,6 +86,7 @@ pub fn low_output_alone_reclaims_nothing(
   advance: Amount,
   as_forecast: Performance,
   low: Performance,
+  with_missing_pieces: Money?,
 ) -> ProofOnly<Bool> {
   proved require low.pieces < as_forecast.pieces
   proved require as_forecast.pieces == as_forecast.forecast_pieces == low.forecast_pieces
@@ -76,7 +96,7 @@ pub fn low_output_alone_reclaims_nothing(
   claim if succeeds { result }
 
   balance_as_forecast = settle(scale, advance, as_forecast).balance
-  balance_if_low = settle(scale, advance, low).balance
+  balance_if_low = settle(scale, advance, low, with_missing_pieces).balance
   prove every more: Int {
     if as_forecast.saving.units <= more {
       scale.award_in_cents(as_forecast.saving.units) <= scale.award_in_cents(more)

@@ -100,6 +100,41 @@ test "a later idea's missing pieces count for its own part of the saving" {
     == [(18_250, 1825, -1775), (15_987.50, 3600, 0)]
 }
 
+test "a record is measured by itself, even if the slow months hide a later idea's saving" {
+  // The first idea keeps up to 0.05 a piece. The step saves 0.02, and then 0.20 on a few pieces, so
+  // the second is credited with nothing. Its 90,000 missing pieces count for 0.15 each.
+  output = [
+    first_half(),
+    second_half(184_000, 1803.2),
+    pressed("2026-01-01", "2026-03-31", 90_000, 882),
+    pressed("2026-04-01", "2026-06-30", 1000, 8),
+  ]
+
+  expect outcomes(output, [faster(), faster("2025-07-01")])[1] == (0, 1350, -2250)
+}
+
+test "the order of the records doesn't matter, and nor does splitting an even one" {
+  output = [
+    pressed("2025-10-01", "2025-12-31", 23_000, 195.5),
+    first_half(250_000, 2375),
+    pressed("2025-07-01", "2025-09-30", 23_000, 195.5),
+  ]
+
+  expect outcomes(output) == [(19_400, 2975, -625)]
+}
+
+test "with no piece missing, slow months change nothing" {
+  expect outcomes([first_half(319_000, 3030.5), second_half(46_000, 391)])
+    == [(22_850, 2285, -1315)]
+}
+
+test "a forecast that's short only by rounding has a record to be missing from" {
+  // It's in use for two days, whose forecast is 5.48 pieces, and 5.5 are made.
+  brief = Idea { ..faster(withdrawn: "2025-01-03"), forecast_pieces: 1000 }
+  output = [pressed("2025-01-01", "2025-01-04", 11, 0), idle("2025-01-05", "2025-12-31")]
+  expect outcomes(output, [brief]) == [(5.50, 0.66, -3599.34)]
+}
+
 // The rest draw years of the sample process, in which an idea at the grinding step does better and
 // worse from month to month, and may do harm. Its forecast is 400 pieces a day.
 type Small = Int where 0 <= it <= 3

@@ -3,12 +3,13 @@ import json { Json }
 import time { Date }
 import ./days { Days }
 import ./fraction { Fraction }
-import ./ledger { Account, Credit, Ledger }
+import ./ledger { Account, Ledger }
 import ./money { Money, TooLarge }
 import ./process { Idea, Millionths, Process }
 import ./reconciliation { Reconciliation, reconcile }
 import ./scale { Scale }
-import ./settlement { Performance, Settlement, settle }
+import ./settlement { Performance, Settlement, may_keep_more, settle }
+import ./shortfall { savings_with_missing_pieces }
 import ./team { Portion, Team }
 
 pub data Statement is Json { processes: List<ProcessStatement>, teams: List<TeamStatement> }
@@ -82,8 +83,13 @@ pub fn ProcessStatement.new(process: Process, scale: Scale) -> ProcessStatement 
 
   ledger = Ledger(process)
   recorded = process.recorded_days()
+  with_missing_pieces =
+    savings_with_missing_pieces(process, ledger, years_at_stake(ledger, scale, recorded))
   var ideas = List<IdeaStatement>()
-  for account in ledger.accounts { ideas.push(IdeaStatement(account, scale, recorded)) }
+  for at, account in ledger.accounts {
+    ideas.push(IdeaStatement(account, scale, recorded, with_missing_pieces.get(at)))
+  }
+
   ProcessStatement {
     name: process.name,
     verified_saving: ledger.verified_saving,
@@ -92,7 +98,31 @@ pub fn ProcessStatement.new(process: Process, scale: Scale) -> ProcessStatement 
   }
 }
 
-fn IdeaStatement.new(account: Account, scale: Scale, recorded: Days?) -> IdeaStatement {
+// Returns the award years whose missing pieces could change a settlement, by the account's
+// position. Valuing those pieces means measuring records one by one, which is too slow to do for
+// every idea.
+fn years_at_stake(ledger: Ledger, scale: Scale, recorded: Days?) -> Map<Int, Performance> {
+  var years = Map<Int, Performance>()
+  for at, account in ledger.accounts {
+    year = performance(account)
+    if is_due(account.idea, recorded) and may_keep_more(scale, account.idea.advance, year) {
+      years[at] = year
+    }
+  }
+
+  years
+}
+
+fn is_due(idea: Idea, recorded: Days?) -> Bool {
+  recorded is some(days) and days.last >= idea.award_year().last
+}
+
+fn IdeaStatement.new(
+  account: Account,
+  scale: Scale,
+  recorded: Days?,
+  with_missing_pieces: Money?,
+) -> IdeaStatement {
   claim if succeeds {
     result.is_sound() and result.verified_saving == account.saving
   }
@@ -100,9 +130,7 @@ fn IdeaStatement.new(account: Account, scale: Scale, recorded: Days?) -> IdeaSta
   claim if succeeds { result.is_about(account.idea) }
 
   idea = account.idea
-  year = idea.award_year()
-  award_year = performance(idea, account.credits.filter(credit => credit.days.last <= year.last))
-  is_due = recorded is some(days) and days.last >= year.last
+  award_year = performance(account)
   IdeaStatement {
     name: idea.name,
     team: idea.team,
@@ -114,33 +142,34 @@ fn IdeaStatement.new(account: Account, scale: Scale, recorded: Days?) -> IdeaSta
       saving: credit.saving,
     }),
     verified_saving: account.saving,
-    award_year_ends: year.last_date(),
+    award_year_ends: idea.award_year().last_date(),
     award_year,
     advance: idea.advance,
-    settlement: if is_due { settle(scale, idea.advance, award_year) } else { none },
+    settlement: if is_due(idea, recorded) {
+      settle(scale, idea.advance, award_year, with_missing_pieces)
+    } else {
+      none
+    },
   }
 }
 
 // Adds up the credits of an award year. What `settle` scales by is rounded in the team's favor.
-fn performance(idea: Idea, credits: [Credit]) -> Performance {
+fn performance(account: Account) -> Performance {
+  idea = account.idea
+  year = idea.award_year()
+  credits = account.credits.filter(credit => credit.days.last <= year.last)
   var pieces = Fraction(0), saving = Fraction(0)
   for credit in credits {
     pieces = pieces.plus(credit.good_pieces)
     saving = saving.plus(credit.unrounded_saving)
   }
 
-  // The plant isn't short of its forecast just because the idea was withdrawn early.
-  year = idea.award_year()
-  days_in_use = match idea.withdrawn {
-    some(withdrawn) => min(withdrawn.day_number() - year.first, year.count())
-    none => year.count()
-  }
-
   Performance {
     saving: money.total(credits.map(credit => credit.saving)),
     precise_saving: Millionths.units(saving.times(Fraction(1_000_000)).to_int(:ceiling)),
     pieces: pieces.to_int(:floor),
-    forecast_pieces: idea.forecast_pieces.mul_div(days_in_use, year.count(), :ceiling)
+    // The plant isn't short of its forecast just because the idea was withdrawn early.
+    forecast_pieces: idea.forecast_pieces.mul_div(idea.award_days_in_use(), year.count(), :ceiling)
       else fail TooLarge {},
   }
 }

@@ -1,0 +1,70 @@
+// Works out what ideas would have saved, had the plant made the pieces that are missing from their
+// forecasts. An idea may do better in some months than in others, so it matters which were slow.
+import ./costing { Period }
+import ./days { Days }
+import ./fraction { Fraction }
+import ./ledger { Ledger }
+import ./money { Money }
+import ./process { Idea, Process }
+import ./settlement { Performance }
+
+// How far the records of one idea's award year fell short of their shares of its forecast.
+type Shortfall {
+  idea: Idea,
+  year: Performance,
+  pieces: Fraction = Fraction(0),
+  saving: Fraction = Fraction(0),  // on those pieces, at what each record's own pieces saved
+}
+
+// Returns each of these years' real saving plus that of its missing pieces. Both Maps go by an
+// account's position in the ledger. Each year has to have some pieces, but fewer than its forecast,
+// and the records have to reach its end.
+pub fn savings_with_missing_pieces(
+  process: Process,
+  ledger: Ledger,
+  years: Map<Int, Performance>,
+) -> Map<Int, Money> {
+  var shortfalls = Map<Int, Shortfall>()
+  for at, year in years {
+    shortfalls[at] = Shortfall { idea: ledger.accounts[at].idea, year }
+  }
+
+  for stretch in ledger.stretches {
+    covered = stretch.in_use.filter(at => {
+      shortfalls.get(at) is some(shortfall)
+        and stretch.days.last <= shortfall.idea.award_year().last
+    })
+
+    if covered.is_empty() { continue }
+
+    for part in Period(process.output, stretch.days).by_record() {
+      short = covered.filter(at => part.good_pieces().is_below(shortfalls[at].share(part.days)))
+      if short.is_empty() { continue }
+
+      // This is the slow part, so it's done once for all the ideas.
+      savings = ledger.savings_per_piece(process.steps, stretch, part)
+      for at in short { shortfalls[at].add(part, savings?.get(at)) }
+    }
+  }
+
+  Map.of_pairs(shortfalls.map((at, shortfall) => (at, shortfall.saving_with_missing_pieces())))
+}
+
+// Returns how many of the forecast pieces were due on these days.
+fn Shortfall.share(self, days: Days) -> Fraction {
+  Fraction(@year.forecast_pieces).times(Fraction(days.count(), @idea.award_days_in_use()))
+}
+
+// Adds a record that made less than its share. It has no saving per piece if it has no good piece.
+fn Shortfall.add(edit self, part: Period, saving_per_piece: Fraction?) {
+  pieces = @share(part.days).minus(part.good_pieces())
+  average = Fraction.from_decimal(@year.precise_saving).over(Fraction(@year.pieces))
+  @pieces = @pieces.plus(pieces)
+  @saving = @saving.plus(pieces.times(saving_per_piece else average))
+}
+
+// Busy records make up for some of the shortfall, so there may be fewer pieces missing than that.
+fn Shortfall.saving_with_missing_pieces(self) -> Money {
+  missing = Fraction(@year.forecast_pieces - @year.pieces)
+  Fraction.from_decimal(@year.precise_saving).plus(missing.times(@saving.over(@pieces))).to_money()
+}
