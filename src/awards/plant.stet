@@ -22,6 +22,12 @@ pub fn true_up(plant: Plant) -> Statement fails Problem | TooLarge {
   }
 
   claim if succeeds {
+    every process in result.processes {
+      every idea in process.ideas { idea.is_not_overpaid(plant.scale) }
+    }
+  }
+
+  claim if succeeds {
     every team in result.teams { team.is_sound() }
   }
 

@@ -57,6 +57,8 @@ pub fn settle(
 
 // Returns true if output was low, and the year's average alone doesn't keep the whole advance.
 pub fn may_keep_more(scale: Scale, advance: Amount, year: Performance) -> Bool {
+  claim if succeeds and result { 0 < year.pieces < year.forecast_pieces }
+
   year.pieces < year.forecast_pieces and settle(scale, advance, year).balance < 0
 }
 
@@ -80,7 +82,8 @@ fn advance_kept(
 }
 
 // Takes two years in which the plant has the same forecast. In one it makes that, and in the other
-// it makes less, while the idea saves no less on each piece. No more is reclaimed in the second.
+// it makes less, while the idea saves no less, either on the average piece or once the missing
+// pieces are counted. No more is reclaimed in the second.
 pub fn low_output_alone_reclaims_nothing(
   scale: Scale,
   advance: Amount,
@@ -91,7 +94,8 @@ pub fn low_output_alone_reclaims_nothing(
   proved require low.pieces < as_forecast.pieces
   proved require as_forecast.pieces == as_forecast.forecast_pieces == low.forecast_pieces
   proved require as_forecast.saving.units * 10_000 * low.pieces
-    <= low.precise_saving.units * as_forecast.pieces
+      <= low.precise_saving.units * as_forecast.pieces
+    or (with_missing_pieces is some(saving) and as_forecast.saving <= saving)
 
   claim if succeeds { result }
 
@@ -108,4 +112,31 @@ pub fn low_output_alone_reclaims_nothing(
   }
 
   proof_only(balance_if_low >= min(balance_as_forecast, 0))
+}
+
+// No team loses because its missing pieces weren't valued, and none loses because they were.
+pub fn missing_pieces_only_help(
+  scale: Scale,
+  advance: Amount,
+  year: Performance,
+  with_missing_pieces: Money,
+) -> ProofOnly<Bool> {
+  claim if succeeds { result }
+
+  at_average = settle(scale, advance, year)
+  by_record = settle(scale, advance, year, with_missing_pieces)
+  is_at_stake = may_keep_more(scale, advance, year)
+  prove every less: Int {
+    if less <= with_missing_pieces.units {
+      scale.award_in_cents(less) <= scale.award_in_cents(with_missing_pieces.units)
+    }
+  } by {
+    if less <= with_missing_pieces.units {
+      saving_more_never_earns_less(scale, less, with_missing_pieces.units)
+    }
+  }
+
+  proof_only(
+    by_record.final_award >= at_average.final_award and (is_at_stake or by_record == at_average)
+  )
 }

@@ -60,7 +60,16 @@ spec fn IdeaStatement.is_sound(self) -> Bool {
   }
 }
 
-// It has as many ideas as the process, each with the name and the dates that it was given.
+// An award is above its advance only if the scale gives that much for the year's real saving.
+pub spec fn IdeaStatement.is_not_overpaid(self, scale: Scale) -> Bool {
+  if @settlement is some(settlement) and settlement.final_award > @advance {
+    settlement.final_award.units == scale.award_in_cents(@award_year.saving.units)
+  } else {
+    true
+  }
+}
+
+// It has as many ideas as the process, each with the name, dates and advance that it was given.
 pub spec fn ProcessStatement.is_about(self, process: Process) -> Bool {
   @ideas.size == process.ideas.size and every idea in @ideas {
     any given in process.ideas { idea.is_about(given) }
@@ -68,7 +77,10 @@ pub spec fn ProcessStatement.is_about(self, process: Process) -> Bool {
 }
 
 spec fn IdeaStatement.is_about(self, idea: Idea) -> Bool {
-  @name == idea.name and @adopted == idea.adopted and @withdrawn == idea.withdrawn
+  @name == idea.name
+    and @adopted == idea.adopted
+    and @withdrawn == idea.withdrawn
+    and @advance == idea.advance
 }
 
 pub spec fn TeamStatement.is_sound(self) -> Bool {
@@ -80,6 +92,9 @@ pub spec fn TeamStatement.is_sound(self) -> Bool {
 pub fn ProcessStatement.new(process: Process, scale: Scale) -> ProcessStatement {
   claim if succeeds { result.is_sound() }
   claim if succeeds { result.is_about(process) }
+  claim if succeeds {
+    every idea in result.ideas { idea.is_not_overpaid(scale) }
+  }
 
   ledger = Ledger(process)
   recorded = process.recorded_days()
@@ -127,7 +142,9 @@ fn IdeaStatement.new(
     result.is_sound() and result.verified_saving == account.saving
   }
 
-  claim if succeeds { result.is_about(account.idea) }
+  claim if succeeds {
+    result.is_about(account.idea) and result.is_not_overpaid(scale)
+  }
 
   idea = account.idea
   award_year = performance(account)
