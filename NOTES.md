@@ -1,7 +1,10 @@
 # Notes
 
 ## Open questions for the owner
-None.
+Each says what the program does today. Both arise only where ideas share a step.
+
+1. **Should the missing pieces also count in how ideas divide a step's saving?** They don't, since credits go by the real pieces. So slow months can still cost one of the ideas some of its advance, as README.md's limits say. Take an idea that saves 0.05 a piece in its first quarter and 0.15 in its second, before another joins it at that step. At the forecast it's due 60.08 on an advance of 3,600.00. If that second quarter makes a quarter of its share, it keeps a smaller cut from then on, and 493.74 is reclaimed.
+2. **Should a record be measured by itself, to value its missing pieces?** It is, with earlier ideas keeping the same cuts as in those days' credits. Good and bad records don't cancel out first, as they do in a credit. So short, uneven records favor the later idea, which may keep some of its advance although it's credited with nothing.
 
 ## Rules that must always hold
 1. The savings credited to the ideas on one process add up exactly to its verified saving.
@@ -14,7 +17,6 @@ None.
 
 ## Other rules
 - An advance may be reclaimed if the idea was withdrawn, or saved too little on each piece. What's taken back is the part that it wouldn't have earned even with the missing pieces, which README.md says how to value.
-- What an idea saved on a piece in a record is found by measuring that record by itself, with earlier ideas keeping the same cuts as they do in those days' credits.
 - When a later idea changes the same step, an earlier one keeps the cut that it was measured to make before then, as far as the figures still show it. So if the step slips back, the later idea loses its credit first, and then the earlier one. If a later idea changed other steps as well, those are judged together with the shared one. An idea that was never measured as the newest at its step keeps up to its forecast cut instead.
 - An idea answers for both scrap and machine time at the steps that it names, and changes elsewhere are nobody's. If an idea may cause scrap further down the line, name that step too.
 - An idea is measured against the baseline. If a step had already drifted when its first idea was adopted, the drift counts for that idea or against it from then on.

@@ -135,6 +135,28 @@ test "a forecast that's short only by rounding has a record to be missing from" 
   expect outcomes(output, [brief]) == [(5.50, 0.66, -3599.34)]
 }
 
+// These two show limits that README.md gives.
+test "slow months count for less in the cut that an idea keeps once a later one shares its step" {
+  ideas = [faster(), faster("2025-07-01")]
+  first_quarter = pressed("2025-01-01", "2025-03-31", 90_000, 855)
+  rest: List<Record> = [first_quarter, second_half(184_000, 1472), idle("2026-01-01", "2026-06-30")]
+  expect outcomes(rest + [pressed("2025-04-01", "2025-06-30", 91_000, 773.5)], ideas)[0]
+    == (36_600.83, 3660.08, 60.08)
+  expect outcomes(rest + [pressed("2025-04-01", "2025-06-30", 22_750, 193.375)], ideas)[0]
+    == (20_825.14, 3106.26, -493.74)
+}
+
+test "where ideas share a step, a slow good month makes up less for a bad one" {
+  // The first idea keeps up to 0.05 a piece. The step saves nothing, and then 0.10.
+  ideas = [faster(advance: 1825), faster("2025-07-01")]
+  third_quarter = pressed("2025-07-01", "2025-09-30", 92_000, 920)
+  rest: List<Record> = [first_half(), third_quarter, idle("2026-01-01", "2026-06-30")]
+  expect outcomes(rest + [pressed("2025-10-01", "2025-12-31", 92_000, 828)], ideas)[0]
+    == (18_250, 1825, 0)
+  expect outcomes(rest + [pressed("2025-10-01", "2025-12-31", 23_000, 207)], ideas)[0]
+    == (11_350, 1480, -345)
+}
+
 // The rest draw years of the sample process, in which an idea at the grinding step does better and
 // worse from month to month, and may do harm. Its forecast is 400 pieces a day.
 type Small = Int where 0 <= it <= 3
