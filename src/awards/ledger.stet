@@ -39,15 +39,14 @@ pub type Ledger {
 
 // The process has to have passed its checks.
 pub fn Ledger.new(process: Process) -> Ledger {
-  claim if succeeds { result.accounts.size == process.ideas.size }
   claim if succeeds {
-    every account in result.accounts { process.ideas.has(account.idea) }
+    identical(result.accounts.map(account => account.idea), process.ideas_by_adoption())
   }
 
   steps = process.steps
   baseline = Period([process.baseline], process.baseline.days()).rates(steps)
     else panic("a checked baseline has good pieces")
-  ideas = process.ideas.sorted_by(idea => idea.adopted)
+  ideas = process.ideas_by_adoption()
   change_days = steps.map(step => process.change_days(step))
 
   var evidence = ideas.map(idea => Evidence(idea, steps, baseline))

@@ -62,6 +62,17 @@ pub fn Record.stood_still(self) -> Bool { @good_pieces == 0 and @steps.is_empty(
 // Returns the output records, earliest first.
 pub fn Process.output_by_date(self) -> List<Record> { @output.sorted_by(record => record.from) }
 
+// Returns the ideas in the order in which they take their turns.
+pub fn Process.ideas_by_adoption(self) -> List<Idea> {
+  claim is_permutation(result, @ideas)
+  claim every at in 1..result.size { result[at - 1].adopted <= result[at].adopted }
+
+  // Those that were adopted on one day stay in the order given.
+  claim keeps_ties(result, @ideas, (a, b) => a.adopted < b.adopted)
+
+  @ideas.sorted_by(idea => idea.adopted)
+}
+
 // Returns the days from the first output record to the last, or none if there are no records.
 pub fn Process.recorded_days(self) -> Days? {
   first = try @output.map(record => record.days().first).min()

@@ -1,4 +1,6 @@
 // What the library gives back, and how each part is drawn up from a ledger.
+part promises
+
 import json { Json }
 import time { Date }
 import ./days { Days }
@@ -45,47 +47,6 @@ pub data TeamStatement {
   balance: Money,
   members: List<Portion>,
   open_ideas: List<Text>,
-}
-
-// The ideas' savings add up to the process's, and each is made of credits within the idea's dates.
-pub spec fn ProcessStatement.is_sound(self) -> Bool {
-  @ideas.sum(idea => idea.verified_saving) == @verified_saving
-    and every idea in @ideas { idea.is_sound() }
-}
-
-spec fn IdeaStatement.is_sound(self) -> Bool {
-  @credits.sum(line => line.saving) == @verified_saving and every line in @credits {
-    @adopted.day_number() <= line.from.day_number()
-      and if @withdrawn is some(withdrawn) { line.to.day_number() < withdrawn.day_number() }
-  }
-}
-
-// An award is above its advance only if the scale gives that much for the year's real saving.
-pub spec fn IdeaStatement.is_not_overpaid(self, scale: Scale) -> Bool {
-  if @settlement is some(settlement) and settlement.final_award > @advance {
-    settlement.final_award.units == scale.award_in_cents(@award_year.saving.units)
-  } else {
-    true
-  }
-}
-
-// It has as many ideas as the process, each with the name, dates and advance that it was given.
-pub spec fn ProcessStatement.is_about(self, process: Process) -> Bool {
-  @ideas.size == process.ideas.size and every idea in @ideas {
-    any given in process.ideas { idea.is_about(given) }
-  }
-}
-
-spec fn IdeaStatement.is_about(self, idea: Idea) -> Bool {
-  @name == idea.name
-    and @adopted == idea.adopted
-    and @withdrawn == idea.withdrawn
-    and @advance == idea.advance
-}
-
-pub spec fn TeamStatement.is_sound(self) -> Bool {
-  @members.sum(portion => portion.final_award) == @final_award
-    and @members.sum(portion => portion.balance) == @balance
 }
 
 // The process has to have passed its checks.

@@ -1,0 +1,45 @@
+// What `true_up` promises of a statement, in terms of the plant that it was given.
+part of statement
+
+// The ideas' savings add up to the process's, and each is made of credits within the idea's dates.
+pub spec fn ProcessStatement.is_sound(self) -> Bool {
+  @ideas.sum(idea => idea.verified_saving) == @verified_saving
+    and every idea in @ideas { idea.is_sound() }
+}
+
+spec fn IdeaStatement.is_sound(self) -> Bool {
+  @credits.sum(line => line.saving) == @verified_saving and every line in @credits {
+    @adopted.day_number() <= line.from.day_number()
+      and if @withdrawn is some(withdrawn) { line.to.day_number() < withdrawn.day_number() }
+  }
+}
+
+// An award is above its advance only if the scale gives that much for the year's real saving.
+pub spec fn IdeaStatement.is_not_overpaid(self, scale: Scale) -> Bool {
+  if @settlement is some(settlement) and settlement.final_award > @advance {
+    settlement.final_award.units == scale.award_in_cents(@award_year.saving.units)
+  } else {
+    true
+  }
+}
+
+// It shows each of the process's ideas once, in order of adoption, just as it was given.
+pub spec fn ProcessStatement.is_about(self, process: Process) -> Bool {
+  given = process.ideas_by_adoption()
+  @name == process.name
+    and @ideas.size == given.size
+    and every at, idea in @ideas { idea.is_about(given[at]) }
+}
+
+spec fn IdeaStatement.is_about(self, idea: Idea) -> Bool {
+  @name == idea.name
+    and @team == idea.team
+    and @adopted == idea.adopted
+    and @withdrawn == idea.withdrawn
+    and @advance == idea.advance
+}
+
+pub spec fn TeamStatement.is_sound(self) -> Bool {
+  @members.sum(portion => portion.final_award) == @final_award
+    and @members.sum(portion => portion.balance) == @balance
+}
