@@ -16,6 +16,13 @@ pub fn Days.is_split_by(self, day: Int) -> Bool { @first < day <= @last }
 
 // Splits the run so that each of these days, if it's inside, begins a new one.
 pub fn Days.split(self, starts: [Int]) -> List<Days> {
+  // Each day is in just one of the runs, and none of them goes on past a start.
+  claim result.size > 0 and result[0].first == @first and result[result.size - 1].last == @last
+  claim every at in 1..result.size { result[at].first == result[at - 1].last + 1 }
+  claim every run in result {
+    every start in starts { not run.is_split_by(start) }
+  }
+
   var runs = List<Days>(), rest = self
   for start in starts.sorted() {
     if not rest.is_split_by(start) { continue }

@@ -24,6 +24,18 @@ pub type Account {
   claim if @idea.withdrawn is some(withdrawn) {
     every credit in @credits { credit.days.last < withdrawn.day_number() }
   }
+  // No day is credited twice, and each credit is either in the award year or after it.
+  claim every at in 1..@credits.size { @credits[at - 1].days.last < @credits[at].days.first }
+  claim every credit in @credits { not spans_anniversary(credit.days, @idea) }
+
+spec fn spans_anniversary(days: Days, idea: Idea) -> Bool {
+  days.first < idea.anniversary() <= days.last
+}
+
+// Returns true if all of the account's credits are for days before this one.
+spec fn Account.ends_before(self, day: Int) -> Bool {
+  every credit in @credits { credit.days.last < day }
+}
 
 // The accounts that were in use on some days, by position, and what was known of each one's effect.
 pub type Stretch { pub readonly days: Days, pub readonly in_use: List<Int>, effects: List<Effect> }
@@ -52,7 +64,12 @@ pub fn Ledger.new(process: Process) -> Ledger {
   var evidence = ideas.map(idea => Evidence(idea, steps, baseline))
   var accounts = ideas.map(idea => Account { idea }), verified_saving: Money = 0
   var stretches = List<Stretch>()
-  for days in stretch_days(process) {
+  runs = stretch_days(process)
+  for done, days in runs {
+    invariant every account in accounts {
+      if done < runs.size { account.ends_before(runs[done].first) }
+    }
+
     in_use = positions_in_use(accounts, days)
     effects = in_use.map(at => evidence[at].effect)
     stretches.push(Stretch { days, in_use, effects })
@@ -92,14 +109,23 @@ pub fn Ledger.savings_per_piece(
 
 // An anniversary begins a stretch too, so that a credit is either in an award year or outside it.
 fn stretch_days(process: Process) -> List<Days> {
+  claim every at in 1..result.size { result[at].first == result[at - 1].last + 1 }
+  claim every days in result {
+    every idea in process.ideas { not spans_anniversary(days, idea) }
+  }
+
   recorded = process.recorded_days() else return []
-  recorded.split(process.ideas.flat_map(idea => idea.change_days() + [idea.award_year().last + 1]))
+  starts = process.ideas.flat_map(idea => idea.change_days() + [idea.award_year().last + 1])
+  prove every idea in process.ideas { starts.has(idea.anniversary()) }
+  recorded.split(starts)
 }
 
 fn positions_in_use(accounts: [Account], days: Days) -> List<Int> {
   claim every at in result {
     0 <= at < accounts.size and accounts[at].idea.is_in_use(days)
   }
+
+  claim every at in 1..result.size { result[at - 1] < result[at] }
 
   var positions = List<Int>()
   for at, account in accounts {
@@ -139,19 +165,37 @@ fn post(
     0 <= at < accounts.size and accounts[at].idea.is_in_use(days)
   }
 
+  proved require every at in 1..in_use.size { in_use[at - 1] < in_use[at] }
+  proved require every account in accounts {
+    account.ends_before(days.first) and not spans_anniversary(days, account.idea)
+  }
+
+  claim accounts.size == (old accounts).size
+  claim every at, account in accounts {
+    identical(account.idea, (old accounts)[at].idea) and account.ends_before(days.last + 1)
+  }
+
   claim if succeeds {
     accounts.sum(account => account.saving)
       == (old accounts).sum(account => account.saving) + turns.sum(turn => turn.saving)
   }
 
   for at, turn in turns {
+    invariant accounts.size == (old accounts).size
+    invariant every position, account in accounts {
+      identical(account.idea, (old accounts)[position].idea)
+        and account.ends_before(days.last + 1)
+        and if at < in_use.size and in_use[at] <= position { account.ends_before(days.first) }
+    }
+
     Turn { saving, unrounded_saving, .. } = turn
     accounts[in_use[at]].add(Credit { days, good_pieces, saving, unrounded_saving })
   }
 }
 
 fn Account.add(edit self, take credit: Credit) {
-  proved require @idea.is_in_use(credit.days)
+  proved require @idea.is_in_use(credit.days) and not spans_anniversary(credit.days, @idea)
+  proved require @ends_before(credit.days.first)
 
   @saving = money.add(@saving, credit.saving)
   @credits.push(credit)

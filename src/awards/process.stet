@@ -98,8 +98,16 @@ pub fn Idea.change_days(self) -> List<Int> {
 
 // Returns the days from adoption to the eve of its first anniversary.
 pub fn Idea.award_year(self) -> Days {
+  claim result.first == @adopted.day_number() and result.last == @anniversary() - 1
+
   anniversary = @adopted.plus_months(12) else panic("a checked idea has an anniversary")
   Days { first: @adopted.day_number(), last: anniversary.day_number() - 1 }
+}
+
+// The number of the day a year after adoption. An idea that has no such day is refused.
+pub spec fn Idea.anniversary(self) -> Int {
+  date = @adopted.plus_months(12) else return Int.max_value()
+  date.day_number()
 }
 
 // Returns how many days of its award year the idea was in use.

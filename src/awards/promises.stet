@@ -8,10 +8,33 @@ pub spec fn ProcessStatement.is_sound(self) -> Bool {
 }
 
 spec fn IdeaStatement.is_sound(self) -> Bool {
-  @credits.sum(line => line.saving) == @verified_saving and every line in @credits {
-    @adopted.day_number() <= line.from.day_number()
+  @credits.sum(line => line.saving) == @verified_saving
+    and @is_credited_only_in_use()
+    and @has_no_day_credited_twice()
+    and @counts_just_its_award_year()
+}
+
+spec fn IdeaStatement.is_credited_only_in_use(self) -> Bool {
+  every line in @credits {
+    @adopted.day_number() <= line.from.day_number() <= line.to.day_number()
       and if @withdrawn is some(withdrawn) { line.to.day_number() < withdrawn.day_number() }
   }
+}
+
+spec fn IdeaStatement.has_no_day_credited_twice(self) -> Bool {
+  every at in 1..@credits.size {
+    @credits[at - 1].to.day_number() < @credits[at].from.day_number()
+  }
+}
+
+// The year's saving is that of the credits inside it, and no credit is only partly inside.
+spec fn IdeaStatement.counts_just_its_award_year(self) -> Bool {
+  last_day = @award_year_ends.day_number()
+  @award_year.saving
+      == @credits.sum(line => if line.to.day_number() <= last_day { line.saving } else { 0 })
+    and every line in @credits {
+      line.to.day_number() <= last_day or last_day < line.from.day_number()
+    }
 }
 
 // An award is above its advance only if the scale gives that much for the year's real saving.
@@ -37,6 +60,7 @@ spec fn IdeaStatement.is_about(self, idea: Idea) -> Bool {
     and @adopted == idea.adopted
     and @withdrawn == idea.withdrawn
     and @advance == idea.advance
+    and @award_year_ends.day_number() == idea.anniversary() - 1
 }
 
 pub spec fn TeamStatement.is_sound(self) -> Bool {

@@ -133,6 +133,13 @@ fn IdeaStatement.new(
 
 // Adds up the credits of an award year. What `settle` scales by is rounded in the team's favor.
 fn performance(account: Account) -> Performance {
+  spec last_day = account.idea.anniversary() - 1
+
+  claim if succeeds {
+    result.saving
+      == account.credits.sum(credit => if credit.days.last <= last_day { credit.saving } else { 0 })
+  }
+
   idea = account.idea
   year = idea.award_year()
   credits = account.credits.filter(credit => credit.days.last <= year.last)
