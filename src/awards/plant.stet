@@ -1,10 +1,11 @@
 // The library's entry point: describe a Plant, and pass it to `true_up`.
 import json { Json }
 import ./checks { Problem, check_plant }
+import ./ledger { Ledger }
 import ./money { TooLarge }
 import ./process { Process }
 import ./scale { Scale }
-import ./statement { ProcessStatement, Statement, TeamStatement }
+import ./statement { ProcessStatement, Statement, TeamStatement, value_missing_pieces }
 import ./team { Team }
 
 pub data Plant is Json { scale: Scale, teams: List<Team>, processes: List<Process> }
@@ -24,6 +25,19 @@ pub fn true_up(plant: Plant) -> Statement fails Problem | TooLarge {
   claim if succeeds {
     every process in result.processes {
       every idea in process.ideas { idea.is_not_overpaid(plant.scale) }
+    }
+  }
+
+  claim if succeeds {
+    every at, process in plant.processes {
+      every idea in result.processes[at].ideas { idea.is_settled_when_due(process) }
+    }
+  }
+
+  claim if succeeds {
+    every at, process in plant.processes {
+      with_missing_pieces = value_missing_pieces(process, Ledger(process), plant.scale)
+      result.processes[at].follows_the_rule(plant.scale, with_missing_pieces)
     }
   }
 

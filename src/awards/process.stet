@@ -75,6 +75,12 @@ pub fn Process.ideas_by_adoption(self) -> List<Idea> {
 
 // Returns the days from the first output record to the last, or none if there are no records.
 pub fn Process.recorded_days(self) -> Days? {
+  claim (result is none) == @output.is_empty()
+  claim if result is some(days) {
+    (every record in @output { record.to.day_number() <= days.last })
+      and any record in @output { record.to.day_number() == days.last }
+  }
+
   first = try @output.map(record => record.days().first).min()
   last = try @output.map(record => record.days().last).max()
   Days { first, last }

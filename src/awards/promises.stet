@@ -37,6 +37,27 @@ spec fn IdeaStatement.counts_just_its_award_year(self) -> Bool {
     }
 }
 
+// An idea is settled if a record reaches the end of its award year, and not otherwise.
+pub spec fn IdeaStatement.is_settled_when_due(self, process: Process) -> Bool {
+  (@settlement is not none)
+    == any record in process.output { @award_year_ends.day_number() <= record.to.day_number() }
+}
+
+// Each settlement is what the rule gives, for these values of the ideas' savings with their missing
+// pieces. No value is left out where it could matter.
+pub spec fn ProcessStatement.follows_the_rule(
+  self,
+  scale: Scale,
+  with_missing_pieces: Map<Int, Money>,
+) -> Bool {
+  every at, idea in @ideas {
+    if idea.settlement is some(settlement) {
+      settlement.follows_the_rule(scale, idea.advance, idea.award_year, with_missing_pieces.get(at))
+        and if idea.award_year.is_at_stake(scale, idea.advance) { with_missing_pieces.has(at) }
+    }
+  }
+}
+
 // An award is above its advance only if the scale gives that much for the year's real saving.
 pub spec fn IdeaStatement.is_not_overpaid(self, scale: Scale) -> Bool {
   if @settlement is some(settlement) and settlement.final_award > @advance {

@@ -21,6 +21,45 @@ pub data Settlement is Json {
   balance: Money,  // the final award less the advance, so it's negative if some is reclaimed
 }
 
+// The rule for a final award, as README.md gives it. Its amounts are in cents.
+pub spec fn Settlement.follows_the_rule(
+  self,
+  scale: Scale,
+  advance: Amount,
+  year: Performance,
+  with_missing_pieces: Money?,
+) -> Bool {
+  earned = scale.award_in_cents(year.saving.units)
+  earnable = if year.pieces >= year.forecast_pieces {
+    earned
+  } else if year.pieces == 0 {
+    advance.units
+  } else if with_missing_pieces is some(saving) {
+    scale.award_in_cents(max(year.cents_at_average(), saving.units))
+  } else {
+    scale.award_in_cents(year.cents_at_average())
+  }
+
+  @earned.units == earned
+    and @final_award.units == max(earned, min(advance.units, earnable))
+    and @protected == @final_award - @earned
+    and @balance == @final_award - advance
+}
+
+// Output was low, and how the missing pieces are valued could change the award.
+pub spec fn Performance.is_at_stake(self, scale: Scale, advance: Amount) -> Bool {
+  0 < @pieces < @forecast_pieces
+    and scale.award_in_cents(@saving.units) < advance.units
+    and scale.award_in_cents(@cents_at_average()) < advance.units
+}
+
+// What the forecast pieces would have saved at the year's average, to the nearest cent. A loss
+// earns nothing, so it counts as 0.
+spec fn Performance.cents_at_average(self) -> Int {
+  if @pieces == 0 { return 0 }
+  (max(@precise_saving.units, 0) * @forecast_pieces + 5_000 * @pieces) / (10_000 * @pieces)
+}
+
 // `with_missing_pieces` is the year's saving plus that of the pieces that are missing from its
 // forecast. It only has to be given where `may_keep_more`.
 pub fn settle(
@@ -29,6 +68,10 @@ pub fn settle(
   year: Performance,
   with_missing_pieces: Money? = none,
 ) -> Settlement {
+  claim if succeeds {
+    result.follows_the_rule(scale, advance, year, with_missing_pieces)
+  }
+
   claim if succeeds {
     result.earned.units == scale.award_in_cents(year.saving.units)
       and result.final_award == result.earned + result.protected
@@ -58,6 +101,7 @@ pub fn settle(
 // Returns true if output was low, and the year's average alone doesn't keep the whole advance.
 pub fn may_keep_more(scale: Scale, advance: Amount, year: Performance) -> Bool {
   claim if succeeds and result { 0 < year.pieces < year.forecast_pieces }
+  claim if succeeds { result == year.is_at_stake(scale, advance) }
 
   year.pieces < year.forecast_pieces and settle(scale, advance, year).balance < 0
 }
@@ -70,6 +114,13 @@ fn advance_kept(
   year: Performance,
   with_missing_pieces: Money?,
 ) -> Amount {
+  claim if succeeds and year.pieces > 0 {
+    result.units == min(
+      advance.units,
+      scale.award_in_cents(max(year.cents_at_average(), with_missing_pieces?.units else 0)),
+    )
+  }
+
   // With no output, nothing shows that the idea fell short.
   if year.pieces == 0 { return advance }
 

@@ -24,12 +24,18 @@ pub fn savings_with_missing_pieces(
   ledger: Ledger,
   years: Map<Int, Performance>,
 ) -> Map<Int, Money> {
+  claim if succeeds {
+    every at, _ in years { result.has(at) }
+  }
+
   var shortfalls = Map<Int, Shortfall>()
   for at, year in years {
     shortfalls[at] = Shortfall { idea: ledger.accounts[at].idea, year }
   }
 
   for stretch in ledger.stretches {
+    invariant every at, _ in years { shortfalls.has(at) }
+
     covered = stretch.in_use.filter(at => {
       shortfalls.get(at) is some(shortfall)
         and stretch.days.last <= shortfall.idea.award_year().last
@@ -38,16 +44,20 @@ pub fn savings_with_missing_pieces(
     if covered.is_empty() { continue }
 
     for part in Period(process.output, stretch.days).by_record() {
+      invariant every at, _ in years { shortfalls.has(at) }
+
       short = covered.filter(at => part.good_pieces().is_below(shortfalls[at].share(part.days)))
       if short.is_empty() { continue }
 
       // This is the slow part, so it's done once for all the ideas.
-      savings = ledger.savings_per_piece(process.steps, stretch, part)
-      for at in short { shortfalls[at].add(part, savings?.get(at)) }
+      per_piece = ledger.savings_per_piece(process.steps, stretch, part)
+      for at in short { shortfalls[at].add(part, per_piece?.get(at)) }
     }
   }
 
-  Map.of_pairs(shortfalls.map((at, shortfall) => (at, shortfall.saving_with_missing_pieces())))
+  var savings = Map<Int, Money>()
+  for at, _ in years { savings[at] = shortfalls[at].saving_with_missing_pieces() }
+  savings
 }
 
 // Returns how many of the forecast pieces were due on these days.

@@ -54,13 +54,20 @@ pub fn ProcessStatement.new(process: Process, scale: Scale) -> ProcessStatement 
   claim if succeeds { result.is_sound() }
   claim if succeeds { result.is_about(process) }
   claim if succeeds {
+    every idea in result.ideas { idea.is_settled_when_due(process) }
+  }
+
+  claim if succeeds {
+    result.follows_the_rule(scale, value_missing_pieces(process, Ledger(process), scale))
+  }
+
+  claim if succeeds {
     every idea in result.ideas { idea.is_not_overpaid(scale) }
   }
 
   ledger = Ledger(process)
   recorded = process.recorded_days()
-  with_missing_pieces =
-    savings_with_missing_pieces(process, ledger, years_at_stake(ledger, scale, recorded))
+  with_missing_pieces = value_missing_pieces(process, ledger, scale)
   var ideas = List<IdeaStatement>()
   for at, account in ledger.accounts {
     ideas.push(IdeaStatement(account, scale, recorded, with_missing_pieces.get(at)))
@@ -74,19 +81,34 @@ pub fn ProcessStatement.new(process: Process, scale: Scale) -> ProcessStatement 
   }
 }
 
-// Returns the award years whose missing pieces could change a settlement, by the account's
-// position. Valuing those pieces means measuring records one by one, which is too slow to do for
-// every idea.
-fn years_at_stake(ledger: Ledger, scale: Scale, recorded: Days?) -> Map<Int, Performance> {
+// Returns the savings of award years with their missing pieces, by the account's position. That
+// means measuring records one by one, which is slow, so it's only done where it could change a
+// settlement.
+pub fn value_missing_pieces(process: Process, ledger: Ledger, scale: Scale) -> Map<Int, Money> {
+  claim if succeeds {
+    every at, account in ledger.accounts {
+      if is_due(account.idea, process.recorded_days()) and performance(account) returns year {
+        if year.is_at_stake(scale, account.idea.advance) { result.has(at) }
+      }
+    }
+  }
+
+  recorded = process.recorded_days()
   var years = Map<Int, Performance>()
   for at, account in ledger.accounts {
+    invariant every earlier, other in ledger.accounts[..at] {
+      if is_due(other.idea, recorded) and performance(other) returns its_year {
+        if its_year.is_at_stake(scale, other.idea.advance) { years.has(earlier) }
+      }
+    }
+
     year = performance(account)
     if is_due(account.idea, recorded) and may_keep_more(scale, account.idea.advance, year) {
       years[at] = year
     }
   }
 
-  years
+  savings_with_missing_pieces(process, ledger, years)
 }
 
 fn is_due(idea: Idea, recorded: Days?) -> Bool {
@@ -105,6 +127,15 @@ fn IdeaStatement.new(
 
   claim if succeeds {
     result.is_about(account.idea) and result.is_not_overpaid(scale)
+  }
+
+  claim if succeeds { result.award_year == performance(account) }
+  claim if succeeds {
+    (result.settlement is not none) == is_due(account.idea, recorded)
+  }
+
+  claim if succeeds and result.settlement is some(settlement) {
+    settlement.follows_the_rule(scale, result.advance, result.award_year, with_missing_pieces)
   }
 
   idea = account.idea
