@@ -24,7 +24,9 @@ pub fn true_up(plant: Plant) -> Statement fails Problem | TooLarge {
 
   claim if succeeds {
     every process in result.processes {
-      every idea in process.ideas { idea.is_not_overpaid(plant.scale) }
+      every idea in process.ideas {
+        idea.is_not_overpaid(plant.scale) and idea.loses_nothing_to_low_output(plant.scale)
+      }
     }
   }
 
@@ -49,4 +51,33 @@ pub fn true_up(plant: Plant) -> Statement fails Problem | TooLarge {
   processes = plant.processes.map(process => ProcessStatement(process, plant.scale))
   teams = plant.teams.map(team => TeamStatement(team, processes))
   Statement { processes, teams }
+}
+
+// Takes an idea from the statements of two plants, with the same scale, advance and forecast. One
+// plant made the forecast, and the other made less, while the idea saved no less on its average
+// piece. No more is reclaimed in the second.
+pub fn a_slow_plant_reclaims_no_more(
+  busy: Plant,
+  slow: Plant,
+  process_at: Int,
+  idea_at: Int,
+) -> ProofOnly<Bool> {
+  proved require busy.scale == slow.scale
+
+  claim if succeeds { result }
+
+  as_forecast = true_up(busy).processes[process_at].ideas[idea_at]
+  low = true_up(slow).processes[process_at].ideas[idea_at]
+  proof_only(
+    if as_forecast.settlement is some(due)
+        and low.settlement is some(settled)
+        and as_forecast.advance == low.advance
+        and as_forecast.award_year.pieces == as_forecast.award_year.forecast_pieces
+        and low.award_year.pieces < low.award_year.forecast_pieces == as_forecast.award_year.pieces
+        and low.award_year.is_no_worse_per_piece(as_forecast.award_year.saving) {
+      settled.balance >= min(due.balance, 0)
+    } else {
+      true
+    }
+  )
 }

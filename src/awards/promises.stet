@@ -58,6 +58,12 @@ pub spec fn ProcessStatement.follows_the_rule(
   }
 }
 
+pub spec fn IdeaStatement.loses_nothing_to_low_output(self, scale: Scale) -> Bool {
+  if @settlement is some(settlement) {
+    settlement.protects_low_output(scale, @advance, @award_year)
+  }
+}
+
 // An award is above its advance only if the scale gives that much for the year's real saving.
 pub spec fn IdeaStatement.is_not_overpaid(self, scale: Scale) -> Bool {
   if @settlement is some(settlement) and settlement.final_award > @advance {
@@ -82,6 +88,16 @@ spec fn IdeaStatement.is_about(self, idea: Idea) -> Bool {
     and @withdrawn == idea.withdrawn
     and @advance == idea.advance
     and @award_year_ends.day_number() == idea.anniversary() - 1
+    and is_forecast_for(@award_year.forecast_pieces, idea)
+}
+
+// The year's forecast is the idea's own, scaled down to the days it was in use, and rounded up.
+spec fn is_forecast_for(pieces: Count, idea: Idea) -> Bool {
+  opaque
+  end = min(idea.withdrawn?.day_number() else idea.anniversary(), idea.anniversary())
+  days_in_use = end - idea.adopted.day_number()
+  days_in_year = idea.anniversary() - idea.adopted.day_number()
+  (pieces - 1) * days_in_year < idea.forecast_pieces * days_in_use <= pieces * days_in_year
 }
 
 pub spec fn TeamStatement.is_sound(self) -> Bool {

@@ -46,6 +46,28 @@ pub spec fn Settlement.follows_the_rule(
     and @balance == @final_award - advance
 }
 
+// At low output, no more is reclaimed than if the forecast pieces had been made, and each had saved
+// what the year's average piece did, or less. With no pieces at all, nothing is reclaimed.
+pub spec fn Settlement.protects_low_output(
+  self,
+  scale: Scale,
+  advance: Amount,
+  year: Performance,
+) -> Bool {
+  opaque
+  year.pieces >= year.forecast_pieces
+    or ((year.pieces > 0 or @balance >= 0) and every at_forecast: Money {
+      if year.is_no_worse_per_piece(at_forecast) {
+        @balance.units >= min(scale.award_in_cents(at_forecast.units) - advance.units, 0)
+      }
+    })
+}
+
+// Its average piece saved no less than each of the forecast's would, if they saved this in all.
+pub spec fn Performance.is_no_worse_per_piece(self, at_forecast: Money) -> Bool {
+  at_forecast.units * 10_000 * @pieces <= @precise_saving.units * @forecast_pieces
+}
+
 // Output was low, and how the missing pieces are valued could change the award.
 pub spec fn Performance.is_at_stake(self, scale: Scale, advance: Amount) -> Bool {
   0 < @pieces < @forecast_pieces
@@ -70,6 +92,12 @@ pub fn settle(
 ) -> Settlement {
   claim if succeeds {
     result.follows_the_rule(scale, advance, year, with_missing_pieces)
+  }
+
+  claim if succeeds { result.protects_low_output(scale, advance, year) } by {
+    if succeeds {
+      rule_protects_low_output(result, scale, advance, year, with_missing_pieces)
+    }
   }
 
   claim if succeeds {
@@ -130,6 +158,27 @@ fn advance_kept(
     else panic("there are pieces")
   at_average = Money.units(Int.of(cents) else fail TooLarge {})
   min(advance, scale.award(max(at_average, with_missing_pieces else at_average)))
+}
+
+proof fn rule_protects_low_output(
+  settlement: Settlement,
+  scale: Scale,
+  advance: Amount,
+  year: Performance,
+  with_missing_pieces: Money?,
+) {
+  require settlement.follows_the_rule(scale, advance, year, with_missing_pieces)
+
+  claim settlement.protects_low_output(scale, advance, year)
+
+  counted = max(year.cents_at_average(), with_missing_pieces?.units else 0)
+  prove every at_forecast: Money {
+    if year.pieces > 0 and year.is_no_worse_per_piece(at_forecast) {
+      scale.award_in_cents(at_forecast.units) <= scale.award_in_cents(counted)
+    }
+  } by {
+    saving_more_never_earns_less(scale, at_forecast.units, counted)
+  }
 }
 
 // Takes two years in which the plant has the same forecast. In one it makes that, and in the other

@@ -7,7 +7,7 @@ import ./days { Days }
 import ./fraction { Fraction }
 import ./ledger { Account, Ledger }
 import ./money { Money, TooLarge }
-import ./process { Idea, Millionths, Process }
+import ./process { Count, Idea, Millionths, Process }
 import ./reconciliation { Reconciliation, reconcile }
 import ./scale { Scale }
 import ./settlement { Performance, Settlement, may_keep_more, settle }
@@ -62,7 +62,9 @@ pub fn ProcessStatement.new(process: Process, scale: Scale) -> ProcessStatement 
   }
 
   claim if succeeds {
-    every idea in result.ideas { idea.is_not_overpaid(scale) }
+    every idea in result.ideas {
+      idea.is_not_overpaid(scale) and idea.loses_nothing_to_low_output(scale)
+    }
   }
 
   ledger = Ledger(process)
@@ -129,6 +131,7 @@ fn IdeaStatement.new(
     result.is_about(account.idea) and result.is_not_overpaid(scale)
   }
 
+  claim if succeeds { result.loses_nothing_to_low_output(scale) }
   claim if succeeds { result.award_year == performance(account) }
   claim if succeeds {
     (result.settlement is not none) == is_due(account.idea, recorded)
@@ -170,6 +173,8 @@ fn performance(account: Account) -> Performance {
     result.saving
       == account.credits.sum(credit => if credit.days.last <= last_day { credit.saving } else { 0 })
   }
+
+  claim if succeeds { is_forecast_for(result.forecast_pieces, account.idea) }
 
   idea = account.idea
   year = idea.award_year()
