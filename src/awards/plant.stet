@@ -47,6 +47,10 @@ pub fn true_up(plant: Plant) -> Statement fails Problem | TooLarge {
     every team in result.teams { team.is_sound() }
   }
 
+  claim if succeeds {
+    every at, team in plant.teams { result.teams[at].is_about(team, result.processes) }
+  }
+
   check_plant(plant.teams, plant.processes)
   processes = plant.processes.map(process => ProcessStatement(process, plant.scale))
   teams = plant.teams.map(team => TeamStatement(team, processes))

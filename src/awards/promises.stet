@@ -104,3 +104,22 @@ pub spec fn TeamStatement.is_sound(self) -> Bool {
   @members.sum(portion => portion.final_award) == @final_award
     and @members.sum(portion => portion.balance) == @balance
 }
+
+// Its figures are those of the team's own ideas, and its members share them fairly.
+pub spec fn TeamStatement.is_about(self, team: Team, processes: [ProcessStatement]) -> Bool {
+  ideas = processes.flat_map(process => process.ideas.filter(idea => idea.team == team.name))
+  @name == team.name
+    and @verified_saving == ideas.sum(idea => idea.verified_saving)
+    and @advance.units == ideas.sum(idea => idea.settled_advance())
+    and @final_award.units == ideas.sum(idea => idea.final_award())
+    and @balance == @final_award - @advance
+    and @open_ideas == ideas.filter(idea => idea.settlement is none).map(idea => idea.name)
+    and team.shares_fairly(@members, @final_award, @balance)
+}
+
+// These are in cents, and an idea that isn't settled counts for nothing.
+spec fn IdeaStatement.settled_advance(self) -> Int {
+  if @settlement is none { 0 } else { @advance.units }
+}
+
+spec fn IdeaStatement.final_award(self) -> Int { @settlement?.final_award.units else 0 }

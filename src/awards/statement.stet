@@ -197,19 +197,18 @@ fn performance(account: Account) -> Performance {
 
 pub fn TeamStatement.new(team: Team, processes: [ProcessStatement]) -> TeamStatement {
   claim if succeeds { result.is_sound() }
+  claim if succeeds { result.is_about(team, processes) }
 
   var verified_saving: Money = 0, advance: Money = 0, final_award: Money = 0
   var open_ideas = List<Text>()
-  for process in processes {
-    for idea in process.ideas {
-      if idea.team != team.name { continue }
-      verified_saving = money.add(verified_saving, idea.verified_saving)
-      if idea.settlement is some(settlement) {
-        advance = money.add(advance, idea.advance)
-        final_award = money.add(final_award, settlement.final_award)
-      } else {
-        open_ideas.push(idea.name)
-      }
+  ideas = processes.flat_map(process => process.ideas.filter(idea => idea.team == team.name))
+  for idea in ideas {
+    verified_saving = money.add(verified_saving, idea.verified_saving)
+    if idea.settlement is some(settlement) {
+      advance = money.add(advance, idea.advance)
+      final_award = money.add(final_award, settlement.final_award)
+    } else {
+      open_ideas.push(idea.name)
     }
   }
 

@@ -13,16 +13,9 @@ pub data Portion is Json { member: Text, final_award: Money, balance: Money }
 // Divides an award and its balance by the members' shares. Spare cents go to whoever lost the most
 // by rounding down, and among equals to whoever is listed first.
 pub fn Team.portions(self, final_award: Money, balance: Money) -> List<Portion> {
-  spec all_shares = @members.sum(member => member.shares)
-
-  claim result.size == @members.size
   claim result.sum(portion => portion.final_award) == final_award
   claim result.sum(portion => portion.balance) == balance
-  claim every at, member in @members {
-    result[at].member == member.name
-      and is_within_a_cent(result[at].final_award, final_award, member.shares, all_shares)
-      and is_within_a_cent(result[at].balance, balance, member.shares, all_shares)
-  }
+  claim @shares_fairly(result, final_award, balance)
 
   shares = @members.map(member => Int(member.shares))
   awards = final_award.split_by_weights(shares) else panic("every member has a share")
@@ -34,6 +27,21 @@ pub fn Team.portions(self, final_award: Money, balance: Money) -> List<Portion> 
   }
 
   portions
+}
+
+// Each member has one portion, which is within a cent of their exact share of each amount.
+pub spec fn Team.shares_fairly(
+  self,
+  portions: [Portion],
+  final_award: Money,
+  balance: Money,
+) -> Bool {
+  all_shares = @members.sum(member => member.shares)
+  portions.size == @members.size and every at, member in @members {
+    portions[at].member == member.name
+      and is_within_a_cent(portions[at].final_award, final_award, member.shares, all_shares)
+      and is_within_a_cent(portions[at].balance, balance, member.shares, all_shares)
+  }
 }
 
 spec fn is_within_a_cent(portion: Money, whole: Money, shares: Int, all_shares: Int) -> Bool {
