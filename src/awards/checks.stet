@@ -24,7 +24,16 @@ Problem is Shown {
   fn text(self) -> Text { "{@place}: {@reason.message}" }
 }
 
+// Each idea belongs to one team, and only one.
+pub spec fn gives_each_idea_one_team(teams: [Team], processes: [Process]) -> Bool {
+  every process in processes {
+    every idea in process.ideas { teams.count(team => team.name == idea.team) == 1 }
+  }
+}
+
 pub fn check_plant(teams: [Team], processes: [Process]) {
+  claim if succeeds { gives_each_idea_one_team(teams, processes) }
+
   check_distinct("team", teams.map(team => Text(team.name)))
   for team in teams {
     place = named("team", team.name)
@@ -106,6 +115,12 @@ fn check_steps_exist(place: Str, process: Process, names: [Text]) {
 }
 
 fn check_distinct(kind: Str, names: [Text]) {
+  claim if succeeds {
+    every j in 0..names.size {
+      every i in 0..j { names[i] != names[j] }
+    }
+  }
+
   var seen = Set<Text>()
   for name in names {
     if not seen.add(unicode.name_key(name)) {

@@ -5,7 +5,9 @@ import ./ledger { Ledger }
 import ./money { TooLarge }
 import ./process { Process }
 import ./scale { Scale }
-import ./statement { ProcessStatement, Statement, TeamStatement, value_missing_pieces }
+import ./statement {
+  ProcessStatement, Statement, TeamStatement, all_is_handed_out, value_missing_pieces,
+}
 import ./team { Team }
 
 pub data Plant is Json { scale: Scale, teams: List<Team>, processes: List<Process> }
@@ -49,6 +51,10 @@ pub fn true_up(plant: Plant) -> Statement fails Problem | TooLarge {
 
   claim if succeeds {
     every at, team in plant.teams { result.teams[at].is_about(team, result.processes) }
+  }
+
+  claim if succeeds { result.is_all_handed_out() } by {
+    if succeeds { all_is_handed_out(result, plant.teams, plant.processes) }
   }
 
   check_plant(plant.teams, plant.processes)

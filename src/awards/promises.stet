@@ -107,7 +107,7 @@ pub spec fn TeamStatement.is_sound(self) -> Bool {
 
 // Its figures are those of the team's own ideas, and its members share them fairly.
 pub spec fn TeamStatement.is_about(self, team: Team, processes: [ProcessStatement]) -> Bool {
-  ideas = processes.flat_map(process => process.ideas.filter(idea => idea.team == team.name))
+  ideas = ideas_of(team, processes)
   @name == team.name
     and @verified_saving == ideas.sum(idea => idea.verified_saving)
     and @advance.units == ideas.sum(idea => idea.settled_advance())
@@ -117,9 +117,23 @@ pub spec fn TeamStatement.is_about(self, team: Team, processes: [ProcessStatemen
     and team.shares_fairly(@members, @final_award, @balance)
 }
 
+spec fn ideas_of(team: Team, processes: [ProcessStatement]) -> [IdeaStatement] {
+  processes.flat_map(process => process.ideas.filter(idea => idea.team == team.name))
+}
+
 // These are in cents, and an idea that isn't settled counts for nothing.
 spec fn IdeaStatement.settled_advance(self) -> Int {
   if @settlement is none { 0 } else { @advance.units }
 }
 
 spec fn IdeaStatement.final_award(self) -> Int { @settlement?.final_award.units else 0 }
+
+// Between them, the teams get every saving and every award, and none of those twice.
+pub spec fn Statement.is_all_handed_out(self) -> Bool {
+  @teams.sum(team => team.verified_saving.units)
+      == @processes.sum(process => process.verified_saving.units)
+    and @teams.sum(team => team.final_award.units)
+      == @processes.sum(process => process.ideas.sum(idea => idea.final_award()))
+    and @teams.sum(team => team.advance.units)
+      == @processes.sum(process => process.ideas.sum(idea => idea.settled_advance()))
+}

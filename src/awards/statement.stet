@@ -1,8 +1,9 @@
 // What the library gives back, and how each part is drawn up from a ledger.
-part promises
+part promises, proofs/totals
 
 import json { Json }
 import time { Date }
+import ./checks { gives_each_idea_one_team }
 import ./days { Days }
 import ./fraction { Fraction }
 import ./ledger { Account, Ledger }
