@@ -31,8 +31,25 @@ pub spec fn gives_each_idea_one_team(teams: [Team], processes: [Process]) -> Boo
   }
 }
 
+// From an idea's adoption to the last day with a record, each day is in one record, and only one.
+pub spec fn records_each_day_once(process: Process) -> Bool {
+  every day: Int {
+    if (any idea in process.ideas { idea.adopted.day_number() <= day })
+        and any record in process.output { day <= record.to.day_number() } {
+      process.output.count(record => covers(record, day)) == 1
+    }
+  }
+}
+
+spec fn covers(record: Record, day: Int) -> Bool {
+  record.from.day_number() <= day <= record.to.day_number()
+}
+
 pub fn check_plant(teams: [Team], processes: [Process]) {
   claim if succeeds { gives_each_idea_one_team(teams, processes) }
+  claim if succeeds {
+    every process in processes { records_each_day_once(process) }
+  }
 
   check_distinct("team", teams.map(team => Text(team.name)))
   for team in teams {
@@ -53,6 +70,8 @@ pub fn check_plant(teams: [Team], processes: [Process]) {
 }
 
 fn check_process(process: Process) {
+  claim if succeeds { records_each_day_once(process) }
+
   place = named("process", process.name)
   if process.steps.is_empty() { fail Problem { place, reason: :no_steps } }
   check_distinct("{place}, step", process.steps.map(step => Text(step.name)))
@@ -70,8 +89,27 @@ fn check_baseline(place: Str, process: Process) {
 
 // A day that was recorded twice would be paid twice, and one that was left out could hide a loss.
 fn check_output(process_place: Str, process: Process) {
+  claim every day: Int {
+    if succeeds
+        and (any record in process.output { record.from.day_number() <= day })
+        and any record in process.output { day <= record.to.day_number() } {
+      process.output.count(record => covers(record, day)) == 1
+    }
+  }
+
+  records = process.output_by_date()
   var last_day = process.baseline.days().last
-  for at, record in process.output_by_date() {
+  for at, record in records {
+    invariant every earlier in records[..at] {
+      records[0].from.day_number() <= earlier.from.day_number()
+        and earlier.to.day_number() <= last_day
+    }
+
+    invariant every day: Int {
+      records[..at].count(earlier => covers(earlier, day))
+        == if at > 0 and records[0].from.day_number() <= day <= last_day { 1 } else { 0 }
+    }
+
     place = "{process_place}, output from {record.from}"
     days = record.days()
     if days.first <= last_day { fail Problem { place, reason: :overlap } }
@@ -92,6 +130,10 @@ fn check_record(place: Str, process: Process, record: Record) {
 }
 
 fn check_idea(place: Str, process: Process, idea: Idea) {
+  claim if succeeds and process.output.size > 0 {
+    any record in process.output { record.from.day_number() <= idea.adopted.day_number() }
+  }
+
   if idea.changes.is_empty() { fail Problem { place, reason: :no_steps } }
   check_steps_exist(place, process, idea.changes.keys())
 

@@ -1,6 +1,6 @@
 // The library's entry point: describe a Plant, and pass it to `true_up`.
 import json { Json }
-import ./checks { Problem, check_plant }
+import ./checks { Problem, check_plant, records_each_day_once }
 import ./ledger { Ledger }
 import ./money { TooLarge }
 import ./process { Process }
@@ -17,6 +17,10 @@ pub fn true_up(plant: Plant) -> Statement fails Problem | TooLarge {
   claim if succeeds { result.processes.size == plant.processes.size }
   claim if succeeds {
     every at, process in plant.processes { result.processes[at].is_about(process) }
+  }
+
+  claim if succeeds {
+    every process in plant.processes { records_each_day_once(process) }
   }
 
   claim if succeeds { result.teams.size == plant.teams.size }
