@@ -2,10 +2,11 @@
 // writes ordinary records, and the library has to find each idea's true saving from those alone.
 // Nothing here calls the library's arithmetic.
 import time { Date }
+import ./line { Line, steps }
 import ./money { Money }
 import ./plain_award { Span, final_award, total }
 import ./plant { true_up }
-import ./process { Forecast, Idea, Millionths, Percent, Process, Record, Step, Usage }
+import ./process { Forecast, Idea, Millionths, Percent, Process, Record }
 import ./samples { date, plant_with }
 import ./statement { ProcessStatement }
 
@@ -29,24 +30,10 @@ data Quarter { millions: Volume, steel_price: Small }
 // The idea at position n, if there is one, is adopted at the start of quarter n.
 data World { ideas: [Truth?; 6], quarters: [Quarter; 10] }
 
-// Scrap is for each hundred good pieces, and time is in hours for each ten thousand that enter.
-data Line { scrap: [Int; 3] = [12; 3], time: [Int; 3] = [100; 3] }
-
 fn Line.improve(edit self, idea: Truth) {
   @scrap[idea.step] -= idea.scrap_cut
   @time[idea.step] -= 5 + idea.time_cut
   if idea.side_effect is some(effect) { @time[(idea.step + 1) % 3] += 2 * (effect - 1) }
-}
-
-// Every step adds 0.50 of material to a piece, and a machine hour costs 60.00.
-fn Line.cost(self, quarter: Quarter) -> F64 {
-  var pieces = F64(quarter.millions) * 1e6, cost = 0.0
-  for step in reverse 0..3 {
-    pieces += pieces * F64(@scrap[step]) / 100.0
-    cost += pieces * (0.5 + 60.0 * F64(@time[step]) / 10_000.0)
-  }
-
-  cost
 }
 
 fn start_of(quarter: Int) -> Date {
@@ -54,18 +41,8 @@ fn start_of(quarter: Int) -> Date {
 }
 
 fn Line.record(self, at: Int, millions: Int) -> Record {
-  var steps = Map<Text, Usage>(), pieces = millions * 1_000_000
-  for step in reverse 0..3 {
-    scrapped = pieces * @scrap[step] / 100
-    pieces += scrapped
-    steps["{step}"] = Usage {
-      scrapped,
-      machine_hours: Millionths.units(pieces * @time[step] * 100),
-    }
-  }
-
   to = start_of(at + 1).plus_days(-1) else panic("it's near 2025")
-  Record { from: start_of(at), to, good_pieces: millions * 1_000_000, steps }
+  Record { from: start_of(at), to, good_pieces: millions * 1_000_000, steps: @usage(millions) }
 }
 
 fn Truth.is_in_use(self, adopted: Int, quarter: Int) -> Bool {
@@ -105,9 +82,7 @@ fn World.process(self) -> Process {
     output.push(record)
   }
 
-  steps =
-    List.filled_by(3, at => Step { name: "{at}", material_price: 0.5, machine_hour_price: 60 })
-  Process { name: "rings", steps, baseline: Line {}.record(-1, 1), output, ideas }
+  Process { name: "rings", steps: steps(), baseline: Line {}.record(-1, 1), output, ideas }
 }
 
 // Returns what an idea took off each quarter's cost, given only the ideas adopted before it.
@@ -115,9 +90,9 @@ fn World.true_savings(self, adopted: Int) -> List<F64> {
   List.filled_by(@quarters.size, at => {
     var line = Line {}, saving = 0.0
     for earlier in 0..=adopted {
-      before = line.cost(@quarters[at])
+      before = line.cost(@quarters[at].millions)
       if @ideas[earlier] is some(truth) and truth.is_in_use(earlier, at) { line.improve(truth) }
-      saving = before - line.cost(@quarters[at])
+      saving = before - line.cost(@quarters[at].millions)
     }
 
     saving

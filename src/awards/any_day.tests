@@ -1,0 +1,102 @@
+// What the library can find of the truth, when ideas come and go on any day and their effects vary.
+import ./daily_plant { Cut, Millions, Truth, World, all_days, month_days }
+import ./plain_award { total }
+import ./plant { true_up }
+import ./process { Process }
+import ./samples { plant_with }
+import ./statement { IdeaStatement }
+
+fn statement_of(process: Process, position: Int) -> IdeaStatement {
+  true_up(plant_with(process)).processes[0].ideas.first_where(idea => idea.name == "{position}")
+    else panic("every idea is shown")
+}
+
+// Each credit may be rounded by up to a cent.
+fn rounding(idea: IdeaStatement) -> F64 { 0.01 * F64(idea.credits.size) }
+
+// The same idea, but it keeps to its own step, and does no harm there.
+fn Truth.harmless(self) -> Truth {
+  var idea = Truth { ..self, at_next_step: none }
+  for edit cut in idea.monthly { cut = Cut { scrap: cut.scrap.abs(), time: cut.time.abs() } }
+  idea
+}
+
+// Keeps only what can be told from records. The rest is tested against plain_credits.tests.
+fn World.measurable(self) -> World {
+  var world = self
+
+  // Each idea has a day with some output before the next is adopted.
+  for edit millions in world.output { millions = max(millions, 1) }
+  for at, edit idea in world.ideas {
+    idea = Truth { ..idea.harmless(), adopted: min(idea.adopted, 395) / 5 * 5 + at }
+  }
+
+  all_ideas = copy world.ideas
+  for edit idea in world.ideas {
+    // A step's records don't show which of two ideas varied, so only the last one there does.
+    if all_ideas.any(other => other.step == idea.step and other.adopted > idea.adopted) {
+      idea.monthly = [idea.monthly[0]; 14]
+    }
+
+    // Scrap that varies changes how the earlier steps' months are weighed, as README.md says.
+    scrap = idea.monthly[0].scrap
+    for edit cut in idea.monthly {
+      if idea.step > 0 { cut.scrap = scrap }
+    }
+  }
+
+  world
+}
+
+test "if records are split at the ideas' dates, each gets what it really saved" (drawn: World) {
+  world = drawn.measurable()
+  for idea in true_up(plant_with(world.process(splits_records: true))).processes[0].ideas {
+    position = idea.name.to_int() else panic("an idea is named for its position")
+    truth = world.true_savings(position)
+    expect (F64(idea.verified_saving) - total(truth)).abs() <= rounding(idea)
+
+    year_days = idea.award_year_ends.day_number() - idea.adopted.day_number() + 1
+    in_year = truth.first_items(world.ideas[position].adopted + year_days)
+    expect (F64(idea.award_year.saving) - total(in_year)).abs() <= rounding(idea)
+  }
+}
+
+test "an idea that comes or goes inside a record gets its days' share of what it saved there" (
+  drawn: Truth,
+  output: [Millions; 14],
+) {
+  truth = Truth { ..drawn, at_next_step: none }
+  world = World { ideas: [truth], output }
+  savings = world.true_savings(0)
+  shares = List.filled_by(all_days, today => {
+    first = today - today % month_days
+    if truth.is_in_use(today) {
+      total(savings[first..first + month_days]) / F64(month_days)
+    } else {
+      0.0
+    }
+  })
+
+  idea = statement_of(world.process(), 0)
+  expect (F64(idea.verified_saving) - total(shares)).abs() <= rounding(idea)
+}
+
+test "later ideas that do no harm never take a steady idea's saving, whenever they come" (
+  drawn: World,
+  first: Truth,
+) {
+  // The first idea has the first month to itself, so that it's measured.
+  var world = World {
+    ..drawn,
+    ideas: [Truth { ..first.harmless(), adopted: 0, withdrawn_after: none }],
+  }
+
+  world.ideas[0].monthly = [world.ideas[0].monthly[0]; 14]
+  world.output[0] = max(world.output[0], 1)
+  for later in drawn.ideas.first_items(4) {
+    world.ideas.push(Truth { ..later.harmless(), adopted: max(later.adopted, month_days) })
+  }
+
+  idea = statement_of(world.process(), 0)
+  expect F64(idea.verified_saving) >= total(world.true_savings(0)) - rounding(idea)
+}
