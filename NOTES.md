@@ -23,7 +23,7 @@ Each says what the program does today. Both arise only where ideas share a step.
 - If an idea is adopted or withdrawn in the middle of an output record, the record is shared out evenly over its days. To measure it exactly, split the record at that date.
 - All machine time is taken to vary with the pieces. So record running hours, since fixed hours in a slow year would look like a slower machine.
 - Ideas that were adopted on the same day take their turns in the order they're listed.
-- An idea's measured cut is the average, by pieces, over the records in which it was the newest idea at the step. A record in which an idea came or went at that step is left out of the average.
+- An idea's measured cut is the average, by pieces, over the records in which it was the newest idea at the step. A record in which an idea came or went at that step is left out of the average. An idea that was withdrawn on the day of its adoption was never in use, so it leaves no record out.
 - A credit can be negative. A loss lowers that idea's saving for the year, but never makes an award negative, and isn't set against the team's other ideas.
 - Undoing an earlier idea's harm isn't a saving, unless that harm bought a saving at another step. Then the earlier idea goes on bearing it.
 - After its award year, an idea is still credited, so that its saving doesn't pass to a later one, but it earns no more award.

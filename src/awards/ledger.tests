@@ -94,6 +94,21 @@ test "a record that mixes two ideas isn't evidence for the earlier one" {
   expect credits(output, ideas)[0][1] == 120  // That's January's cut, on 1,500 pieces.
 }
 
+test "an idea that was never in use doesn't spoil a record as evidence" {
+  output = [
+    record("2025-01-01", "2025-01-31", scrapped: 70),
+    record("2025-02-01", "2025-02-28", scrapped: 70),
+  ]
+
+  ideas = [
+    idea("a", "grinding", "2025-01-01"),
+    idea("called off", "grinding", "2025-01-16", "2025-01-16"),
+    idea("saves nothing", "grinding", "2025-02-01"),
+  ]
+
+  expect credits(output, ideas) == [[58.06, 61.94, 120], [], [0]]
+}
+
 test "when the first idea is withdrawn, the second doesn't take the third's saving" {
   output = [
     record("2025-01-01", "2025-01-31", scrapped: 70),

@@ -86,9 +86,11 @@ pub fn Process.recorded_days(self) -> Days? {
   Days { first, last }
 }
 
-// Returns the days on which an idea came into use at this step, or went out of use.
+// Returns the days on which an idea came into use at this step, or went out of use. One that was
+// withdrawn on the day of its adoption did neither.
 pub fn Process.change_days(self, step: Step) -> List<Int> {
-  @ideas.filter(idea => idea.changes.has(step.name)).flat_map(idea => idea.change_days())
+  ideas = @ideas.filter(idea => idea.changes.has(step.name) and idea.withdrawn != idea.adopted)
+  ideas.flat_map(idea => idea.change_days())
 }
 
 pub fn Idea.is_in_use(self, days: Days) -> Bool {
