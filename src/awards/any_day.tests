@@ -1,6 +1,8 @@
-// What the library can find of the truth, when ideas come and go on any day and their effects vary.
+// Ideas that come and go on any day, and whose effects vary. Where records can show the truth, the
+// library has to find it. Elsewhere it has to agree with the plain rules.
 import ./daily_plant { Cut, Millions, Truth, World, all_days, month_days }
-import ./plain_award { total }
+import ./plain_award { final_award_for, total }
+import ./plain_credits { anniversary, days_in_use, plain_accounts }
 import ./plant { true_up }
 import ./process { Process }
 import ./samples { plant_with }
@@ -21,7 +23,7 @@ fn Truth.harmless(self) -> Truth {
   idea
 }
 
-// Keeps only what can be told from records. The rest is tested against plain_credits.tests.
+// Keeps only what can be told from records.
 fn World.measurable(self) -> World {
   var world = self
 
@@ -99,4 +101,42 @@ test "later ideas that do no harm never take a steady idea's saving, whenever th
 
   idea = statement_of(world.process(), 0)
   expect F64(idea.verified_saving) >= total(world.true_savings(0)) - rounding(idea)
+}
+
+test "every credit is the plain rules', whatever the ideas do" (world: World) {
+  process = world.process()
+  accounts = plain_accounts(process)
+  ideas = true_up(plant_with(process)).processes[0].ideas
+  expect ideas.map(idea => idea.name) == accounts.map(account => Text(account.idea.name))
+  for position, account in accounts {
+    credits = ideas[position].credits
+    expect credits.size == account.credits.size
+    for at, expected in account.credits {
+      expect credits[at].from.day_number() == expected.days.first
+      expect credits[at].to.day_number() == expected.days.end - 1
+      expect (F64(credits[at].saving) - expected.saving).abs() <= 0.0101
+    }
+  }
+}
+
+test "every award year and final award is the plain rules' too" (world: World) {
+  process = world.process()
+  ideas = true_up(plant_with(process)).processes[0].ideas
+  for position, account in plain_accounts(process) {
+    idea = ideas[position]
+    end = anniversary(account.idea)
+    credits = account.credits.filter(credit => credit.days.end <= end)
+    saving = total(credits.map(credit => credit.saving))
+    expect (F64(idea.award_year.precise_saving) - saving).abs() <= 0.0001
+    expect F64(idea.award_year.pieces) == total(credits.map(credit => credit.pieces))
+
+    settlement = idea.settlement else continue
+    used = days_in_use(account.idea)
+    share = F64(account.idea.forecast_pieces * (min(used.end, end) - used.first))
+    forecast = (share / F64(end - used.first)).ceil()
+    award = final_award_for(saving, account.records, forecast, F64(idea.advance))
+
+    // The scale pays a fifth of the credits, and rounds that to a cent.
+    expect (F64(settlement.final_award) - award).abs() <= rounding(idea) / 5.0 + 0.0071
+  }
 }

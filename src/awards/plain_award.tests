@@ -5,7 +5,11 @@
 pub data Span { days: F64, pieces: F64, saving: F64 }
 
 pub fn final_award(spans: [Span], forecast: F64, advance: F64) -> F64 {
-  saving = total(spans.map(span => span.saving))
+  final_award_for(total(spans.map(span => span.saving)), spans, forecast, advance)
+}
+
+// Where ideas share a step, the year's saving needn't be the sum of its records', each by itself.
+pub fn final_award_for(saving: F64, spans: [Span], forecast: F64, advance: F64) -> F64 {
   pieces = total(spans.map(span => span.pieces))
   earned = max(saving, 0.0) / 5.0
   if pieces >= forecast { return earned }
