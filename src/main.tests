@@ -1,5 +1,6 @@
 // These tests run the real main on a simulated machine.
 import server/scenarios { CommandResult, run_command, start_command }
+import ./awards/process { Process }
 import ./awards/statement { Statement }
 
 const example_bytes: [u8] = embed "../examples/bearings.json"
@@ -35,6 +36,25 @@ test "the example's report" with scenarios {
   })
 }
 
+test "a balance that's taken back is named as such" with scenarios {
+  with_tool(() => {
+    report = run_with(`"advance": 2000`, `"advance": 5000`).stdout
+    expect report.lines().has("  Balance to reclaim                                 -2,606.10")
+  })
+}
+
+test "the report has every process" with scenarios {
+  var plant = json.decode<Plant>(example())
+  plant.processes.push(Process { ..plant.processes[0], name: "cages", ideas: [] })
+  with_tool(() => {
+    report = run_command("", input: json.encode(plant)).stdout
+    expect report.lines().filter(line => line.starts_with("PROCESS")) == [
+      "PROCESS 6204 outer ring: verified saving 39,979.59",
+      "PROCESS cages: verified saving 0.00",
+    ]
+  })
+}
+
 test "a name can't forge a line of the report" with scenarios {
   with_tool(() => {
     output = run_with(each("Toolroom", "Femi", "spark-out", "outer"), `x\nTEAM forged`).stdout
@@ -55,6 +75,18 @@ test "a mistake in the plant is named, and nothing is printed" with scenarios {
       == refused(`idea "Quick-change jaws": its team isn't listed`)
     expect run_with("100000", "9000000000000000000")
       == refused("the figures are too large to add up")
+  })
+}
+
+test "a figure that's out of range, or a blank name, is refused" with scenarios {
+  with_tool(() => {
+    expect run_with(`"percent": 20`, `"percent": 100.01`)
+      == refused(`"scale.bands[0].percent": must be 0 to 100`)
+    expect run_with(`0.80`, `-0.80`)
+      == refused(`"processes[0].steps[0].material_price": must be at least 0`)
+    expect run_with(`1050`, `-1050`)
+      == refused(`"processes[0].output[0].steps.*.machine_hours, line 52": must be at least 0`)
+    expect run_with(`"Bert"`, `" "`) == refused(`"teams[0].members[1].name": can't be blank`)
   })
 }
 

@@ -32,6 +32,12 @@ test "a record has figures for every step, and for no other" {
     == :missing_step
 }
 
+test "a record can't have figures for a step that the process doesn't have" {
+  var january = record("2025-01-01", "2025-01-31")
+  january.steps["honing"] = january.steps["grinding"]
+  expect refusal(rings([january])) == :unknown_step
+}
+
 test "a process has distinct steps and a baseline to compare with" {
   expect refusal(Process { ..rings(), steps: [] }) == :no_steps
   expect refusal(Process { ..rings(), steps: rings().steps + rings().steps }) == :repeated_name

@@ -34,6 +34,12 @@ test "of two ideas adopted on one day, the first that's listed gets up to its fo
   expect credits(output, [first, idea("b", "grinding", "2025-01-01")]) == [[100], [220]]
 }
 
+test "a forecast cut in time is a part of its own step's time" {
+  output = [record("2025-01-01", "2025-01-31", grinding_pace: 1)]
+  first = idea("a", "grinding", "2025-01-01", forecast: Forecast { time_cut_percent: 10 })
+  expect credits(output, [first, idea("b", "grinding", "2025-01-01")]) == [[220], [880]]
+}
+
 test "good and bad months cancel out before ideas are separated" {
   output = [
     record("2025-01-01", "2025-01-31", scrapped: 30),

@@ -74,6 +74,16 @@ test "an idea can't keep more scrap than was left to cut" {
   expect savings(month(scrapped: 0, grinding_pace: 1), ideas) == [320, 80, 1000]
 }
 
+test "nor can it keep more machine time than was left" {
+  // The first two each expect to cut 80% of the grinding time, and then the step takes none.
+  faster = Effect {
+    cuts: Map.of_pairs([(grinding, Cut { scrap: Fraction(0), hours: Fraction(16, 1000) })]),
+  }
+
+  expect savings(month(scrapped: 0, grinding_pace: 0), [faster, faster, cutting(grinding)])
+    == [1760, 440, 200]
+}
+
 test "a later idea that moves cost onto an earlier one's step doesn't take its saving" {
   // Turning faster saves time, but brings back some of the scrap that the first idea had cut.
   faster = Effect { cuts: Map.of_pairs([(turning, scrap_cut(0)), (grinding, scrap_cut(0))]) }

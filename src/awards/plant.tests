@@ -1,5 +1,5 @@
 import ./money { Amount }
-import ./process { Count, Idea, Record }
+import ./process { Count, Idea, Process, Record }
 import ./samples { idea, idle, plant_with, record, rings }
 import ./settlement { Settlement }
 import ./team { Portion }
@@ -36,6 +36,17 @@ test "each team gets its savings, its final award and its members' portions" {
   expect nights.members == [Portion { member: "Cy", final_award: 100, balance: -20 }]
 }
 
+test "a team's balance nets its settled ideas on every process" {
+  output = [record("2025-01-01", "2025-12-31", scrapped: 0)]
+  var plant = plant_with(rings(output, [dresser(50)]))
+  others = [Idea { ..dresser(120), name: "coolant" }, idea("insert", "turning", "2025-07-01")]
+  plant.processes.push(Process { ..rings(output, others), name: "cages" })
+  team = true_up(plant).teams[0]
+  expect (team.verified_saving, team.advance, team.final_award, team.balance)
+    == (800, 170, 160, -10)
+  expect team.open_ideas == ["insert"]
+}
+
 test "nothing is paid or reclaimed until the records reach the end of the award year" {
   output = [record("2025-01-01", "2025-12-30", scrapped: 0)]
   team = true_up(plant_with(rings(output, [dresser(50)]))).teams[0]
@@ -61,6 +72,17 @@ test "an idea that works keeps its whole advance at any lower output" {
   var process = rings(output, [dresser(80)])
   process.baseline = record("2023-01-01", "2023-12-31")
   expect true_up(plant_with(process)).teams[0].balance == 0
+}
+
+test "a saving that has to be scaled up a long way is rounded in the team's favor" {
+  // The record saves 1.00 on three pieces. The idea is in use for one, of a forecast 3,000,000.
+  var first_days = record("2025-01-01", "2025-01-03", good: 3, scrapped: 0)
+  first_days.steps["grinding"].machine_hours = 0.062
+  brief = Idea { ..dresser(200_000, "2025-01-02"), forecast_pieces: 365 * 3_000_000 }
+  output = [first_days, idle("2025-01-04", "2025-12-31")]
+  shown = true_up(plant_with(rings(output, [brief]))).processes[0].ideas[0]
+  expect shown.award_year.precise_saving == 0.333334
+  expect shown.settlement?.balance == 0
 }
 
 test "an idea that saves nothing keeps not a cent, however little the plant made" {
@@ -89,11 +111,12 @@ test "nobody is listed twice, and every idea has a team" {
   plant = plant_with(rings([], [dresser(0)]))
   expect true_up(Plant { ..plant, teams: [] }) fails Problem { reason: :unknown_team, .. }
 
-  var repeated = plant
-  match each(0..4) {
+  var repeated = copy plant
+  match each(0..5) {
     0 => repeated.teams[1].name = "Days "
     1 => repeated.teams[0].members[1].name = "ann"
     2 => repeated.processes.push(rings())
+    3 => repeated.processes.push(Process { ..plant.processes[0], name: "cages" })
     else => repeated.processes[0].ideas.push(dresser(0))
   }
 

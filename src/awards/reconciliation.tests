@@ -14,6 +14,12 @@ test "volume, prices, ideas and other changes are told apart" {
   }
 }
 
+test "a short baseline is scaled up to the days of the output" {
+  var process = rings([record("2025-01-01", "2025-01-20")])
+  process.baseline = record("2024-12-22", "2024-12-31")
+  expect reconcile(process, verified_saving: 0)?.baseline_cost == 8800
+}
+
 test "lots that were all scrapped still cost money" {
   ruined = record("2025-01-01", "2025-01-31", good: 0)
   expect reconcile(rings([ruined]), verified_saving: 0)?.other == 400
