@@ -1,10 +1,32 @@
 // Exact fractions of any size, so that a cost is rounded only once, when it becomes money.
+part proofs/rounding
+
 import big { Integer }
 import ./money { Money, TooLarge }
 
-// The denominator is positive. Fractions aren't reduced, since that would cost more than all the
-// other arithmetic, so compare them with `compare` and not with `==`.
+// Fractions aren't reduced, since that would cost more than all the other arithmetic, so compare
+// them with `compare` and not with `==`.
 pub type Fraction { numerator: Integer, denominator: Integer }
+  claim @denominator.value() > 0
+
+// A shortened fraction counts in units this small.
+pub const short_units_in_one = 1_000_000_000_000_000_000
+pub const short_units_in_a_cent = short_units_in_one / 100
+
+pub spec fn Fraction.top(self) -> Int { @numerator.value() }
+
+pub spec fn Fraction.bottom(self) -> Int { @denominator.value() }
+
+// No whole number of these units is closer to it.
+pub spec fn Fraction.rounds_to(self, units: Int, units_in_one: Int) -> Bool {
+  2 * (units * @bottom() - @top() * units_in_one).abs() <= @bottom()
+}
+
+// It's shortened, and no more than a cent from this amount.
+pub spec fn Fraction.is_within_a_cent_of(self, amount: Money) -> Bool {
+  @bottom() == short_units_in_one
+    and (@top() - amount.units * short_units_in_a_cent).abs() <= short_units_in_a_cent
+}
 
 pub fn Fraction.new(numerator: Int, denominator: Int = 1) -> Fraction {
   require denominator > 0
@@ -24,6 +46,15 @@ pub fn Fraction.compare(self, other: Fraction) -> Int { @minus(other).numerator.
 pub fn Fraction.is_below(self, other: Fraction) -> Bool { @compare(other) < 0 }
 
 pub fn Fraction.plus(self, other: Fraction) -> Fraction {
+  claim result.top() * @bottom() * other.bottom()
+    == (@top() * other.bottom() + other.top() * @bottom()) * result.bottom()
+
+  claim if @bottom() == other.bottom() {
+    result.bottom() == @bottom() and result.top() == @top() + other.top()
+  } by {
+    @denominator.equals_by_value(other.denominator)
+  }
+
   // This keeps a long sum of similar figures from growing.
   if @denominator == other.denominator {
     return Fraction { numerator: @numerator.add(other.numerator), denominator: copy @denominator }
@@ -36,10 +67,15 @@ pub fn Fraction.plus(self, other: Fraction) -> Fraction {
 }
 
 pub fn Fraction.minus(self, other: Fraction) -> Fraction {
+  claim result.top() * @bottom() * other.bottom()
+    == (@top() * other.bottom() - other.top() * @bottom()) * result.bottom()
+
   @plus(Fraction { numerator: other.numerator.neg(), denominator: copy other.denominator })
 }
 
 pub fn Fraction.times(self, other: Fraction) -> Fraction {
+  claim result.top() == @top() * other.top() and result.bottom() == @bottom() * other.bottom()
+
   Fraction {
     numerator: @numerator.mul(other.numerator),
     denominator: @denominator.mul(other.denominator),
@@ -54,7 +90,9 @@ pub fn Fraction.over(self, divisor: Fraction) -> Fraction {
 
 // Rounds to 18 decimal places, for a value that goes into a long sum, which would keep growing.
 pub fn Fraction.shortened(self) -> Fraction {
-  scale = Fraction(1_000_000_000_000_000_000)
+  claim result.bottom() == short_units_in_one and @rounds_to(result.top(), short_units_in_one)
+
+  scale = Fraction(short_units_in_one)
   Fraction { numerator: @times(scale).whole(:half_even), denominator: scale.numerator }
 }
 
@@ -63,7 +101,11 @@ pub fn Fraction.to_int(self, rounding: Round) -> Int {
 }
 
 // Rounds to the nearest cent.
-pub fn Fraction.to_money(self) -> Money { Money.units(@times(Fraction(100)).to_int(:half_up)) }
+pub fn Fraction.to_money(self) -> Money {
+  claim if succeeds { @rounds_to(result.units, 100) }
+
+  Money.units(@times(Fraction(100)).to_int(:half_up))
+}
 
 fn Fraction.whole(self, rounding: Round) -> Integer {
   @numerator.div_rounded(@denominator, rounding) else panic("a denominator is positive")

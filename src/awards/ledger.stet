@@ -24,6 +24,7 @@ pub type Account {
   claim if @idea.withdrawn is some(withdrawn) {
     every credit in @credits { credit.days.last < withdrawn.day_number() }
   }
+  claim every credit in @credits { credit.unrounded_saving.is_within_a_cent_of(credit.saving) }
   // No day is credited twice, and each credit is either in the award year or after it.
   claim every at in 1..@credits.size { @credits[at - 1].days.last < @credits[at].days.first }
   claim every credit in @credits { not spans_anniversary(credit.days, @idea) }
@@ -161,6 +162,7 @@ fn post(
   good_pieces: Fraction,
 ) {
   proved require turns.size == in_use.size
+  proved require every turn in turns { turn.unrounded_saving.is_within_a_cent_of(turn.saving) }
   proved require every at in in_use {
     0 <= at < accounts.size and accounts[at].idea.is_in_use(days)
   }
@@ -196,6 +198,7 @@ fn post(
 fn Account.add(edit self, take credit: Credit) {
   proved require @idea.is_in_use(credit.days) and not spans_anniversary(credit.days, @idea)
   proved require @ends_before(credit.days.first)
+  proved require credit.unrounded_saving.is_within_a_cent_of(credit.saving)
 
   @saving = money.add(@saving, credit.saving)
   @credits.push(credit)

@@ -4,7 +4,7 @@
 // steps that it changed, and is credited with what that takes off the cost. So a later idea is
 // measured against a process that the earlier ones have already improved.
 import ./costing { Rates }
-import ./fraction { Fraction }
+import ./fraction { Fraction, rounded_difference }
 import ./money { Money }
 import ./process { Step }
 
@@ -38,6 +38,10 @@ pub fn Comparison.separate(self, ideas: [Effect]) -> Separation {
     result.turns.sum(turn => turn.saving) == result.verified_saving
   }
 
+  claim if succeeds {
+    every turn in result.turns { turn.unrounded_saving.is_within_a_cent_of(turn.saving) }
+  }
+
   baseline_cost = @cost(@baseline)
   verified_saving = saving_between(baseline_cost, @cost(@verified_rates(ideas)))
 
@@ -59,7 +63,7 @@ pub fn Comparison.separate(self, ideas: [Effect]) -> Separation {
     cost_after = @cost(rates_after)
     turns.push(Turn {
       saving: saving_between(cost, cost_after),
-      unrounded_saving: cost.minus(cost_after).shortened(),
+      unrounded_saving: unrounded_saving_between(cost, cost_after),
       before: rates,
     })
 
@@ -144,6 +148,25 @@ fn lowered(rate: Fraction, cut: Fraction) -> Fraction {
 // The costs are rounded, and not their difference, so that a chain of savings adds up to the cent.
 fn saving_between(cost_before: Fraction, cost_after: Fraction) -> Money {
   money.subtract(cost_before.to_money(), cost_after.to_money())
+}
+
+fn unrounded_saving_between(cost_before: Fraction, cost_after: Fraction) -> Fraction {
+  claim if saving_between(cost_before, cost_after) returns saving {
+    result.is_within_a_cent_of(saving)
+  } by {
+    if cost_before.to_money() returns before and cost_after.to_money() returns after {
+      rounded_difference(
+        cost_before,
+        cost_after,
+        cost_before.minus(cost_after),
+        result,
+        before.units,
+        after.units,
+      )
+    }
+  }
+
+  cost_before.minus(cost_after).shortened()
 }
 
 fn Comparison.cost(self, rates: [Rates]) -> Fraction { costing.cost(@steps, rates, @good_pieces) }

@@ -12,6 +12,7 @@ spec fn IdeaStatement.is_sound(self) -> Bool {
     and @is_credited_only_in_use()
     and @has_no_day_credited_twice()
     and @counts_just_its_award_year()
+    and @award_year.is_precise_within(@credits.size)
 }
 
 spec fn IdeaStatement.is_credited_only_in_use(self) -> Bool {

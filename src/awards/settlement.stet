@@ -63,6 +63,11 @@ pub spec fn Settlement.protects_low_output(
     })
 }
 
+// The precise saving is no more than this many cents from the saving.
+pub spec fn Performance.is_precise_within(self, cents: Int) -> Bool {
+  (@precise_saving.units - @saving.units * 10_000).abs() <= cents * 10_000
+}
+
 // Its average piece saved no less than each of the forecast's would, if they saved this in all.
 pub spec fn Performance.is_no_worse_per_piece(self, at_forecast: Money) -> Bool {
   at_forecast.units * 10_000 * @pieces <= @precise_saving.units * @forecast_pieces

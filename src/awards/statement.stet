@@ -5,7 +5,7 @@ import json { Json }
 import time { Date }
 import ./checks { gives_each_idea_one_team }
 import ./days { Days }
-import ./fraction { Fraction }
+import ./fraction { Fraction, short_units_in_a_cent, short_units_in_one }
 import ./ledger { Account, Ledger }
 import ./money { Money, TooLarge }
 import ./process { Count, Idea, Millionths, Process }
@@ -175,13 +175,24 @@ fn performance(account: Account) -> Performance {
       == account.credits.sum(credit => if credit.days.last <= last_day { credit.saving } else { 0 })
   }
 
+  claim if succeeds { result.is_precise_within(account.credits.size) }
   claim if succeeds { is_forecast_for(result.forecast_pieces, account.idea) }
 
   idea = account.idea
   year = idea.award_year()
   credits = account.credits.filter(credit => credit.days.last <= year.last)
   var pieces = Fraction(0), saving = Fraction(0)
-  for credit in credits {
+  for at, credit in credits {
+    invariant if at == 0 {
+      saving.top() == 0 and saving.bottom() == 1
+    } else {
+      saving.bottom() == short_units_in_one
+    }
+
+    invariant (
+      saving.top() - credits[..at].sum(done => done.saving.units) * short_units_in_a_cent
+    ).abs() <= at * short_units_in_a_cent
+
     pieces = pieces.plus(credit.good_pieces)
     saving = saving.plus(credit.unrounded_saving)
   }
