@@ -1,10 +1,11 @@
 # Notes
 
 ## Open questions for the owner
-Each says what the program does today. Both arise only where ideas share a step.
+Each says what the program does today. All three arise only where ideas share a step.
 
 1. **Should the missing pieces also count in how ideas divide a step's saving?** They don't, since credits go by the real pieces. So slow months can still cost one of the ideas some of its advance, as README.md's limits say. Take an idea that saves 0.05 a piece in its first quarter and 0.15 in its second, before another joins it at that step. At the forecast it's due 60.08 on an advance of 3,600.00. If that second quarter makes a quarter of its share, it keeps a smaller cut from then on, and 493.74 is reclaimed.
 2. **Should a record be measured by itself, to value its missing pieces?** It is, with earlier ideas keeping the same cuts as in those days' credits. Good and bad records don't cancel out first, as they do in a credit. So short, uneven records favor the later idea, which may keep some of its advance although it's credited with nothing.
+3. **Should good and bad months cancel out across another idea's dates?** They don't. Ideas are separated afresh after each adoption, withdrawal or anniversary on the process, even one at another step. Take an idea that's measured to save 200.00 a month, before a second joins it, and the step saves 280.00 and then 120.00. The first gets all 400.00. If a third idea is adopted elsewhere between those two months, 80.00 of that goes to the second instead, which strains rule 5.
 
 ## Rules that must always hold
 1. The savings credited to the ideas on one process add up exactly to its verified saving.

@@ -50,6 +50,21 @@ test "good and bad months cancel out before ideas are separated" {
   expect credits(output, [first, idea("b", "grinding", "2025-01-01")]) == [[400], [0]]
 }
 
+// NOTES.md asks the owner about this.
+test "good and bad months don't cancel out across another idea's adoption" {
+  // The first idea is measured to save 200.00 a month. The step then saves 280.00 and 120.00.
+  output = [
+    record("2025-01-01", "2025-01-31", scrapped: 50),
+    record("2025-02-01", "2025-02-28", scrapped: 30),
+    record("2025-03-01", "2025-03-31", scrapped: 70),
+  ]
+
+  ideas: List<Idea> = [idea("a", "grinding", "2025-01-01"), idea("b", "grinding", "2025-02-01")]
+  expect credits(output, ideas) == [[200, 400], [0]]
+  expect credits(output, ideas + [idea("elsewhere", "turning", "2025-03-01")])
+    == [[200, 200, 120], [80, 0], [0]]
+}
+
 test "idle days earn nothing" {
   expect credits([idle("2025-01-01", "2025-01-31")], [idea("a", "grinding", "2025-01-01")]) == [[]]
 }
