@@ -14,28 +14,23 @@ pub data Plant is Json { scale: Scale, teams: List<Team>, processes: List<Proces
 
 // Works out every idea's verified saving, every team's final award and every member's portion.
 pub fn true_up(plant: Plant) -> Statement fails Problem | TooLarge {
+  // The terms of these claims are in promises.stet. Each process and idea is shown just as given.
   claim if succeeds { result.processes.size == plant.processes.size }
   claim if succeeds {
     every at, process in plant.processes { result.processes[at].is_about(process) }
+  }
+
+  // The savings add up, and are credited only for days in use, none of which is counted twice.
+  claim if succeeds {
+    every process in result.processes { process.is_sound() }
   }
 
   claim if succeeds {
     every process in plant.processes { records_each_day_once(process) }
   }
 
-  claim if succeeds { result.teams.size == plant.teams.size }
-  claim if succeeds {
-    every process in result.processes { process.is_sound() }
-  }
-
-  claim if succeeds {
-    every process in result.processes {
-      every idea in process.ideas {
-        idea.is_not_overpaid(plant.scale) and idea.loses_nothing_to_low_output(plant.scale)
-      }
-    }
-  }
-
+  // An idea is settled once its year is over, by the rule. What its missing pieces would have saved
+  // is only tested.
   claim if succeeds {
     every at, process in plant.processes {
       every idea in result.processes[at].ideas { idea.is_settled_when_due(process) }
@@ -49,14 +44,27 @@ pub fn true_up(plant: Plant) -> Statement fails Problem | TooLarge {
     }
   }
 
+  // However those pieces are valued, low output neither overpays a team nor costs it its advance.
+  // That goes by the year's count of pieces, which is only tested.
   claim if succeeds {
-    every team in result.teams { team.is_sound() }
+    every process in result.processes {
+      every idea in process.ideas {
+        idea.is_not_overpaid(plant.scale) and idea.loses_nothing_to_low_output(plant.scale)
+      }
+    }
   }
 
+  // Each team gets what its own ideas come to, and its members get all of that.
+  claim if succeeds { result.teams.size == plant.teams.size }
   claim if succeeds {
     every at, team in plant.teams { result.teams[at].is_about(team, result.processes) }
   }
 
+  claim if succeeds {
+    every team in result.teams { team.is_sound() }
+  }
+
+  // Nothing is lost between the ideas and the teams, and nothing is paid twice.
   claim if succeeds { result.is_all_handed_out() } by {
     if succeeds { all_is_handed_out(result, plant.teams, plant.processes) }
   }
