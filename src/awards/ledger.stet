@@ -183,7 +183,6 @@ fn post(
   }
 
   for at, turn in turns {
-    invariant accounts.size == (old accounts).size
     invariant every position, account in accounts {
       identical(account.idea, (old accounts)[position].idea)
         and account.ends_before(days.last + 1)

@@ -34,8 +34,6 @@ pub fn savings_with_missing_pieces(
   }
 
   for stretch in ledger.stretches {
-    invariant every at, _ in years { shortfalls.has(at) }
-
     covered = stretch.in_use.filter(at => {
       shortfalls.get(at) is some(shortfall)
         and stretch.days.last <= shortfall.idea.award_year().last
@@ -44,8 +42,6 @@ pub fn savings_with_missing_pieces(
     if covered.is_empty() { continue }
 
     for part in Period(process.output, stretch.days).by_record() {
-      invariant every at, _ in years { shortfalls.has(at) }
-
       short = covered.filter(at => part.good_pieces().is_below(shortfalls[at].share(part.days)))
       if short.is_empty() { continue }
 

@@ -24,6 +24,8 @@ pub proof fn rounded_difference(
   prove -both <= 2 * a_error * b.bottom() <= both
   prove -both <= 2 * b_error * a.bottom() <= both
   spread = a_error * b.bottom() - b_error * a.bottom()
+
+  // The difference's error is the difference of the two errors, each at most half a cent.
   prove error * both == spread * exact.bottom()
   prove -both * exact.bottom() <= spread * exact.bottom() <= both * exact.bottom()
   prove -exact.bottom() <= error <= exact.bottom()
