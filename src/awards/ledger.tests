@@ -1,4 +1,4 @@
-import ./process { Forecast, Record }
+import ./process { Forecast, Hours, Record }
 import ./samples { idea, idle, record, rings }
 
 // Returns each idea's savings, stretch by stretch.
@@ -154,4 +154,42 @@ test "an idea's saving doesn't pass to another when its award year ends" {
   ]
   ideas = [idea("a", "grinding", "2025-01-01"), idea("b", "grinding", "2026-01-01")]
   expect credits(output, ideas) == [[200, 200], [40]]
+}
+
+fn at_both_steps(name: Str, adopted: Str) -> Idea {
+  changes = Map.of_pairs([(Text("turning"), Forecast {}), ("grinding", Forecast {})])
+  Idea { ..idea(name, "grinding", adopted), changes }
+}
+
+test "an idea that saves nothing isn't handed the cut that an earlier one lost at another step" {
+  // Grinding keeps all of the first idea's cut, and in March turning slows down.
+  output = [
+    record("2025-01-01", "2025-01-31", scrapped: 0),
+    record("2025-02-01", "2025-02-28", scrapped: 0),
+    record("2025-03-01", "2025-03-31", scrapped: 0, turning_pace: 1.5),
+  ]
+
+  last = idea("saves nothing", "grinding", "2025-03-01")
+  tied_by_second = [idea("a", "grinding", "2025-01-01"), at_both_steps("b", "2025-02-01"), last]
+  tied_by_first = [at_both_steps("a", "2025-01-01"), idea("b", "turning", "2025-02-01"), last]
+  expect credits(output, each(tied_by_second, tied_by_first)) == [[400, 400, 0], [0, -100], [0]]
+}
+
+test "an idea doesn't lose its saving because a step that it doesn't name slipped back" {
+  // The last idea halves the time for turning, in a month when grinding slows down.
+  (grinding_pace, first_keeps, second_loses): (Hours, Money, Money) =
+    each((2.4, 400, 400), (2.6, 300, 500), (3, 0, 600))
+  output = [
+    record("2025-01-01", "2025-01-31", scrapped: 0),
+    record("2025-02-01", "2025-02-28", scrapped: 0),
+    record("2025-03-01", "2025-03-31", 1000, 0, turning_pace: 0.5, grinding_pace),
+  ]
+
+  ideas = [
+    idea("a", "grinding", "2025-01-01"),
+    at_both_steps("b", "2025-02-01"),
+    idea("insert", "turning", "2025-03-01"),
+  ]
+
+  expect credits(output, ideas) == [[400, 400, first_keeps], [0, -second_loses], [500]]
 }
