@@ -1,6 +1,6 @@
 // Ideas that come and go on any day, and whose effects vary. Where records can show the truth, the
 // library has to find it. Elsewhere it has to agree with the plain rules.
-import ./daily_plant { Cut, Millions, Truth, World, all_days, month_days }
+import ./daily_plant { Cut, Millions, StepNumber, Truth, World, all_days, month_days }
 import ./plain_award { final_award_for, total }
 import ./plain_credits { anniversary, days_in_use, plain_accounts }
 import ./plant { true_up }
@@ -16,10 +16,12 @@ fn statement_of(process: Process, position: Int) -> IdeaStatement {
 // Each credit may be rounded by up to a cent.
 fn rounding(idea: IdeaStatement) -> F64 { 0.01 * F64(idea.credits.size) }
 
+fn Cut.harmless(self) -> Cut { Cut { scrap: @scrap.abs(), time: @time.abs() } }
+
 // The same idea, but it keeps to its own step, and does no harm there.
 fn Truth.harmless(self) -> Truth {
   var idea = Truth { ..self, at_next_step: none }
-  for edit cut in idea.monthly { cut = Cut { scrap: cut.scrap.abs(), time: cut.time.abs() } }
+  for edit cut in idea.monthly { cut = cut.harmless() }
   idea
 }
 
@@ -61,6 +63,38 @@ test "if records are split at the ideas' dates, each gets what it really saved" 
     in_year = truth.first_items(world.ideas[position].adopted + year_days)
     expect (F64(idea.award_year.saving) - total(in_year)).abs() <= rounding(idea)
   }
+}
+
+// Ideas are steady and do no harm at one step. At the others, their time cuts vary, and any of
+// their cuts may be harm.
+fn World.calm_at(self, step: StepNumber) -> World {
+  var world = self
+  for edit millions in world.output { millions = max(millions, 1) }
+  for at, edit idea in world.ideas {
+    first = idea.monthly[0]
+    idea.adopted = min(idea.adopted, 395) / 5 * 5 + at
+    for edit cut in idea.monthly { cut.scrap = first.scrap }
+    if idea.step == step { idea.monthly = [first.harmless(); 14] }
+    if (idea.step + 1) % 3 == step {
+      idea.at_next_step = idea.at_next_step.map(cut => cut.harmless())
+    }
+  }
+
+  world
+}
+
+test "the newest idea gets what it really saved, whatever happens at steps that it doesn't name" (
+  earlier: [Truth; 4],
+  newest: Truth,
+  output: [Millions; 14],
+) {
+  // The others come in the first 105 days, and stay.
+  var ideas =
+    earlier.map(idea => Truth { ..idea, adopted: idea.adopted / 4, withdrawn_after: none })
+  ideas.push(Truth { ..newest, at_next_step: none, adopted: 120, withdrawn_after: none })
+  world = World { ideas, output }.calm_at(newest.step)
+  idea = statement_of(world.process(splits_records: true), 4)
+  expect (F64(idea.verified_saving) - total(world.true_savings(4))).abs() <= rounding(idea)
 }
 
 test "an idea that comes or goes inside a record gets its days' share of what it saved there" (
