@@ -19,6 +19,7 @@ Each says what the program does today. All three arise only where ideas share a 
 ## Other rules
 - An advance may be reclaimed if the idea was withdrawn, or saved too little on each piece. What's taken back is the part that it wouldn't have earned even with the missing pieces, which README.md says how to value.
 - When a later idea changes the same step, an earlier one keeps the cut that it was measured to make before then, as far as the figures still show it. So if the step slips back, the later idea loses its credit first, and then the earlier one. If a later idea changed other steps as well, those are judged together with the shared one. An idea that was never measured as the newest at its step keeps up to its forecast cut instead.
+- Judging steps together settles only how much the earlier idea keeps. A saving that it gives up comes off at the steps that did worse, its own first, so it doesn't pass to a later idea at a step that still shows the cut.
 - An idea answers for both scrap and machine time at the steps that it names, and changes elsewhere are nobody's. If an idea may cause scrap further down the line, name that step too.
 - An idea is measured against the baseline. If a step had already drifted when its first idea was adopted, the drift counts for that idea or against it from then on.
 - If an idea is adopted or withdrawn in the middle of an output record, the record is shared out evenly over its days. To measure it exactly, split the record at that date.

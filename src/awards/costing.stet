@@ -10,6 +10,14 @@ pub data Rates {
   hours: Fraction,  // machine hours for each piece that enters it
 }
 
+// Returns a step's rates if this part of its good pieces are made at the other rates. The cost then
+// goes just that part of the way.
+pub fn Rates.blended(self, other: Rates, part: Fraction) -> Rates {
+  scrap = @scrap.moved_toward(other.scrap, part)
+  hours_part = part.times(other.scrap.plus(Fraction(1))).over(scrap.plus(Fraction(1)))
+  Rates { scrap, hours: @hours.moved_toward(other.hours, hours_part) }
+}
+
 // What a process did on some days. A record that's partly outside them counts by its share of days.
 pub type Period { pub readonly days: Days, records: List<Record> }
 

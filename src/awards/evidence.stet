@@ -30,12 +30,8 @@ pub fn Evidence.observe(edit self, step: Int, before: Rates, after: Rates, piece
   edit measured = @measured_pieces.get_or_insert(step, Fraction(0))
   measured = measured.plus(pieces)
   weight = pieces.over(measured)
-  cut.scrap = moved_toward(cut.scrap, before.scrap.minus(after.scrap), weight)
-  cut.hours = moved_toward(cut.hours, before.hours.minus(after.hours), weight)
-}
-
-fn moved_toward(average: Fraction, value: Fraction, weight: Fraction) -> Fraction {
-  average.plus(value.minus(average).times(weight)).shortened()
+  cut.scrap = cut.scrap.moved_toward(before.scrap.minus(after.scrap), weight)
+  cut.hours = cut.hours.moved_toward(before.hours.minus(after.hours), weight)
 }
 
 fn percent_of(rate: Fraction, percent: Percent) -> Fraction {

@@ -45,6 +45,10 @@ pub fn Fraction.compare(self, other: Fraction) -> Int { @minus(other).numerator.
 
 pub fn Fraction.is_below(self, other: Fraction) -> Bool { @compare(other) < 0 }
 
+pub fn Fraction.abs(self) -> Fraction {
+  Fraction { numerator: @numerator.abs(), denominator: copy @denominator }
+}
+
 pub fn Fraction.plus(self, other: Fraction) -> Fraction {
   claim result.top() * @bottom() * other.bottom()
     == (@top() * other.bottom() + other.top() * @bottom()) * result.bottom()
@@ -94,6 +98,11 @@ pub fn Fraction.shortened(self) -> Fraction {
 
   scale = Fraction(short_units_in_one)
   Fraction { numerator: @times(scale).whole(:half_even), denominator: scale.numerator }
+}
+
+// Goes this part of the way to the other fraction. The result is shortened.
+pub fn Fraction.moved_toward(self, other: Fraction, part: Fraction) -> Fraction {
+  @plus(other.minus(self).times(part)).shortened()
 }
 
 pub fn Fraction.to_int(self, rounding: Round) -> Int {

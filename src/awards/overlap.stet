@@ -76,21 +76,71 @@ pub fn Comparison.separate(self, ideas: [Effect]) -> Separation {
 }
 
 // What an idea keeps at the steps that later ideas changed too.
-type Share = nothing | own_cut | all_that_is_left(linked_steps: Set<Int>)
+type Share = nothing | own_cut | all_that_is_left(linked_steps: Set<Int>) | partway(List<Rates>)
 
 // An idea keeps its own cut, as far as the actual rates bear it out. So it gets no saving that
 // wasn't made, and no loss but its own. That's the middle one, by cost, of its three choices.
 fn Comparison.fair_share(self, idea: Effect, before: [Rates], later: [Effect]) -> Share {
   if not idea.cuts.any((step, _) => is_changed(step, later)) { return :nothing }
 
-  choices: List<Share> = [:nothing, :own_cut, :all_that_is_left(linked_steps(idea, later))]
+  linked = linked_steps(idea, later)
+  choices: List<Share> = [:nothing, :own_cut, :all_that_is_left(linked)]
   var costs = choices.map(share => (share, @cost(@apply(idea, share, before, later))))
 
   // Harm that paid for a saving at another step stays with the idea, whoever mends it later.
   if costs[0].1.is_below(@cost(before)) and costs[0].1.is_below(costs[1].1) { return :own_cut }
 
   costs.sort_with((a, b) => a.1.is_below(b.1))
-  costs[1].0
+  (share, fair_cost) = costs[1]
+  shared = linked.keys().filter(step => is_changed(step, later)).sorted()
+  if share is :own_cut or shared.size == 1 { return share }
+
+  // With several steps, that only settles the amount. The idea starts from its own cut, and gives
+  // up saving only where a step did worse, or harm only where it did harm, its own steps first.
+  // Otherwise a later idea would gain or lose by a step that it doesn't name.
+  own_cut = @apply(idea, :own_cut, before, later)
+  limit: Share = if @cost(own_cut).is_below(fair_cost) {
+    :all_that_is_left(linked)
+  } else {
+    :nothing
+  }
+
+  order = shared.filter(step => idea.cuts.has(step)) + shared
+  :partway(@rates_costing(fair_cost, own_cut, @apply(idea, limit, before, later), order))
+}
+
+// Moves steps from one set of rates to another until the cost reaches the target, which has to lie
+// between the two. It skips a step that leads away. The order has to end with every step that
+// differs, upstream first, since a step's cost depends on what the earlier ones spend.
+fn Comparison.rates_costing(
+  self,
+  target: Fraction,
+  from: [Rates],
+  to: [Rates],
+  order: [Int],
+) -> List<Rates> {
+  var rates = copy from, cost = @cost(from)
+  direction = target.compare(cost)
+  if direction == 0 { return rates }
+
+  for step in order {
+    moved = with_step(rates, step, to[step])
+    moved_cost = @cost(moved)
+    if moved_cost.compare(cost) != direction { continue }
+    if target.compare(moved_cost) != direction {
+      part = target.minus(cost).abs().over(moved_cost.minus(cost).abs())
+      return with_step(rates, step, rates[step].blended(to[step], part))
+    }
+
+    rates = moved
+    cost = moved_cost
+  }
+
+  panic("the target lies between the two costs")
+}
+
+fn with_step(rates: [Rates], step: Int, changed: Rates) -> List<Rates> {
+  List.filled_by(rates.size, at => if at == step { changed } else { rates[at] })
 }
 
 // Returns an idea's steps, and those that later ideas tie to them. They're judged together, or a
@@ -135,6 +185,7 @@ fn Comparison.apply(
         hours: lowered(before[step].hours, cut.hours),
       }
       :all_that_is_left(linked) if linked.has(step) => @actual[step]
+      :partway(rates) => rates[step]
       else => before[step]
     }
   })

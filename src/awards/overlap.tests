@@ -97,3 +97,11 @@ test "an idea that bought its saving with scrap goes on paying for it" {
   faster = Effect { cuts: Map.of_pairs([(turning, scrap_cut(0)), (grinding, scrap_cut(-50))]) }
   expect savings(month(scrapped: 0, turning_pace: 0.8), [faster, cutting(grinding)]) == [30, 570]
 }
+
+test "an idea gives up no more at a step than the step lost, scrap and time together" {
+  // Grinding's scrap is back, but it runs faster, so it's only 70.00 worse. Turning is 550.00
+  // worse.
+  both = Effect { cuts: Map.of_pairs([(turning, scrap_cut(0)), (grinding, scrap_cut(0))]) }
+  ideas = [cutting(grinding, 100), both, cutting(grinding)]
+  expect savings(month(turning_pace: 1.5, grinding_pace: 1.7), ideas) == [0, -220, 0]
+}

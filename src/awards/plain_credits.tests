@@ -111,7 +111,45 @@ fn after_turn(
   if bought_a_saving and does_harm { return own_cut }
 
   choices: List<List<Rates>> = [nothing, own_cut, everything]
-  choices.sorted_by(line => piece_cost(process, line))[1]
+  fair = choices.sorted_by(line => piece_cost(process, line))[1]
+  shared = linked.keys().filter(step => later.any(other => other.has(step))).sorted()
+  if shared.size <= 1 { return fair }
+
+  // It gets that amount by giving up some of its own cut, at its own steps first.
+  target = piece_cost(process, fair)
+  limit = if piece_cost(process, own_cut) < target { everything } else { nothing }
+  give_up(process, own_cut, limit, shared.filter(step => own.has(step)) + shared, target)
+}
+
+// Each step that brings the cost nearer to the target moves to its limit. One that would pass the
+// target goes only part of the way.
+fn give_up(
+  process: Process,
+  start: [Rates],
+  limit: [Rates],
+  steps: [Int],
+  target: F64,
+) -> List<Rates> {
+  sign = if piece_cost(process, start) < target { 1.0 } else { -1.0 }
+  var line = copy start
+  for step in steps {
+    var moved = copy line
+    moved[step] = limit[step]
+    offered = sign * (piece_cost(process, moved) - piece_cost(process, line))
+    needed = sign * (target - piece_cost(process, line))
+    if offered < 1e-12 or needed < 1e-12 { continue }
+
+    // These are the pieces that enter the step at each of the rates, for one that leaves it good.
+    part = min(needed / offered, 1.0)
+    at_start = (1.0 - part) * (1.0 + line[step].scrap)
+    at_limit = part * (1.0 + limit[step].scrap)
+    line[step] = Rates {
+      scrap: at_start + at_limit - 1.0,
+      hours: (at_start * line[step].hours + at_limit * limit[step].hours) / (at_start + at_limit),
+    }
+  }
+
+  line
 }
 
 // Returns the line before each idea's turn, and after the last.
