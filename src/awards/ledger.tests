@@ -1,4 +1,4 @@
-import ./process { Forecast, Hours, Record }
+import ./process { Count, Forecast, Hours, Record }
 import ./samples { idea, idle, record, rings }
 
 // Returns each idea's savings, stretch by stretch.
@@ -192,4 +192,22 @@ test "an idea doesn't lose its saving because a step that it doesn't name slippe
   ]
 
   expect credits(output, ideas) == [[400, 400, first_keeps], [0, -second_loses], [500]]
+}
+
+test "undoing an idea's harm isn't a saving, however an earlier idea's cut was rounded" {
+  // The second idea slows turning down and does nothing for grinding. The third puts turning right.
+  scrapped: Count = each(280..=299)
+  output = [
+    record("2025-01-01", "2025-01-31", 3000, scrapped),
+    record("2025-02-01", "2025-02-28", 3000, scrapped, turning_pace: 2),
+    record("2025-03-01", "2025-03-31", 3000, scrapped),
+  ]
+
+  ideas = [
+    idea("a", "grinding", "2025-01-01"),
+    at_both_steps("b", "2025-02-01"),
+    idea("undoes b", "turning", "2025-03-01"),
+  ]
+
+  expect credits(output, ideas)[2] == [0]
 }
