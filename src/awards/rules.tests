@@ -102,3 +102,31 @@ test "ideas that cover the whole process are credited with the whole fall in its
   stretches = statement.ideas[0].credits.size
   expect (statement.verified_saving.units - 100 * saving).abs() <= stretches
 }
+
+type Scrapped = Int where 0 <= it <= 99
+type Good = Int where 1000 <= it <= 9999
+
+test "undoing harm that bought nothing is never a saving, whatever the other step's rates" (
+  good: Good,
+  scrapped: Scrapped,
+  harm: Small,
+  grinding_pace: Small,
+) {
+  // Grinding is steady. The second idea names it, but only slows turning, which the third undoes.
+  output = List.filled_by(
+    3,
+    at => record(
+      "{day(50 * at)}",
+      "{day(50 * at + 49)}",
+      good,
+      scrapped,
+      turning_pace: Millionths(if at == 1 { 2 + harm } else { 1 }),
+      grinding_pace: Millionths(grinding_pace),
+    ),
+  )
+
+  first = Proposal { steps: :grinding, adopted: 0, withdrawn_after: none, forecast: 0 }
+  harms = Proposal { ..first, steps: :both, adopted: 50 }
+  undoes = Proposal { ..first, steps: :turning, adopted: 100 }
+  expect statement_of(output, [first, harms, undoes]).ideas[2].verified_saving == 0
+}
