@@ -88,7 +88,7 @@ fn Comparison.fair_share(self, idea: Effect, before: [Rates], later: [Effect]) -
   var costs = choices.map(share => (share, @cost(@apply(idea, share, before, later))))
 
   // Harm that paid for a saving at another step stays with the idea, whoever mends it later.
-  if costs[0].1.is_below(@cost(before)) and costs[0].1.is_below(costs[1].1) { return :own_cut }
+  if @is_a_saving(@cost(before), costs[0].1) and costs[0].1.is_below(costs[1].1) { return :own_cut }
 
   costs.sort_with((a, b) => a.1.is_below(b.1))
   (share, fair_cost) = costs[1]
@@ -107,6 +107,13 @@ fn Comparison.fair_share(self, idea: Effect, before: [Rates], later: [Effect]) -
 
   order = shared.filter(step => idea.cuts.has(step)) + shared
   :partway(@rates_costing(fair_cost, own_cut, @apply(idea, limit, before, later), order))
+}
+
+// Cuts are shortened, so a step that didn't change can seem to have, by far less than this a piece.
+const least_saving = Fraction(1, 1_000_000_000)
+
+fn Comparison.is_a_saving(self, cost_before: Fraction, cost_after: Fraction) -> Bool {
+  least_saving.times(@good_pieces).is_below(cost_before.minus(cost_after))
 }
 
 // Moves steps from one set of rates to another until the cost reaches the target, which has to lie
