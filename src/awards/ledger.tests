@@ -211,3 +211,21 @@ test "undoing an idea's harm isn't a saving, however an earlier idea's cut was r
 
   expect credits(output, ideas)[2] == [0]
 }
+
+test "a record in which an earlier idea was withdrawn isn't evidence for a later one" {
+  // The first idea stops all scrap until the middle of March, and the second does nothing.
+  output = [
+    record("2025-01-01", "2025-01-31", scrapped: 0),
+    record("2025-02-01", "2025-02-28", scrapped: 0),
+    record("2025-03-01", "2025-03-30", scrapped: 50),
+    record("2025-03-31", "2025-04-30", scrapped: 50),
+  ]
+
+  ideas = [
+    idea("a", "grinding", "2025-01-01", "2025-03-16"),
+    idea("saves nothing", "grinding", "2025-02-01"),
+    idea("halves the scrap", "grinding", "2025-03-31"),
+  ]
+
+  expect credits(output, ideas)[2] == [200]
+}
