@@ -4,7 +4,7 @@ import time { Date }
 import ./plant { true_up }
 import ./process { Forecast, Idea, Millionths, Percent, Record }
 import ./samples { date, idea, plant_with, record, rings }
-import ./statement { ProcessStatement }
+import ./statement { CreditLine, IdeaStatement, ProcessStatement }
 
 type Small = Int where 0 <= it <= 4
 type Day = Int where 0 <= it <= 450
@@ -129,4 +129,37 @@ test "undoing harm that bought nothing is never a saving, whatever the other ste
   harms = Proposal { ..first, steps: :both, adopted: 50 }
   undoes = Proposal { ..first, steps: :turning, adopted: 100 }
   expect statement_of(output, [first, harms, undoes]).ideas[2].verified_saving == 0
+}
+
+test "a record in which an idea came or went changes no credit for other days" (
+  runs: Runs,
+  other_runs: Runs,
+  drawn: Proposals,
+) {
+  proposals = drawn.map(proposal => Proposal { ..proposal, steps: :grinding })
+  changes = proposals.flat_map(proposal => proposal.change_days())
+  var altered = runs, mixed = List<Record>()
+  for at, record in records(runs) {
+    if changes.any(change => change / 50 == at and change % 50 != 0) {
+      altered[at] = other_runs[at]
+      mixed.push(record)
+    }
+  }
+
+  with_other_figures = statement_of(records(altered), proposals).ideas
+  for at, each_idea in statement_of(records(runs), proposals).ideas {
+    expect credits_outside(each_idea, mixed) == credits_outside(with_other_figures[at], mixed)
+  }
+}
+
+fn Proposal.change_days(self) -> List<Int> {
+  match @withdrawn_after {
+    none => [@adopted]
+    some(0) => []
+    some(days) => [@adopted, @adopted + days]
+  }
+}
+
+fn credits_outside(idea: IdeaStatement, output: [Record]) -> List<CreditLine> {
+  idea.credits.filter(line => output.all(record => line.to < record.from or record.to < line.from))
 }
