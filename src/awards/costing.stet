@@ -39,6 +39,8 @@ pub fn Period.by_record(self) -> List<Period> {
   })
 }
 
+pub fn Period.record_count(self) -> Int { @records.size }
+
 pub fn Period.good_pieces(self) -> Fraction { @total(record => Fraction(record.good_pieces)) }
 
 // Returns the rates of one step, or none if no good piece was finished.

@@ -73,14 +73,15 @@ pub fn Ledger.new(process: Process) -> Ledger {
 
     in_use = positions_in_use(accounts, days)
     effects = in_use.map(at => evidence[at].effect)
-    stretches.push(Stretch { days, in_use, effects })
+    stretch = Stretch { days, in_use, effects }
+    stretches.push(stretch)
 
     period = Period(process.output, days)
     actual = period.rates(steps) else continue  // Without a good piece, there's nothing to compare.
     good_pieces = period.good_pieces()
     separation = Comparison { steps, baseline, actual, good_pieces }.separate(effects)
 
-    learn(edit evidence, in_use, separation.turns, period, steps, change_days)
+    learn(edit evidence, stretch, separation.turns, period, steps, baseline, change_days)
     post(edit accounts, in_use, separation.turns, days, good_pieces)
     verified_saving = money.add(verified_saving, separation.verified_saving)
   }
@@ -96,16 +97,20 @@ pub fn Ledger.savings_per_piece(
   stretch: Stretch,
   part: Period,
 ) -> Map<Int, Fraction>? {
-  actual = try part.rates(steps)
+  turns = try stretch.turns_in(part, steps, @baseline)
   good_pieces = part.good_pieces()
-  separation =
-    Comparison { steps, baseline: @baseline, actual, good_pieces }.separate(stretch.effects)
   var savings = Map<Int, Fraction>()
-  for at, turn in separation.turns {
+  for at, turn in turns {
     savings[stretch.in_use[at]] = turn.unrounded_saving.over(good_pieces)
   }
 
   savings
+}
+
+// Separates the ideas on just a part of the stretch. Returns none if the part has no good piece.
+fn Stretch.turns_in(self, part: Period, steps: [Step], baseline: [Rates]) -> List<Turn>? {
+  actual = try part.rates(steps)
+  Comparison { steps, baseline, actual, good_pieces: part.good_pieces() }.separate(@effects).turns
 }
 
 // An anniversary begins a stretch too, so that a credit is either in an award year or outside it.
@@ -140,17 +145,28 @@ fn positions_in_use(accounts: [Account], days: Days) -> List<Int> {
 // A record in which the step's ideas changed mixes their effects, so it isn't evidence for either.
 fn learn(
   edit evidence: List<Evidence>,
-  in_use: [Int],
+  stretch: Stretch,
   turns: [Turn],
   period: Period,
   steps: [Step],
+  baseline: [Rates],
   change_days: [List<Int>],
 ) {
+  in_use = stretch.in_use
   for step in 0..steps.size {
     newest = in_use.find_last_where(at => evidence[at].effect.cuts.has(step)) else continue
     unmixed = period.without_records_split_by(change_days[step])
     after = unmixed.rates_at(steps, step) else continue
-    evidence[in_use[newest]].observe(step, turns[newest].before[step], after, unmixed.good_pieces())
+
+    // What the earlier ideas keep goes by the records too, so it has to be for the same ones.
+    before = if unmixed.record_count() == period.record_count() {
+      turns[newest].before[step]
+    } else {
+      unmixed_turns = stretch.turns_in(unmixed, steps, baseline) else panic("it has good pieces")
+      unmixed_turns[newest].before[step]
+    }
+
+    evidence[in_use[newest]].observe(step, before, after, unmixed.good_pieces())
   }
 }
 

@@ -153,8 +153,8 @@ fn give_up(
 }
 
 // Returns the line before each idea's turn, and after the last.
-fn turns(process: Process, days: Run, cuts: [Cuts]) -> List<List<Rates>> {
-  actual = rates(process, process.output, days)
+fn turns(process: Process, records: [Record], days: Run, cuts: [Cuts]) -> List<List<Rates>> {
+  actual = rates(process, records, days)
   var lines: List<List<Rates>> = [baseline(process)]
   for at, own in cuts {
     lines.push(after_turn(process, lines[at], actual, own, cuts[at + 1..]))
@@ -167,7 +167,7 @@ fn savings(process: Process, days: Run, cuts: [Cuts]) -> List<F64> {
   pieces = good_pieces(process.output, days)
   if pieces == 0.0 { return List.filled(cuts.size, 0.0) }
 
-  costs = turns(process, days, cuts).map(line => pieces * piece_cost(process, line))
+  costs = turns(process, process.output, days, cuts).map(line => pieces * piece_cost(process, line))
   List.filled_by(cuts.size, at => costs[at] - costs[at + 1])
 }
 
@@ -241,16 +241,16 @@ pub fn plain_accounts(process: Process) -> List<PlainAccount> {
     }
 
     // The newest idea at each step is measured.
-    lines = turns(process, days, cuts)
     for at, step in process.steps {
       newest = cuts.find_last_where(own => own.has(at)) else continue
       unmixed = unmixed_records(process, step.name)
       weight = good_pieces(unmixed, days)
       if weight == 0.0 { continue }
+      before = turns(process, unmixed, days, cuts)[newest][at]
       after = rates(process, unmixed, days)[at]
       edit sums = measured[in_use[newest]][at]
-      sums.scrap += weight * (lines[newest][at].scrap - after.scrap)
-      sums.hours += weight * (lines[newest][at].hours - after.hours)
+      sums.scrap += weight * (before.scrap - after.scrap)
+      sums.hours += weight * (before.hours - after.hours)
       sums.pieces += weight
     }
   }
