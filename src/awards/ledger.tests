@@ -229,3 +229,26 @@ test "a record in which an earlier idea was withdrawn isn't evidence for a later
 
   expect credits(output, ideas)[2] == [200]
 }
+
+test "an idea that isn't in use moves no credit from one idea to another" {
+  // The first idea is measured to save 200.00 a month. The step then saves 280.00 and 120.00.
+  output = [
+    idle("2025-01-01", "2025-12-31"),
+    record("2026-01-01", "2026-01-31", scrapped: 50),
+    record("2026-02-01", "2026-02-28", scrapped: 30),
+    record("2026-03-01", "2026-03-31", scrapped: 70),
+  ]
+
+  ideas: List<Idea> = [idea("a", "grinding", "2026-01-01"), idea("b", "grinding", "2026-02-01")]
+  called_off = idea("called off", "turning", "2026-03-01", "2026-03-01")
+  expect credits(output, ideas + [called_off]) == [[200, 400], [0], []]
+
+  long_gone = idea("withdrawn last year", "turning", "2025-03-01", "2025-04-01")
+  expect credits(output, ideas + [long_gone]) == [[], [200, 400], [0]]
+}
+
+test "an idea that was called off doesn't make a ruined lot nobody's loss" {
+  output = [record("2025-01-01", "2025-01-31", scrapped: 0), record("2025-02-01", "2025-02-28", 0)]
+  called_off = idea("called off", "turning", "2025-02-01", "2025-02-01")
+  expect credits(output, [idea("a", "grinding", "2025-01-01"), called_off]) == [[0], []]
+}
