@@ -163,3 +163,23 @@ fn Proposal.change_days(self) -> List<Int> {
 fn credits_outside(idea: IdeaStatement, output: [Record]) -> List<CreditLine> {
   idea.credits.filter(line => output.all(record => line.to < record.from or record.to < line.from))
 }
+
+test "an idea that's never in use beside the others changes nothing for them" (
+  runs: Runs,
+  proposals: Proposals,
+  drawn: Proposal,
+  is_called_off: Bool,
+) {
+  // The others come after the first record, by when this one is gone, unless it never came.
+  others =
+    proposals.first_items(5).map(other => Proposal { ..other, adopted: max(other.adopted, 50) })
+  absent = if is_called_off {
+    Proposal { ..drawn, withdrawn_after: 0 }
+  } else {
+    Proposal { ..drawn, adopted: drawn.adopted % 50, withdrawn_after: 50 - drawn.adopted % 50 }
+  }
+
+  with_it = statement_of(records(runs), others + [absent]).ideas
+  expect with_it.filter(each_idea => each_idea.name != "{others.size}")
+    == statement_of(records(runs), others).ideas
+}
