@@ -26,6 +26,7 @@ Each says what the program does today. All three arise only where ideas share a 
 - All machine time is taken to vary with the pieces. So record running hours, since fixed hours in a slow year would look like a slower machine.
 - Ideas that were adopted on the same day take their turns in the order they're listed.
 - An idea's measured cut is the average, by pieces, over the records in which it was the newest idea at the step. A record in which an idea came or went at that step is left out of the average. An idea that was withdrawn on the day of its adoption was never in use, so it leaves no record out.
+- Ideas are separated afresh after each adoption, withdrawal or anniversary on the process. That leaves out an anniversary that comes after a withdrawal, and the dates of an idea that was never in use.
 - A credit can be negative. A loss lowers that idea's saving for the year, but never makes an award negative, and isn't set against the team's other ideas.
 - Undoing an earlier idea's harm isn't a saving, unless that harm bought a saving at another step. Then the earlier idea goes on bearing it.
 - After its award year, an idea is still credited, so that its saving doesn't pass to a later one, but it earns no more award.

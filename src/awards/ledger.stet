@@ -29,8 +29,9 @@ pub type Account {
   claim every at in 1..@credits.size { @credits[at - 1].days.last < @credits[at].days.first }
   claim every credit in @credits { not spans_anniversary(credit.days, @idea) }
 
+// The idea is in use on these days, and only some of them are in its award year.
 spec fn spans_anniversary(days: Days, idea: Idea) -> Bool {
-  days.first < idea.anniversary() <= days.last
+  idea.is_in_use(days) and days.first < idea.anniversary() <= days.last
 }
 
 // Returns true if all of the account's credits are for days before this one.
@@ -113,7 +114,6 @@ fn Stretch.turns_in(self, part: Period, steps: [Step], baseline: [Rates]) -> Lis
   Comparison { steps, baseline, actual, good_pieces: part.good_pieces() }.separate(@effects).turns
 }
 
-// An anniversary begins a stretch too, so that a credit is either in an award year or outside it.
 fn stretch_days(process: Process) -> List<Days> {
   claim every at in 1..result.size { result[at].first == result[at - 1].last + 1 }
   claim every days in result {
@@ -121,9 +121,23 @@ fn stretch_days(process: Process) -> List<Days> {
   }
 
   recorded = process.recorded_days() else return []
-  starts = process.ideas.flat_map(idea => idea.change_days() + [idea.award_year().last + 1])
-  prove every idea in process.ideas { starts.has(idea.anniversary()) }
+  starts = process.ideas.flat_map(stretch_starts)
+  prove every idea in process.ideas {
+    if not idea.is_withdrawn_by(idea.anniversary()) { starts.has(idea.anniversary()) }
+  }
+
   recorded.split(starts)
+}
+
+// An anniversary begins a stretch too, so that a credit is either in an award year or outside it.
+// One that comes after a withdrawal would only stop the other ideas' months from cancelling out.
+fn stretch_starts(idea: Idea) -> List<Int> {
+  claim if not idea.is_withdrawn_by(idea.anniversary()) { result.has(idea.anniversary()) }
+
+  anniversary = idea.award_year().last + 1
+  var starts = idea.change_days()
+  if not idea.is_withdrawn_by(anniversary) { starts.push(anniversary) }
+  starts
 }
 
 fn positions_in_use(accounts: [Account], days: Days) -> List<Int> {

@@ -127,7 +127,7 @@ test "an idea that was never in use doesn't spoil a record as evidence" {
     idea("saves nothing", "grinding", "2025-02-01"),
   ]
 
-  expect credits(output, ideas) == [[58.06, 61.94, 120], [], [0]]
+  expect credits(output, ideas) == [[120, 120], [], [0]]
 }
 
 test "when the first idea is withdrawn, the second doesn't take the third's saving" {

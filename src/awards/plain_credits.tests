@@ -202,13 +202,16 @@ fn unmixed_records(process: Process, step: Str) -> List<Record> {
   })
 }
 
-// Returns the runs of recorded days between adoptions, withdrawals and anniversaries.
+// Returns the runs of recorded days between adoptions, withdrawals and anniversaries in use.
 fn stretches(process: Process) -> List<Run> {
   first = days_of(process.output[0]).first
   end = days_of(process.output[process.output.size - 1]).end
   var edges = Set.of([first, end])
   for idea in process.ideas {
-    edges.extend([days_in_use(idea).first, days_in_use(idea).end, anniversary(idea)])
+    used = days_in_use(idea)
+    if used.first < used.end {
+      edges.extend([used.first, used.end, min(anniversary(idea), used.end)])
+    }
   }
 
   days = edges.keys().filter(day => day <= end).sorted()

@@ -86,19 +86,24 @@ pub fn Process.recorded_days(self) -> Days? {
   Days { first, last }
 }
 
-// Returns the days on which an idea came into use at this step, or went out of use. One that was
-// withdrawn on the day of its adoption did neither.
+// Returns the days on which an idea came into use at this step, or went out of use.
 pub fn Process.change_days(self, step: Step) -> List<Int> {
-  ideas = @ideas.filter(idea => idea.changes.has(step.name) and idea.withdrawn != idea.adopted)
-  ideas.flat_map(idea => idea.change_days())
+  @ideas.filter(idea => idea.changes.has(step.name)).flat_map(idea => idea.change_days())
 }
 
 pub fn Idea.is_in_use(self, days: Days) -> Bool {
-  @adopted.day_number() <= days.first
-    and not (@withdrawn is some(withdrawn) and withdrawn.day_number() <= days.last)
+  @adopted.day_number() <= days.first and not @is_withdrawn_by(days.last)
 }
 
+pub fn Idea.is_withdrawn_by(self, day: Int) -> Bool {
+  @withdrawn is some(withdrawn) and withdrawn.day_number() <= day
+}
+
+// Returns the days on which it came into use and went out of use. One that was withdrawn on the day
+// of its adoption did neither.
 pub fn Idea.change_days(self) -> List<Int> {
+  if @withdrawn == @adopted { return [] }
+
   var days: List<Int> = [@adopted.day_number()]
   if @withdrawn is some(withdrawn) { days.push(withdrawn.day_number()) }
   days
