@@ -105,3 +105,13 @@ test "an idea gives up no more at a step than the step lost, scrap and time toge
   ideas = [cutting(grinding, 100), both, cutting(grinding)]
   expect savings(month(turning_pace: 1.5, grinding_pace: 1.7), ideas) == [0, -220, 0]
 }
+
+// If they grew with each idea, a process with hundreds of ideas would take minutes.
+test "the rates that ideas hand on stay short, however many there are" {
+  cut = Cut { scrap: Fraction(1, 7000).shortened(), hours: Fraction(1, 70_000).shortened() }
+  ideas = List.filled(200, Effect { cuts: Map.of_pairs([(grinding, cut)]) })
+  for turn in month(scrapped: 0, grinding_pace: 1).separate(ideas).turns[1..] {
+    Rates { scrap, hours } = turn.before[grinding]
+    expect scrap == scrap.shortened() and hours == hours.shortened()
+  }
+}
