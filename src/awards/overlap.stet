@@ -200,7 +200,7 @@ fn Comparison.apply(
 
 // Earlier ideas may have left less to cut than this one was expected to.
 fn lowered(rate: Fraction, cut: Fraction) -> Fraction {
-  if rate.is_below(cut) { Fraction(0) } else { rate.minus(cut) }
+  if rate.is_below(cut) { Fraction(0) } else { rate.minus(cut).shortened() }
 }
 
 // The costs are rounded, and not their difference, so that a chain of savings adds up to the cent.
