@@ -1,11 +1,16 @@
 # Notes
 
 ## Open questions for the owner
-Each says what the program does today. All three arise only where ideas share a step.
+Each says what the program does today.
 
 1. **Should the missing pieces also count in how ideas divide a step's saving?** They don't, since credits go by the real pieces. So slow months can still cost one of the ideas some of its advance, as README.md's limits say. Take an idea that saves 0.05 a piece in its first quarter and 0.15 in its second, before another joins it at that step. At the forecast it's due 60.08 on an advance of 3,600.00. If that second quarter makes a quarter of its share, it keeps a smaller cut from then on, and 493.74 is reclaimed.
 2. **Should a record be measured by itself, to value its missing pieces?** It is, with earlier ideas keeping the same cuts as in those days' credits. Good and bad records don't cancel out first, as they do in a credit. So short, uneven records favor the later idea, which may keep some of its advance although it's credited with nothing.
 3. **Should good and bad months cancel out across another idea's dates?** They don't. Ideas are separated afresh after each adoption, withdrawal or anniversary on the process, even one at another step. Take an idea that's measured to save 200.00 a month, before a second joins it, and the step saves 280.00 and then 120.00. The first gets all 400.00. If a third idea is adopted elsewhere between those two months, 80.00 of that goes to the second instead, which strains rule 5.
+4. **Should an earlier idea lose its cut when a later one does harm at another step?** It does, if the later one names that step and the earlier one's, since those are judged together, as you accepted. An idea saves 400.00 a month at grinding. A second names grinding and turning, and costs 500.00 at turning. The first now gets 0.00, although grinding still shows all of its cut, and the second -100.00. That strains rule 5, and the second team decides it by which steps it names. Instead, judging steps together could only ever help the earlier idea, for 400.00 and -500.00. It already helps an idea that has faded, which keeps its cut while the other steps save enough, at the cost of the newest idea at its own step.
+5. **Who bears a lot that was wholly scrapped?** The ideas at its step do, unless no good piece was finished between two adoptions, withdrawals or anniversaries. Then nobody does. So a month's trial of an idea at another step can double a saving, from 400.00 to 800.00. Instead, the newest idea at the step could bear it.
+6. **Should an idea with no good piece keep its whole advance?** It does, even if it scrapped every piece, was withdrawn after one idle day, or had an advance above the cap. An idea that scraps 1,000 pieces and is withdrawn keeps all of 500.00, under a cap of 100.00. With one good piece among them, it keeps nothing. Instead, it could keep no more than the cap or its days' share, and nothing if pieces were started and all scrapped.
+7. **Should an earlier idea keep its latest cut, rather than its average?** It keeps the average. If it saves nothing in its first month and 400.00 in its second, it keeps 200.00 a month once another joins it, and the other gets 200.00 for doing nothing. An idea that had faded takes a later one's saving in the same way. The latest cut would rest on fewer pieces.
+8. **Should a record have to be split where an idea comes or goes?** It's shared out evenly over its days, as you accepted. So an idea that's adopted in the middle of a yearly record is credited with only half of what it saved there. One that's withdrawn in the middle of a record leaves half of what it saved there to a later idea at its step, which strains rules 2 and 5. Instead, such a record could be refused.
 
 ## Rules that must always hold
 1. The savings credited to the ideas on one process add up exactly to its verified saving.
@@ -33,7 +38,7 @@ Each says what the program does today. All three arise only where ideas share a 
 - The award year of an idea adopted on 29 February ends on 27 February.
 - A withdrawn idea is settled at the end of its year, like any other. Its forecast output is scaled down to the days it was in use.
 - In counting the missing pieces, the forecast is rounded up to a whole piece, and the pieces made are rounded down.
-- If no good piece was finished while an idea was in use, its whole advance is kept. If it was withdrawn on the day of its adoption, all of it is reclaimed.
+- If pieces were forecast, and no good one was finished while an idea was in use, its whole advance is kept. If it was withdrawn on the day of its adoption, all of it is reclaimed.
 - If no good piece was finished between two adoptions, withdrawals or anniversaries, the cost of those days is nobody's loss.
 - The scale and its cap apply to each idea by itself. A team's balance nets what's due on some ideas against what's reclaimed on others, and leaves out those that aren't settled.
 - A final award and a balance are each divided by shares. Spare cents go to whoever lost the most by rounding, and then to whoever is listed first.

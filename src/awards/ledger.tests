@@ -252,3 +252,54 @@ test "an idea that was called off doesn't make a ruined lot nobody's loss" {
   called_off = idea("called off", "turning", "2025-02-01", "2025-02-01")
   expect credits(output, [idea("a", "grinding", "2025-01-01"), called_off]) == [[0], []]
 }
+
+// NOTES.md asks the owner about each of these.
+test "a later idea's harm at another step costs an earlier one the cut that its step still shows" {
+  output = [
+    record("2025-01-01", "2025-01-31", scrapped: 0),
+    record("2025-02-01", "2025-02-28", scrapped: 0, turning_pace: 1.5),
+  ]
+
+  first = idea("a", "grinding", "2025-01-01")
+  expect credits(output, [first, at_both_steps("b", "2025-02-01")]) == [[400, 0], [-100]]
+  expect credits(output, [first, idea("b", "turning", "2025-02-01")]) == [[400, 400], [-500]]
+}
+
+test "a ruined lot is nobody's loss if another idea's dates set it apart" {
+  output = [
+    record("2025-01-01", "2025-01-31", scrapped: 0),
+    record("2025-02-01", "2025-02-28", good: 0),
+    record("2025-03-01", "2025-03-31", scrapped: 0),
+  ]
+
+  first = idea("a", "grinding", "2025-01-01")
+  expect credits(output, [first]) == [[400]]
+  expect credits(output, [first, idea("elsewhere", "turning", "2025-02-01", "2025-03-01")])
+    == [[400, 400], []]
+}
+
+test "an idea that's withdrawn inside a record leaves some of its saving to a later one" {
+  // The first idea stops all scrap until the middle of February.
+  output = [
+    record("2025-01-01", "2025-01-31", scrapped: 0),
+    record("2025-02-01", "2025-02-28", scrapped: 50),
+  ]
+
+  ideas = [
+    idea("a", "grinding", "2025-01-01", "2025-02-15"),
+    idea("saves nothing", "grinding", "2025-02-01"),
+  ]
+
+  expect credits(output, ideas) == [[400, 100], [0, 100]]
+}
+
+test "an idea that took time to bed in keeps only its average cut" {
+  output = [
+    record("2025-01-01", "2025-01-31"),
+    record("2025-02-01", "2025-02-28", scrapped: 0),
+    record("2025-03-01", "2025-03-31", scrapped: 0),
+  ]
+
+  ideas = [idea("a", "grinding", "2025-01-01"), idea("saves nothing", "grinding", "2025-03-01")]
+  expect credits(output, ideas) == [[400, 200], [200]]
+}
