@@ -78,8 +78,9 @@ pub fn Comparison.separate(self, ideas: [Effect]) -> Separation {
 // What an idea keeps at the steps that later ideas changed too.
 type Share = nothing | own_cut | all_that_is_left(linked_steps: Set<Int>) | partway(List<Rates>)
 
-// An idea keeps its own cut, as far as the actual rates bear it out. So it gets no saving that
-// wasn't made, and no loss but its own. That's the middle one, by cost, of its three choices.
+// An idea keeps its own cut, as far as the linked steps bear it out between them. So it gets no
+// more than they saved, and no loss but its own. That's the middle one, by cost, of its three
+// choices.
 fn Comparison.fair_share(self, idea: Effect, before: [Rates], later: [Effect]) -> Share {
   if not idea.cuts.any((step, _) => is_changed(step, later)) { return :nothing }
 
