@@ -253,18 +253,47 @@ test "an idea that was called off doesn't make a ruined lot nobody's loss" {
   expect credits(output, [idea("a", "grinding", "2025-01-01"), called_off]) == [[0], []]
 }
 
-// NOTES.md asks the owner about each of these.
-test "a later idea's harm at another step costs an earlier one the cut that its step still shows" {
+test "an earlier idea keeps the cut that its step still shows, and a later one bears its own harm" {
+  // In the last of these, judging the steps together lets the first idea keep more than that.
+  (scrapped, turning_pace, first_gets, second_gets): (Count, Hours, Money, Money) =
+    each((0, 1.5, 400, -500), (50, 1.5, 200, -525), (50, 0.8, 400, 10))
+  output = [
+    record("2025-01-01", "2025-01-31", scrapped: 0),
+    record("2025-02-01", "2025-02-28", 1000, scrapped, turning_pace),
+  ]
+
+  ideas = [idea("a", "grinding", "2025-01-01"), at_both_steps("b", "2025-02-01")]
+  expect credits(output, ideas) == [[400, first_gets], [second_gets]]
+  expect Ledger(rings(output, ideas)).verified_saving == 400 + first_gets + second_gets
+}
+
+test "harm at another step costs an earlier idea nothing, whether or not its own step is named" {
   output = [
     record("2025-01-01", "2025-01-31", scrapped: 0),
     record("2025-02-01", "2025-02-28", scrapped: 0, turning_pace: 1.5),
   ]
 
-  first = idea("a", "grinding", "2025-01-01")
-  expect credits(output, [first, at_both_steps("b", "2025-02-01")]) == [[400, 0], [-100]]
-  expect credits(output, [first, idea("b", "turning", "2025-02-01")]) == [[400, 400], [-500]]
+  second = each(at_both_steps("b", "2025-02-01"), idea("b", "turning", "2025-02-01"))
+  expect credits(output, [idea("a", "grinding", "2025-01-01"), second]) == [[400, 400], [-500]]
 }
 
+test "harm at one of an idea's steps doesn't cost it the cut at another" {
+  output = [
+    record("2025-01-01", "2025-01-31", scrapped: 0),
+    record("2025-02-01", "2025-02-28", scrapped: 0),
+    record("2025-03-01", "2025-03-31", scrapped: 0, turning_pace: 1.5),
+  ]
+
+  ideas = [
+    at_both_steps("a", "2025-01-01"),
+    idea("b", "turning", "2025-02-01"),
+    idea("c", "grinding", "2025-03-01"),
+  ]
+
+  expect credits(output, ideas) == [[400, 400, 400], [0, -500], [0]]
+}
+
+// NOTES.md asks the owner about each of these.
 test "a ruined lot is nobody's loss if another idea's dates set it apart" {
   output = [
     record("2025-01-01", "2025-01-31", scrapped: 0),
