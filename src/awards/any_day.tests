@@ -137,6 +137,42 @@ test "later ideas that do no harm never take a steady idea's saving, whenever th
   expect F64(idea.verified_saving) >= total(world.true_savings(0)) - rounding(idea)
 }
 
+fn Truth.names(self, step: Int) -> Bool {
+  step == @step or (@at_next_step is not none and step == (@step + 1) % 3)
+}
+
+// The same idea, but any harm that it does is at steps which the other doesn't name.
+fn Truth.sparing(self, other: Truth) -> Truth {
+  var idea = if other.names(@step) { @harmless() } else { self }
+  idea.at_next_step =
+    @at_next_step.map(cut => if other.names((@step + 1) % 3) { cut.harmless() } else { cut })
+  idea
+}
+
+test "a steady idea gets what it really saved, whatever harm later ideas do at other steps" (
+  first: Truth,
+  later: [Truth; 3],
+  output: [Millions; 14],
+) {
+  // The first idea has the first month to itself, so that it's measured.
+  steady = Truth {
+    ..first,
+    monthly: [first.monthly[0].harmless(); 14],
+    at_next_step: first.at_next_step.map(cut => cut.harmless()),
+    adopted: 0,
+    withdrawn_after: none,
+  }
+
+  var world = World { ideas: [steady], output }
+  world.output[0] = max(world.output[0], 1)
+  for other in later {
+    world.ideas.push(Truth { ..other.sparing(steady), adopted: max(other.adopted, month_days) })
+  }
+
+  idea = statement_of(world.process(splits_records: true), 0)
+  expect (F64(idea.verified_saving) - total(world.true_savings(0))).abs() <= rounding(idea)
+}
+
 test "every credit is the plain rules', whatever the ideas do" (world: World) {
   process = world.process()
   accounts = plain_accounts(process)

@@ -115,3 +115,50 @@ test "the rates that ideas hand on stay short, however many there are" {
     expect scrap == scrap.shortened() and hours == hours.shortened()
   }
 }
+
+// The rest draw a line of three steps that scraps nothing, so that each step's cost is its own. A
+// step takes 100 hours a piece at the baseline, and these are the hours that are taken off that.
+type HoursSaved = Int where -4 <= it <= 6
+
+const timed_steps: List<Step> =
+  List.filled_by(3, at => Step { name: "{at}", machine_hour_price: 1 })
+
+const timed_baseline: List<Rates> = List.filled(3, timed(0))
+
+fn timed(saved: Int) -> Rates { Rates { scrap: Fraction(0), hours: Fraction(100 - saved) } }
+
+fn hours_saved(rates: Rates) -> Int { 100 - rates.hours.to_int(:half_up) }
+
+fn timed_effect(cuts: [HoursSaved?]) -> Effect {
+  var effect = Effect { cuts: Map() }
+  for step, cut in cuts {
+    effect.cuts[step] = Cut { scrap: Fraction(0), hours: Fraction(cut else continue) }
+  }
+
+  effect
+}
+
+test "at each shared step, an idea keeps what the step still shows, and bears only its own harm" (
+  ideas: [[HoursSaved?; 3]; 4],
+  saved: [HoursSaved; 3],
+) {
+  actual = saved.map(hours => timed(hours))
+  comparison = Comparison {
+    steps: timed_steps,
+    baseline: timed_baseline,
+    actual,
+    good_pieces: Fraction(1),
+  }
+
+  turns = comparison.separate(ideas.map(cuts => timed_effect(cuts))).turns
+  for at, cuts in ideas[..3] {
+    for step in 0..3 {
+      if ideas[at + 1..].all(later => later[step] is none) { continue }
+
+      before = hours_saved(turns[at].before[step])
+      kept = hours_saved(turns[at + 1].before[step]) - before
+      cut = cuts[step] else 0
+      expect min(cut, max(saved[step] - before, 0)) <= kept <= max(cut, 0)
+    }
+  }
+}
