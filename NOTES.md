@@ -6,7 +6,6 @@ Each says what the program does today.
 1. **Should the missing pieces also count in how ideas divide a step's saving?** They don't, since credits go by the real pieces. So slow months can still cost one of the ideas some of its advance, as README.md's limits say. Take an idea that saves 0.05 a piece in its first quarter and 0.15 in its second, before another joins it at that step. At the forecast it's due 60.08 on an advance of 3,600.00. If that second quarter makes a quarter of its share, it keeps a smaller cut from then on, and 493.74 is reclaimed.
 2. **Should a record be measured by itself, to value its missing pieces?** It is, with earlier ideas keeping the same cuts as in those days' credits. Good and bad records don't cancel out first, as they do in a credit. So short, uneven records favor the later idea, which may keep some of its advance although it's credited with nothing.
 3. **Should good and bad months cancel out across another idea's dates?** They don't. Ideas are separated afresh after each adoption, withdrawal or anniversary on the process, even one at another step. Take an idea that's measured to save 200.00 a month, before a second joins it, and the step saves 280.00 and then 120.00. The first gets all 400.00. If a third idea is adopted elsewhere between those two months, 80.00 of that goes to the second instead, which strains rule 5.
-4. **Should an earlier idea lose its cut when a later one does harm at another step?** It does, if the later one names that step and the earlier one's, since those are judged together, as you accepted. An idea saves 400.00 a month at grinding. A second names grinding and turning, and costs 500.00 at turning. The first now gets 0.00, although grinding still shows all of its cut, and the second -100.00. That strains rule 5, and the second team decides it by which steps it names. Instead, judging steps together could only ever help the earlier idea, for 400.00 and -500.00. It already helps an idea that has faded, which keeps its cut while the other steps save enough, at the cost of the newest idea at its own step.
 5. **Who bears a lot that was wholly scrapped?** The ideas at its step do, unless no good piece was finished between two adoptions, withdrawals or anniversaries. Then nobody does. So a month's trial of an idea at another step can double a saving, from 400.00 to 800.00. Instead, the newest idea at the step could bear it.
 6. **Should an idea with no good piece keep its whole advance?** It does, even if it scrapped every piece, was withdrawn after one idle day, or had an advance above the cap. An idea that scraps 1,000 pieces and is withdrawn keeps all of 500.00, under a cap of 100.00. With one good piece among them, it keeps nothing. Instead, it could keep no more than the cap or its days' share, and nothing if pieces were started and all scrapped.
 7. **Should an earlier idea keep its latest cut, rather than its average?** It keeps the average. If it saves nothing in its first month and 400.00 in its second, it keeps 200.00 a month once another joins it, and the other gets 200.00 for doing nothing. An idea that had faded takes a later one's saving in the same way. The latest cut would rest on fewer pieces.
@@ -17,14 +16,16 @@ Each says what the program does today.
 2. An idea earns nothing before its adoption or after its withdrawal.
 3. An advance is never reclaimed merely because the plant produced less than forecast, whichever months were slow, within the limits that README.md gives.
 4. Nobody gains or loses a saving because volume or material prices moved.
-5. A later idea never takes the saving that an earlier one was measured to make.
+5. A later idea never takes the saving that an earlier one was measured to make. Nor does it cost an earlier one the saving that the earlier one's own steps still show, whichever steps the later one names.
 6. The members' portions add up exactly to their team's award, and each is fair to the cent.
 7. Low output never lifts an award above its advance.
 
 ## Other rules
 - An advance may be reclaimed if the idea was withdrawn, or saved too little on each piece. What's taken back is the part that it wouldn't have earned even with the missing pieces, which README.md says how to value.
-- When a later idea changes the same step, an earlier one keeps the cut that it was measured to make before then, as far as the figures still show it. So if the step slips back, the later idea loses its credit first, and then the earlier one. If a later idea changed other steps as well, those are judged together with the shared one. An idea that was never measured as the newest at its step keeps up to its forecast cut instead.
-- Judging steps together settles only how much the earlier idea keeps. A saving that it gives up comes off at the steps that did worse, its own first, so it doesn't pass to a later idea at a step that still shows the cut.
+- When a later idea changes the same step, an earlier one keeps the cut that it was measured to make before then, as far as the figures still show it. So if the step slips back, the later idea loses its credit first, and then the earlier one. An idea that was never measured as the newest at its step keeps up to its forecast cut instead.
+- An earlier idea keeps at least as much of its cut as its own steps still show, each judged by itself, up to the whole cut. At one step, scrap and machine time count together, and a scrapped piece is valued as the idea leaves the steps before it. Its own harm at one step is still set against what it keeps at another.
+- Its steps are also judged together with those that later ideas tie to them, by naming several. That may let it keep more, but never less. So an idea that has faded keeps its cut while the other steps save enough, at the cost of the newest idea at its own step.
+- A saving that an earlier idea gives up comes off at its own steps that no longer show it, upstream first, and no more at a step than its cut there. Any harm beyond that falls on the later ideas at the step that did worse.
 - An idea answers for both scrap and machine time at the steps that it names, and changes elsewhere are nobody's. If an idea may cause scrap further down the line, name that step too.
 - An idea is measured against the baseline. If a step had already drifted when its first idea was adopted, the drift counts for that idea or against it from then on.
 - If an idea is adopted or withdrawn in the middle of an output record, the record is shared out evenly over its days. To measure it exactly, split the record at that date.

@@ -45,6 +45,10 @@ pub fn Fraction.compare(self, other: Fraction) -> Int { @minus(other).numerator.
 
 pub fn Fraction.is_below(self, other: Fraction) -> Bool { @compare(other) < 0 }
 
+pub fn Fraction.at_most(self, limit: Fraction) -> Fraction {
+  if limit.is_below(self) { limit } else { self }
+}
+
 pub fn Fraction.abs(self) -> Fraction {
   Fraction { numerator: @numerator.abs(), denominator: copy @denominator }
 }

@@ -161,7 +161,7 @@ fn at_both_steps(name: Str, adopted: Str) -> Idea {
   Idea { ..idea(name, "grinding", adopted), changes }
 }
 
-test "an idea that saves nothing isn't handed the cut that an earlier one lost at another step" {
+test "an idea that saves nothing isn't handed an earlier one's cut when another step does worse" {
   // Grinding keeps all of the first idea's cut, and in March turning slows down.
   output = [
     record("2025-01-01", "2025-01-31", scrapped: 0),
@@ -169,10 +169,13 @@ test "an idea that saves nothing isn't handed the cut that an earlier one lost a
     record("2025-03-01", "2025-03-31", scrapped: 0, turning_pace: 1.5),
   ]
 
-  last = idea("saves nothing", "grinding", "2025-03-01")
-  tied_by_second = [idea("a", "grinding", "2025-01-01"), at_both_steps("b", "2025-02-01"), last]
-  tied_by_first = [at_both_steps("a", "2025-01-01"), idea("b", "turning", "2025-02-01"), last]
-  expect credits(output, each(tied_by_second, tied_by_first)) == [[400, 400, 0], [0, -100], [0]]
+  ideas = [
+    idea("a", "grinding", "2025-01-01"),
+    at_both_steps("b", "2025-02-01"),
+    idea("saves nothing", "grinding", "2025-03-01"),
+  ]
+
+  expect credits(output, ideas) == [[400, 400, 400], [0, -500], [0]]
 }
 
 test "an idea doesn't lose its saving because a step that it doesn't name slipped back" {

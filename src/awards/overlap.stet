@@ -80,7 +80,7 @@ type Share = nothing | own_cut | all_that_is_left(linked_steps: Set<Int>) | part
 
 // An idea keeps its own cut, as far as the linked steps bear it out between them. So it gets no
 // more than they saved, and no loss but its own. That's the middle one, by cost, of its three
-// choices.
+// choices. But it never keeps less than its own steps still show, each judged by itself.
 fn Comparison.fair_share(self, idea: Effect, before: [Rates], later: [Effect]) -> Share {
   if not idea.cuts.any((step, _) => is_changed(step, later)) { return :nothing }
 
@@ -97,17 +97,38 @@ fn Comparison.fair_share(self, idea: Effect, before: [Rates], later: [Effect]) -
   if share is :own_cut or shared.size == 1 { return share }
 
   // With several steps, that only settles the amount. The idea starts from its own cut, and gives
-  // up saving only where a step did worse, or harm only where it did harm, its own steps first.
-  // Otherwise a later idea would gain or lose by a step that it doesn't name.
+  // up saving only where its step doesn't show it, or harm only where it did harm. Otherwise a
+  // later idea would gain or lose by a step that it doesn't name.
+  own_steps = shared.filter(step => idea.cuts.has(step))
   own_cut = @apply(idea, :own_cut, before, later)
-  limit: Share = if @cost(own_cut).is_below(fair_cost) {
-    :all_that_is_left(linked)
-  } else {
-    :nothing
+  :partway(
+    if fair_cost.is_below(@cost(own_cut)) {
+      @rates_costing(fair_cost, own_cut, @apply(idea, :nothing, before, later), own_steps)
+    } else {
+      @give_up_saving(fair_cost, own_cut, before, own_steps)
+    }
+  )
+}
+
+// Moves an idea's steps from its own cut toward their actual rates, upstream first. It stops short
+// of the fair cost rather than give up a saving that a step still shows, or bear a later idea's
+// harm.
+fn Comparison.give_up_saving(
+  self,
+  fair_cost: Fraction,
+  own_cut: [Rates],
+  before: [Rates],
+  own_steps: [Int],
+) -> List<Rates> {
+  var rates = copy own_cut
+  for step in own_steps {
+    as_the_step_ran = @cost(with_step(rates, step, @actual[step]))
+    without_its_cut = @cost(with_step(rates, step, before[step]))
+    limit = fair_cost.at_most(as_the_step_ran).at_most(without_its_cut)
+    if @cost(rates).is_below(limit) { rates = @rates_costing(limit, rates, @actual, [step]) }
   }
 
-  order = shared.filter(step => idea.cuts.has(step)) + shared
-  :partway(@rates_costing(fair_cost, own_cut, @apply(idea, limit, before, later), order))
+  rates
 }
 
 // Cuts are shortened, so a step that didn't change can seem to have, by far less than this a piece.
@@ -117,9 +138,9 @@ fn Comparison.is_a_saving(self, cost_before: Fraction, cost_after: Fraction) -> 
   least_saving.times(@good_pieces).is_below(cost_before.minus(cost_after))
 }
 
-// Moves steps from one set of rates to another until the cost reaches the target, which has to lie
-// between the two. It skips a step that leads away. The order has to end with every step that
-// differs, upstream first, since a step's cost depends on what the earlier ones spend.
+// Moves these steps from one set of rates to another until the cost reaches the target, which they
+// have to be able to do. It skips a step that leads away. They have to be upstream first, since a
+// step's cost depends on what the earlier ones spend.
 fn Comparison.rates_costing(
   self,
   target: Fraction,
@@ -135,6 +156,7 @@ fn Comparison.rates_costing(
     moved = with_step(rates, step, to[step])
     moved_cost = @cost(moved)
     if moved_cost.compare(cost) != direction { continue }
+    if target.compare(moved_cost) == 0 { return moved }
     if target.compare(moved_cost) != direction {
       part = target.minus(cost).abs().over(moved_cost.minus(cost).abs())
       return with_step(rates, step, rates[step].blended(to[step], part))
@@ -144,7 +166,7 @@ fn Comparison.rates_costing(
     cost = moved_cost
   }
 
-  panic("the target lies between the two costs")
+  panic("these steps can reach the target")
 }
 
 fn with_step(rates: [Rates], step: Int, changed: Rates) -> List<Rates> {

@@ -103,7 +103,34 @@ test "an idea gives up no more at a step than the step lost, scrap and time toge
   // worse.
   both = Effect { cuts: Map.of_pairs([(turning, scrap_cut(0)), (grinding, scrap_cut(0))]) }
   ideas = [cutting(grinding, 100), both, cutting(grinding)]
-  expect savings(month(turning_pace: 1.5, grinding_pace: 1.7), ideas) == [0, -220, 0]
+  expect savings(month(turning_pace: 1.5, grinding_pace: 1.7), ideas) == [330, -550, 0]
+}
+
+fn cutting_both(turning_cut: Cut, grinding_cut: Cut) -> Effect {
+  Effect { cuts: Map.of_pairs([(turning, turning_cut), (grinding, grinding_cut)]) }
+}
+
+// A cut of this many hours for every thousand pieces that enter.
+fn time_cut(hours: Int) -> Cut { Cut { scrap: Fraction(0), hours: Fraction(hours, 1000) } }
+
+test "an idea that lost its cut at both steps leaves the harm at the one that did it" {
+  // The first idea saved 110.00 at each step. Grinding is back at its baseline.
+  ideas = [cutting_both(time_cut(1), time_cut(1)), cutting(turning), cutting(grinding)]
+  expect savings(month(turning_pace: 1.3), ideas) == [0, -330, 0]
+}
+
+test "a cut in scrap that's lost to slower running doesn't swell a later saving upstream" {
+  // Nothing is scrapped, but grinding is 600.00 worse than at its baseline.
+  ideas = [cutting_both(time_cut(0), scrap_cut(100)), cutting(turning), cutting(grinding)]
+  expect savings(month(scrapped: 0, turning_pace: 0.5, grinding_pace: 3), ideas) == [0, 500, -600]
+}
+
+test "an idea that keeps its cut at one step goes on bearing its own harm at the other" {
+  // The first idea lost 110.00 at turning, to save 440.00 at grinding.
+  ideas = [cutting_both(time_cut(-1), time_cut(4)), cutting(turning), cutting(grinding)]
+  expect savings(month(turning_pace: 1.6, grinding_pace: 1.6), ideas) == [330, -550, 0]
+  expect savings(month(turning_pace: 1.6, grinding_pace: 1.8), ideas) == [110, -550, 0]
+  expect savings(month(turning_pace: 1, grinding_pace: 1.6), ideas) == [330, 110, 0]
 }
 
 // If they grew with each idea, a process with hundreds of ideas would take minutes.

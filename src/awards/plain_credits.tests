@@ -115,10 +115,26 @@ fn after_turn(
   shared = linked.keys().filter(step => later.any(other => other.has(step))).sorted()
   if shared.size <= 1 { return fair }
 
-  // It gets that amount by giving up some of its own cut, at its own steps first.
+  // It gets that amount by giving up some of its own harm, or else some of its own saving.
   target = piece_cost(process, fair)
-  limit = if piece_cost(process, own_cut) < target { everything } else { nothing }
-  give_up(process, own_cut, limit, shared.filter(step => own.has(step)) + shared, target)
+  own_steps = shared.filter(step => own.has(step))
+  if target < piece_cost(process, own_cut) {
+    return give_up(process, own_cut, nothing, own_steps, target)
+  }
+
+  // It keeps at least what each step shows of that saving, judged as if it were the only one.
+  var least = copy own_cut
+  for step in own_steps {
+    var without = copy least, as_it_ran = copy least
+    (without[step], as_it_ran[step]) = (before[step], actual[step])
+    if piece_cost(process, least) < piece_cost(process, without) {
+      alone: List<List<Rates>> = [without, least, as_it_ran]
+      middle = alone.map(line => piece_cost(process, line)).sorted_by(cost => cost)[1]
+      least = give_up(process, least, actual, [step], middle)
+    }
+  }
+
+  give_up(process, own_cut, least, own_steps, min(target, piece_cost(process, least)))
 }
 
 // Each step that brings the cost nearer to the target moves to its limit. One that would pass the
