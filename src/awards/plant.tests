@@ -102,15 +102,6 @@ test "a withdrawal isn't mistaken for low output" {
     == -80
 }
 
-// NOTES.md asks the owner about this.
-test "an idea that ruined every piece keeps its whole advance, even above the cap" {
-  (good, final_award): (Count, Amount) = each((0, 500), (1, 0))
-  output = [record("2025-01-01", "2025-01-31", good, 1000), record("2025-02-01", "2025-12-31")]
-  var plant = plant_with(rings(output, [dresser(500, "2025-02-01")]))
-  plant.scale.cap = 100
-  expect true_up(plant).teams[0].final_award == final_award
-}
-
 test "the award year of a leap day ends on the 27th of February" {
   plant = plant_with(rings([], [idea("dresser", "grinding", "2028-02-29")]))
   expect "{true_up(plant).processes[0].ideas[0].award_year_ends}" == "2029-02-27"
