@@ -203,8 +203,9 @@ test "every award year and final award is the plain rules' too" (world: World) {
     settlement = idea.settlement else continue
     used = days_in_use(account.idea)
     share = F64(account.idea.forecast_pieces * (min(used.end, end) - used.first))
-    forecast = (share / F64(end - used.first)).ceil()
-    award = final_award_for(saving, account.records, forecast, F64(idea.advance))
+    year_days = F64(end - used.first)
+    forecast = (share / year_days).ceil()
+    award = final_award_for(saving, account.records, forecast, F64(idea.advance), year_days)
 
     // The scale pays a fifth of the credits, and rounds that to a cent.
     expect (F64(settlement.final_award) - award).abs() <= rounding(idea) / 5.0 + 0.0071

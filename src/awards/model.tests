@@ -162,7 +162,8 @@ test "each missing piece counts for what the idea really saved in its quarter" (
 
     forecast = (20e6 * days_in(adopted, in_use) / days_in(adopted, quarters: 4)).ceil()
     award = (idea.settlement else panic("the records cover its year")).final_award
-    expect (F64(award) - final_award(spans, forecast, advance: 100_000.0)).abs() <= 0.02
+    expected = final_award(spans, forecast, 100_000.0, year_days: days_in(adopted, quarters: 4))
+    expect (F64(award) - expected).abs() <= 0.02
   }
 }
 

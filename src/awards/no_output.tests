@@ -1,8 +1,10 @@
 // What a team keeps of its advance when no good piece was made while its idea was in use.
+import time { Date }
 import ./money { Amount, Money }
+import ./plain_award { Span, final_award }
 import ./plant { true_up }
-import ./process { Count, Idea, Record, Usage }
-import ./samples { idea, idle, plant_with, record, rings }
+import ./process { Count, Forecast, Idea, Record, Usage }
+import ./samples { date, idea, idle, plant_with, record, rings }
 
 // It names grinding, and is adopted on the first day of 2025.
 fn dresser(withdrawn: Str? = none) -> Idea {
@@ -50,4 +52,74 @@ test "an idea that stays in use through an idle year keeps its whole advance, up
   output = [idle("2025-01-01", "2025-12-31")]
   expect outcome(dresser(), output) == (500, 0)
   expect outcome(dresser(), output, cap: 100) == (100, -400)
+}
+
+// The rest draws a plant that stands idle but for a few lots. Each record has ten days, and the
+// idea's award year takes in 29 February 2028 if it's adopted after the 8th.
+type RecordNumber = Int where 0 <= it <= 39
+type Adoption = Int where 0 <= it <= 25
+type DaysInUse = Int where 0 <= it <= 370
+type Cents = Int where 0 <= it <= 100_000
+type Lot = good | set_up_only | ruined_at_turning | ruined_at_grinding
+type Named = turning | grinding | both
+
+fn day(number: Int) -> Date {
+  date("2027-02-21").plus_days(number) else panic("it's near 2027")
+}
+
+// A good lot is made at the baseline's rates, so no idea saves anything on it.
+fn lot_record(lot: Lot?, first_day: Int) -> Record {
+  (from, to) = ("{day(first_day)}", "{day(first_day + 9)}")
+  match lot {
+    none => idle(from, to)
+    some(:good) => record(from, to)
+    some(:ruined_at_turning) => scrapped_at_turning(from, to)
+    some(:ruined_at_grinding) => record(from, to, good: 0)
+    some(:set_up_only) => {
+      var set_up = record(from, to, good: 0, scrapped: 0)
+      set_up.steps["grinding"].machine_hours = 3
+      set_up
+    }
+  }
+}
+
+test "wherever the idle days and ruined lots fall, the award is the plain rule's" (
+  lots: [(RecordNumber, Lot)?; 3],
+  named: Named,
+  adopted: Adoption,
+  withdrawn_after: DaysInUse?,
+  advance: Cents,
+  cap: Cents?,
+) {
+  calendar = Map.of_pairs(lots.filter_map(lot => lot))
+  year_days = if adopted > 8 { 366 } else { 365 }
+  days_in_use = min(withdrawn_after else year_days, year_days)
+  var output = List<Record>(), spans = List<Span>()
+  for at in 0..40 {
+    lot = calendar.get(at)
+    output.push(lot_record(lot, 10 * at))
+    days = F64(min(10 * at + 10, adopted + days_in_use) - max(10 * at, adopted))
+    if days <= 0.0 { continue }
+    spans.push(Span {
+      days,
+      pieces: if lot is some(:good) { 100.0 * days } else { 0.0 },
+      saving: 0.0,
+      is_ruined: (lot is some(:ruined_at_turning) and named is not :grinding)
+        or (lot is some(:ruined_at_grinding) and named is not :turning),
+    })
+  }
+
+  steps: List<Text> = if named is :both { ["turning", "grinding"] } else { [named.name] }
+  tried = Idea {
+    ..dresser(),
+    changes: Map.of(steps, step => (step, Forecast {})),
+    adopted: day(adopted),
+    withdrawn: withdrawn_after.map(days => day(adopted + days)),
+    forecast_pieces: 1000 * year_days,
+    advance: Money.units(advance),
+  }
+
+  (award, _) = outcome(tried, output, cap.map(cents => Amount(Money.units(cents))))
+  cents = final_award(spans, F64(1000 * days_in_use), F64(advance), F64(year_days))
+  expect award.units == min(cents.round().to_int() else panic("it's small"), cap else advance)
 }

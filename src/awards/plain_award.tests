@@ -1,21 +1,31 @@
 // The rule for a final award, worked out plainly from what an idea is known to have saved. It calls
 // nothing in the library. Its scale pays a fifth, like that of the sample plant.
 
-// One record, on the days of the award year that the idea was in use.
-pub data Span { days: F64, pieces: F64, saving: F64 }
+// One record, on the days of the award year that the idea was in use. It's ruined if it has no good
+// piece, and has scrap at one of the idea's steps.
+pub data Span { days: F64, pieces: F64, saving: F64, is_ruined: Bool = false }
 
-pub fn final_award(spans: [Span], forecast: F64, advance: F64) -> F64 {
-  final_award_for(total(spans.map(span => span.saving)), spans, forecast, advance)
+pub fn final_award(spans: [Span], forecast: F64, advance: F64, year_days: F64) -> F64 {
+  final_award_for(total(spans.map(span => span.saving)), spans, forecast, advance, year_days)
 }
 
 // Where ideas share a step, the year's saving needn't be the sum of its records', each by itself.
-pub fn final_award_for(saving: F64, spans: [Span], forecast: F64, advance: F64) -> F64 {
+pub fn final_award_for(
+  saving: F64,
+  spans: [Span],
+  forecast: F64,
+  advance: F64,
+  year_days: F64,
+) -> F64 {
   pieces = total(spans.map(span => span.pieces))
   earned = max(saving, 0.0) / 5.0
   if pieces >= forecast { return earned }
-  if pieces == 0.0 { return advance }
 
   days = total(spans.map(span => span.days))
+  if pieces == 0.0 {
+    return if spans.any(span => span.is_ruined) { 0.0 } else { advance * days / year_days }
+  }
+
   average = saving / pieces
   shortfalls = spans.map(span => max(forecast * span.days / days - span.pieces, 0.0))
   var with_missing = saving

@@ -249,7 +249,9 @@ pub fn plain_accounts(process: Process) -> List<PlainAccount> {
       for turn, saving in savings(process, part, cuts) {
         if days.end > anniversary(ideas[in_use[turn]]) { continue }
         pieces = good_pieces([record], part)
-        accounts[in_use[turn]].records.push(Span { days: part.count(), pieces, saving })
+        is_ruined = record.good_pieces == 0
+          and ideas[in_use[turn]].changes.keys().any(step => record.steps[step].scrapped > 0)
+        accounts[in_use[turn]].records.push(Span { days: part.count(), pieces, saving, is_ruined })
       }
     }
 

@@ -54,6 +54,21 @@ pub fn true_up(plant: Plant) -> Statement fails Problem | TooLarge {
     }
   }
 
+  // No award is above the cap, and no team does better by making nothing than its days are worth.
+  claim if succeeds {
+    every process in result.processes {
+      every idea in process.ideas { idea.is_within_the_cap(plant.scale) }
+    }
+  }
+
+  claim if succeeds {
+    every at, process in plant.processes {
+      every turn, idea in process.ideas_by_adoption() {
+        result.processes[at].ideas[turn].gains_nothing_by_no_output(idea, process)
+      }
+    }
+  }
+
   // Each team gets what its own ideas come to, and its members get all of that.
   claim if succeeds { result.teams.size == plant.teams.size }
   claim if succeeds {

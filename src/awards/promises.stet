@@ -74,6 +74,41 @@ pub spec fn IdeaStatement.is_not_overpaid(self, scale: Scale) -> Bool {
   }
 }
 
+// No team gets more for one idea than any output could have earned it.
+pub spec fn IdeaStatement.is_within_the_cap(self, scale: Scale) -> Bool {
+  if scale.cap is some(cap) { @final_award() <= cap.units }
+}
+
+// With no good piece, an idea keeps no more than it earned or its days' share of the advance, to
+// the nearest cent. If it ruined a lot, it keeps only what it earned.
+pub spec fn IdeaStatement.gains_nothing_by_no_output(self, idea: Idea, process: Process) -> Bool {
+  if @settlement is some(settlement) and @award_year.pieces == 0 and settlement.protected > 0 {
+    (2 * settlement.final_award.units - 1) * days_in_year(idea)
+        <= 2 * idea.advance.units * days_in_use(idea)
+      and not ruined_a_lot(idea, process)
+  } else {
+    true
+  }
+}
+
+spec fn days_in_year(idea: Idea) -> Int { idea.anniversary() - idea.adopted.day_number() }
+
+spec fn days_in_use(idea: Idea) -> Int {
+  min(idea.withdrawn?.day_number() else idea.anniversary(), idea.anniversary())
+    - idea.adopted.day_number()
+}
+
+// A record that covers one of those days has no good piece, and scrap at a step that it names.
+spec fn ruined_a_lot(idea: Idea, process: Process) -> Bool {
+  first = idea.adopted.day_number()
+  any record in process.output {
+    max(record.from.day_number(), first)
+        < min(record.to.day_number() + 1, first + days_in_use(idea))
+      and record.good_pieces == 0
+      and any step, usage in record.steps { usage.scrapped > 0 and idea.changes.has(step) }
+  }
+}
+
 // It shows each of the process's ideas once, in order of adoption, just as it was given.
 pub spec fn ProcessStatement.is_about(self, process: Process) -> Bool {
   given = process.ideas_by_adoption()
@@ -95,10 +130,9 @@ spec fn IdeaStatement.is_about(self, idea: Idea) -> Bool {
 // The year's forecast is the idea's own, scaled down to the days it was in use, and rounded up.
 spec fn is_forecast_for(pieces: Count, idea: Idea) -> Bool {
   opaque
-  end = min(idea.withdrawn?.day_number() else idea.anniversary(), idea.anniversary())
-  days_in_use = end - idea.adopted.day_number()
-  days_in_year = idea.anniversary() - idea.adopted.day_number()
-  (pieces - 1) * days_in_year < idea.forecast_pieces * days_in_use <= pieces * days_in_year
+  (pieces - 1) * days_in_year(idea)
+    < idea.forecast_pieces * days_in_use(idea)
+    <= pieces * days_in_year(idea)
 }
 
 pub spec fn TeamStatement.is_sound(self) -> Bool {

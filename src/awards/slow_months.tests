@@ -235,7 +235,7 @@ test "with idle, slow and busy months, the award is the plain rule's" (
     spans.push(Span { days: F64(days), pieces, saving: pieces * (4.4 - piece_cost) })
   }
 
-  expected = final_award(spans, F64(400 * days_in_use), F64(1000 * year.advance))
+  expected = final_award(spans, F64(400 * days_in_use), F64(1000 * year.advance), year_days: 365.0)
   award = year.settlement(volumes.map(volume => Int(volume))).final_award
   expect (F64(award) - expected).abs() <= 0.0051
 }
