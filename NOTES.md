@@ -7,7 +7,6 @@ Each says what the program does today.
 2. **Should a record be measured by itself, to value its missing pieces?** It is, with earlier ideas keeping the same cuts as in those days' credits. Good and bad records don't cancel out first, as they do in a credit. So short, uneven records favor the later idea, which may keep some of its advance although it's credited with nothing.
 3. **Should good and bad months cancel out across another idea's dates?** They don't. Ideas are separated afresh after each adoption, withdrawal or anniversary on the process, even one at another step. Take an idea that's measured to save 200.00 a month, before a second joins it, and the step saves 280.00 and then 120.00. The first gets all 400.00. If a third idea is adopted elsewhere between those two months, 80.00 of that goes to the second instead, which strains rule 5.
 5. **Who bears a lot that was wholly scrapped?** The ideas at its step do, unless no good piece was finished between two adoptions, withdrawals or anniversaries. Then nobody does. So a month's trial of an idea at another step can double a saving, from 400.00 to 800.00. Instead, the newest idea at the step could bear it.
-6. **Should an idea with no good piece keep its whole advance?** It does, even if it scrapped every piece, was withdrawn after one idle day, or had an advance above the cap. An idea that scraps 1,000 pieces and is withdrawn keeps all of 500.00, under a cap of 100.00. With one good piece among them, it keeps nothing. Instead, it could keep no more than the cap or its days' share, and nothing if pieces were started and all scrapped.
 7. **Should an earlier idea keep its latest cut, rather than its average?** It keeps the average. If it saves nothing in its first month and 400.00 in its second, it keeps 200.00 a month once another joins it, and the other gets 200.00 for doing nothing. An idea that had faded takes a later one's saving in the same way. The latest cut would rest on fewer pieces.
 8. **Should a record have to be split where an idea comes or goes?** It's shared out evenly over its days, as you accepted. So an idea that's adopted in the middle of a yearly record is credited with only half of what it saved there. One that's withdrawn in the middle of a record leaves half of what it saved there to a later idea at its step, which strains rules 2 and 5. Instead, such a record could be refused.
 
@@ -18,7 +17,7 @@ Each says what the program does today.
 4. Nobody gains or loses a saving because volume or material prices moved.
 5. A later idea never takes the saving that an earlier one was measured to make. Nor does it cost an earlier one the saving that the earlier one's own steps still show, whichever steps the later one names.
 6. The members' portions add up exactly to their team's award, and each is fair to the cent.
-7. Low output never lifts an award above its advance.
+7. Low output never lifts an award above its advance, or above the cap.
 
 ## Other rules
 - An advance may be reclaimed if the idea was withdrawn, or saved too little on each piece. What's taken back is the part that it wouldn't have earned even with the missing pieces, which README.md says how to value.
@@ -39,7 +38,7 @@ Each says what the program does today.
 - The award year of an idea adopted on 29 February ends on 27 February.
 - A withdrawn idea is settled at the end of its year, like any other. Its forecast output is scaled down to the days it was in use.
 - In counting the missing pieces, the forecast is rounded up to a whole piece, and the pieces made are rounded down.
-- If pieces were forecast, and no good one was finished while an idea was in use, its whole advance is kept. If it was withdrawn on the day of its adoption, all of it is reclaimed.
+- If pieces were forecast, and less than one good piece was counted in an idea's award year, it keeps its days' share of the advance, up to the cap, or nothing if it ruined a lot. README.md has the exact rule. If none were forecast, or it was withdrawn on the day of its adoption, it gets only what it earned.
 - If no good piece was finished between two adoptions, withdrawals or anniversaries, the cost of those days is nobody's loss.
 - The scale and its cap apply to each idea by itself. A team's balance nets what's due on some ideas against what's reclaimed on others, and leaves out those that aren't settled.
 - A final award and a balance are each divided by shares. Spare cents go to whoever lost the most by rounding, and then to whoever is listed first.

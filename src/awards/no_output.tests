@@ -54,8 +54,51 @@ test "an idea that stays in use through an idle year keeps its whole advance, up
   expect outcome(dresser(), output, cap: 100) == (100, -400)
 }
 
+test "a share of exactly half a cent is rounded up" {
+  // It's in use for 183 of the 366 days from 1 March 2027.
+  half_year = Idea {
+    ..dresser(),
+    adopted: date("2027-03-01"),
+    withdrawn: date("2027-08-31"),
+    advance: 100.01,
+  }
+
+  expect outcome(half_year, [idle("2027-03-01", "2028-02-29")]) == (50.01, -50)
+}
+
+test "the cap limits the days' share, and isn't shared out itself" {
+  output = [idle("2025-01-01", "2025-12-31")]
+  expect outcome(dresser("2025-02-01"), output, cap: 100) == (42.47, -457.53)
+  expect outcome(dresser("2025-02-01"), output, cap: 40) == (40, -460)
+}
+
+test "a ruined lot counts only if its record covers a day of the award year that's in use" {
+  january = idle("2025-01-01", "2025-01-31")
+  ruined_later = record("2025-02-01", "2025-12-31", good: 0)
+  expect outcome(dresser("2025-02-01"), [january, ruined_later]) == (42.47, -457.53)
+  expect outcome(dresser("2025-02-02"), [january, ruined_later]) == (0, -500)
+
+  next_year = record("2026-01-01", "2026-01-31", good: 0)
+  expect outcome(dresser(), [idle("2025-01-01", "2025-12-31"), next_year]) == (500, 0)
+}
+
+test "what's earned on less than a whole piece is kept, even beside a ruined lot" {
+  // Half of the only good piece falls on a day in use, and saves 1.20 as grinding takes no time.
+  output = [
+    record("2025-01-01", "2025-01-02", good: 1, scrapped: 0, grinding_pace: 0),
+    record("2025-01-03", "2025-12-31", good: 0, scrapped: 1, grinding_pace: 0),
+  ]
+
+  var process = rings(output, [Idea { ..dresser(), adopted: date("2025-01-02") }])
+  process.output.push(idle("2026-01-01", "2026-01-01"))
+  process.ideas.push(idea("sets the lot apart", "turning", "2025-01-03"))
+  shown = true_up(plant_with(process)).processes[0].ideas[0]
+  expect shown.award_year.pieces == 0
+  expect shown.settlement?.final_award == 0.24
+}
+
 // The rest draws a plant that stands idle but for a few lots. Each record has ten days, and the
-// idea's award year takes in 29 February 2028 if it's adopted after the 8th.
+// idea's award year takes in 29 February 2028 if it's adopted on day 8, 1 March, or later.
 type RecordNumber = Int where 0 <= it <= 39
 type Adoption = Int where 0 <= it <= 25
 type DaysInUse = Int where 0 <= it <= 370
@@ -92,7 +135,7 @@ test "wherever the idle days and ruined lots fall, the award is the plain rule's
   cap: Cents?,
 ) {
   calendar = Map.of_pairs(lots.filter_map(lot => lot))
-  year_days = if adopted > 8 { 366 } else { 365 }
+  year_days = if adopted >= 8 { 366 } else { 365 }
   days_in_use = min(withdrawn_after else year_days, year_days)
   var output = List<Record>(), spans = List<Span>()
   for at in 0..40 {

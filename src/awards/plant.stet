@@ -6,7 +6,7 @@ import ./money { TooLarge }
 import ./process { Process }
 import ./scale { Scale }
 import ./statement {
-  ProcessStatement, Statement, TeamStatement, all_is_handed_out, value_missing_pieces,
+  ProcessStatement, Statement, TeamStatement, all_is_handed_out, given_trial, value_missing_pieces,
 }
 import ./team { Team }
 
@@ -40,31 +40,27 @@ pub fn true_up(plant: Plant) -> Statement fails Problem | TooLarge {
   claim if succeeds {
     every at, process in plant.processes {
       with_missing_pieces = value_missing_pieces(process, Ledger(process), plant.scale)
-      result.processes[at].follows_the_rule(plant.scale, with_missing_pieces)
+      result.processes[at].follows_the_rule(process, plant.scale, with_missing_pieces)
     }
   }
 
-  // However those pieces are valued, low output neither overpays a team nor costs it its advance.
-  // That goes by the year's count of pieces, which is only tested.
+  // No award is above the cap, and low output never lifts one above its advance.
   claim if succeeds {
     every process in result.processes {
       every idea in process.ideas {
-        idea.is_not_overpaid(plant.scale) and idea.loses_nothing_to_low_output(plant.scale)
+        idea.is_not_overpaid(plant.scale) and idea.is_within_the_cap(plant.scale)
       }
     }
   }
 
-  // No award is above the cap, and no team does better by making nothing than its days are worth.
-  claim if succeeds {
-    every process in result.processes {
-      every idea in process.ideas { idea.is_within_the_cap(plant.scale) }
-    }
-  }
-
+  // However the missing pieces are valued, low output doesn't cost a team its advance, and with no
+  // output it keeps no more than its days are worth. The year's count of pieces is only tested.
   claim if succeeds {
     every at, process in plant.processes {
       every turn, idea in process.ideas_by_adoption() {
-        result.processes[at].ideas[turn].gains_nothing_by_no_output(idea, process)
+        shown = result.processes[at].ideas[turn]
+        shown.loses_nothing_to_low_output(plant.scale, given_trial(idea, process))
+          and shown.gains_nothing_by_no_output(given_trial(idea, process))
       }
     }
   }
@@ -92,7 +88,8 @@ pub fn true_up(plant: Plant) -> Statement fails Problem | TooLarge {
 
 // Takes an idea from the statements of two plants, with the same scale, advance and forecast. One
 // plant made the forecast, and the other made less, while the idea saved no less on its average
-// piece. No more is reclaimed in the second.
+// piece. No more is reclaimed in the second. If that made no piece at all, the idea has to have
+// been in use all year, and to have ruined no lot.
 pub fn a_slow_plant_reclaims_no_more(
   busy: Plant,
   slow: Plant,
@@ -105,12 +102,15 @@ pub fn a_slow_plant_reclaims_no_more(
 
   as_forecast = true_up(busy).processes[process_at].ideas[idea_at]
   low = true_up(slow).processes[process_at].ideas[idea_at]
+  spec process = slow.processes[process_at]
+  spec trial = given_trial(process.ideas_by_adoption()[idea_at], process)
   proof_only(
     if as_forecast.settlement is some(due)
         and low.settlement is some(settled)
         and as_forecast.advance == low.advance
         and as_forecast.award_year.pieces == as_forecast.award_year.forecast_pieces
         and low.award_year.pieces < low.award_year.forecast_pieces == as_forecast.award_year.pieces
+        and (low.award_year.pieces > 0 or trial.is_full_and_clean())
         and low.award_year.is_no_worse_per_piece(as_forecast.award_year.saving) {
       settled.balance >= min(due.balance, 0)
     } else {

@@ -59,6 +59,11 @@ pub fn Record.days(self) -> Days { Days { first: @from.day_number(), last: @to.d
 
 pub fn Record.stood_still(self) -> Bool { @good_pieces == 0 and @steps.is_empty() }
 
+// Returns true if it has no good piece, and has scrap at a step that the idea names.
+pub fn Record.is_ruined_at_steps_of(self, idea: Idea) -> Bool {
+  @good_pieces == 0 and @steps.any((step, usage) => usage.scrapped > 0 and idea.changes.has(step))
+}
+
 // Returns the output records, earliest first.
 pub fn Process.output_by_date(self) -> List<Record> { @output.sorted_by(record => record.from) }
 

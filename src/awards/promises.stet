@@ -48,20 +48,27 @@ pub spec fn IdeaStatement.is_settled_when_due(self, process: Process) -> Bool {
 // pieces. No value is left out where it could matter.
 pub spec fn ProcessStatement.follows_the_rule(
   self,
+  process: Process,
   scale: Scale,
   with_missing_pieces: Map<Int, Money>,
 ) -> Bool {
   every at, idea in @ideas {
     if idea.settlement is some(settlement) {
-      settlement.follows_the_rule(scale, idea.advance, idea.award_year, with_missing_pieces.get(at))
-        and if idea.award_year.is_at_stake(scale, idea.advance) { with_missing_pieces.has(at) }
+      trial = given_trial(process.ideas_by_adoption()[at], process)
+      settlement.follows_the_rule(
+        scale,
+        idea.advance,
+        idea.award_year,
+        trial,
+        with_missing_pieces.get(at),
+      ) and if idea.award_year.is_at_stake(scale, idea.advance) { with_missing_pieces.has(at) }
     }
   }
 }
 
-pub spec fn IdeaStatement.loses_nothing_to_low_output(self, scale: Scale) -> Bool {
+pub spec fn IdeaStatement.loses_nothing_to_low_output(self, scale: Scale, trial: Trial) -> Bool {
   if @settlement is some(settlement) {
-    settlement.protects_low_output(scale, @advance, @award_year)
+    settlement.protects_low_output(scale, @advance, @award_year, trial)
   }
 }
 
@@ -81,13 +88,22 @@ pub spec fn IdeaStatement.is_within_the_cap(self, scale: Scale) -> Bool {
 
 // With no good piece, an idea keeps no more than it earned or its days' share of the advance, to
 // the nearest cent. If it ruined a lot, it keeps only what it earned.
-pub spec fn IdeaStatement.gains_nothing_by_no_output(self, idea: Idea, process: Process) -> Bool {
+pub spec fn IdeaStatement.gains_nothing_by_no_output(self, trial: Trial) -> Bool {
   if @settlement is some(settlement) and @award_year.pieces == 0 and settlement.protected > 0 {
-    (2 * settlement.final_award.units - 1) * days_in_year(idea)
-        <= 2 * idea.advance.units * days_in_use(idea)
-      and not ruined_a_lot(idea, process)
+    (2 * settlement.final_award.units - 1) * trial.days_in_year
+        <= 2 * @advance.units * trial.days_in_use
+      and not trial.ruined_a_lot
   } else {
     true
+  }
+}
+
+// An idea's trial, as its dates and the process's records give it.
+pub spec fn given_trial(idea: Idea, process: Process) -> Trial {
+  Trial {
+    days_in_use: max(days_in_use(idea), 0),  // An idea for which it would be less is refused.
+    days_in_year: days_in_year(idea),
+    ruined_a_lot: ruined_a_lot(idea, process),
   }
 }
 

@@ -14,6 +14,13 @@ pub data Performance {
   forecast_pieces: Count,
 }
 
+// What an idea is judged by if no good piece was made on those days.
+pub data Trial {
+  days_in_use: Int,
+  days_in_year: Int,
+  ruined_a_lot: Bool,  // one of their records has no good piece, and scrap at a step that it names
+} where 0 <= days_in_use <= days_in_year and days_in_year > 0
+
 pub data Settlement is Json {
   earned: Amount,     // what the scale gives for the saving
   protected: Amount,  // what the team keeps of its advance beyond that, because output was low
@@ -27,13 +34,14 @@ pub spec fn Settlement.follows_the_rule(
   scale: Scale,
   advance: Amount,
   year: Performance,
+  trial: Trial,
   with_missing_pieces: Money?,
 ) -> Bool {
   earned = scale.award_in_cents(year.saving.units)
   earnable = if year.pieces >= year.forecast_pieces {
     earned
   } else if year.pieces == 0 {
-    advance.units
+    trial.cents_kept(scale, advance)
   } else if with_missing_pieces is some(saving) {
     scale.award_in_cents(max(year.cents_at_average(), saving.units))
   } else {
@@ -46,21 +54,37 @@ pub spec fn Settlement.follows_the_rule(
     and @balance == @final_award - advance
 }
 
+// Nothing for a ruined lot, and otherwise the days' share to the nearest cent, up to the cap.
+pub spec fn Trial.cents_kept(self, scale: Scale, advance: Amount) -> Int {
+  if @ruined_a_lot { return 0 }
+  share = (2 * advance.units * @days_in_use + @days_in_year) / (2 * @days_in_year)
+  min(share, scale.cap?.units else share)
+}
+
+// The idea stayed in use all year, and ruined no lot.
+pub spec fn Trial.is_full_and_clean(self) -> Bool {
+  @days_in_use == @days_in_year and not @ruined_a_lot
+}
+
 // At low output, no more is reclaimed than if the forecast pieces had been made, and each had saved
-// what the year's average piece did, or less. With no pieces at all, nothing is reclaimed.
+// what the year's average piece did, or less. With no pieces at all, that takes a full and clean
+// trial, which then keeps its whole advance up to the cap.
 pub spec fn Settlement.protects_low_output(
   self,
   scale: Scale,
   advance: Amount,
   year: Performance,
+  trial: Trial,
 ) -> Bool {
   opaque
   year.pieces >= year.forecast_pieces
-    or ((year.pieces > 0 or @balance >= 0) and every at_forecast: Money {
-      if year.is_no_worse_per_piece(at_forecast) {
-        @balance.units >= min(scale.award_in_cents(at_forecast.units) - advance.units, 0)
-      }
-    })
+    or (year.pieces == 0 and not trial.is_full_and_clean())
+    or ((year.pieces > 0 or @final_award >= min(advance, scale.cap else advance))
+      and every at_forecast: Money {
+        if year.is_no_worse_per_piece(at_forecast) {
+          @balance.units >= min(scale.award_in_cents(at_forecast.units) - advance.units, 0)
+        }
+      })
 }
 
 // The precise saving is no more than this many cents from the saving.
@@ -93,15 +117,16 @@ pub fn settle(
   scale: Scale,
   advance: Amount,
   year: Performance,
+  trial: Trial,
   with_missing_pieces: Money? = none,
 ) -> Settlement {
   claim if succeeds {
-    result.follows_the_rule(scale, advance, year, with_missing_pieces)
+    result.follows_the_rule(scale, advance, year, trial, with_missing_pieces)
   }
 
-  claim if succeeds { result.protects_low_output(scale, advance, year) } by {
+  claim if succeeds { result.protects_low_output(scale, advance, year, trial) } by {
     if succeeds {
-      rule_protects_low_output(result, scale, advance, year, with_missing_pieces)
+      rule_protects_low_output(result, scale, advance, year, trial, with_missing_pieces)
     }
   }
 
@@ -117,10 +142,12 @@ pub fn settle(
   }
 
   earned = scale.award(year.saving)
-  final_award = if earned < advance and year.pieces < year.forecast_pieces {
-    max(earned, advance_kept(scale, advance, year, with_missing_pieces))
-  } else {
+  final_award = if earned >= advance or year.pieces >= year.forecast_pieces {
     earned
+  } else if year.pieces == 0 {
+    max(earned, trial.advance_kept(scale, advance))
+  } else {
+    max(earned, advance_kept(scale, advance, year, with_missing_pieces))
   }
 
   Settlement {
@@ -131,12 +158,27 @@ pub fn settle(
   }
 }
 
-// Returns true if output was low, and the year's average alone doesn't keep the whole advance.
+// Returns true if some pieces were made, but too few, and the year's average alone doesn't keep the
+// whole advance.
 pub fn may_keep_more(scale: Scale, advance: Amount, year: Performance) -> Bool {
   claim if succeeds and result { 0 < year.pieces < year.forecast_pieces }
   claim if succeeds { result == year.is_at_stake(scale, advance) }
 
-  year.pieces < year.forecast_pieces and settle(scale, advance, year).balance < 0
+  0 < year.pieces < year.forecast_pieces
+    and scale.award(year.saving) < advance
+    and advance_kept(scale, advance, year, none) < advance
+}
+
+// With no good piece, there's no saving to scale up, so what's kept goes by the days in use.
+fn Trial.advance_kept(self, scale: Scale, advance: Amount) -> Amount {
+  claim result.units == @cents_kept(scale, advance) and result <= advance
+
+  if @ruined_a_lot { return 0 }
+
+  cents = advance.units.mul_div(@days_in_use, @days_in_year, :half_up)
+    else panic("a share is no more than the advance")
+  share = Money.units(cents)
+  min(share, scale.cap else share)
 }
 
 // Returns how much of the advance the idea would have earned, had the plant made its forecast. The
@@ -147,15 +189,14 @@ fn advance_kept(
   year: Performance,
   with_missing_pieces: Money?,
 ) -> Amount {
-  claim if succeeds and year.pieces > 0 {
+  require year.pieces > 0
+
+  claim if succeeds {
     result.units == min(
       advance.units,
       scale.award_in_cents(max(year.cents_at_average(), with_missing_pieces?.units else 0)),
     )
   }
-
-  // With no output, nothing shows that the idea fell short.
-  if year.pieces == 0 { return advance }
 
   // Scaling up would magnify a lost fraction of a cent, so this starts from the precise saving.
   scaled_up = i128(year.precise_saving.units) * year.forecast_pieces
@@ -170,11 +211,12 @@ proof fn rule_protects_low_output(
   scale: Scale,
   advance: Amount,
   year: Performance,
+  trial: Trial,
   with_missing_pieces: Money?,
 ) {
-  require settlement.follows_the_rule(scale, advance, year, with_missing_pieces)
+  require settlement.follows_the_rule(scale, advance, year, trial, with_missing_pieces)
 
-  claim settlement.protects_low_output(scale, advance, year)
+  claim settlement.protects_low_output(scale, advance, year, trial)
 
   counted = max(year.cents_at_average(), with_missing_pieces?.units else 0)
   prove every at_forecast: Money {
@@ -188,15 +230,18 @@ proof fn rule_protects_low_output(
 
 // Takes two years in which the plant has the same forecast. In one it makes that, and in the other
 // it makes less, while the idea saves no less, either on the average piece or once the missing
-// pieces are counted. No more is reclaimed in the second.
+// pieces are counted. No more is reclaimed in the second. If it has no piece at all, its trial has
+// to be full and clean.
 pub fn low_output_alone_reclaims_nothing(
   scale: Scale,
   advance: Amount,
   as_forecast: Performance,
   low: Performance,
+  trial: Trial,
   with_missing_pieces: Money?,
 ) -> ProofOnly<Bool> {
   proved require low.pieces < as_forecast.pieces
+  proved require low.pieces > 0 or trial.is_full_and_clean()
   proved require as_forecast.pieces == as_forecast.forecast_pieces == low.forecast_pieces
   proved require as_forecast.saving.units * 10_000 * low.pieces
       <= low.precise_saving.units * as_forecast.pieces
@@ -204,8 +249,8 @@ pub fn low_output_alone_reclaims_nothing(
 
   claim if succeeds { result }
 
-  balance_as_forecast = settle(scale, advance, as_forecast).balance
-  balance_if_low = settle(scale, advance, low, with_missing_pieces).balance
+  balance_as_forecast = settle(scale, advance, as_forecast, trial).balance
+  balance_if_low = settle(scale, advance, low, trial, with_missing_pieces).balance
   prove every more: Int {
     if as_forecast.saving.units <= more {
       scale.award_in_cents(as_forecast.saving.units) <= scale.award_in_cents(more)
@@ -224,12 +269,13 @@ pub fn missing_pieces_only_help(
   scale: Scale,
   advance: Amount,
   year: Performance,
+  trial: Trial,
   with_missing_pieces: Money,
 ) -> ProofOnly<Bool> {
   claim if succeeds { result }
 
-  at_average = settle(scale, advance, year)
-  by_record = settle(scale, advance, year, with_missing_pieces)
+  at_average = settle(scale, advance, year, trial)
+  by_record = settle(scale, advance, year, trial, with_missing_pieces)
   is_at_stake = may_keep_more(scale, advance, year)
   prove every less: Int {
     if less <= with_missing_pieces.units {

@@ -1,11 +1,17 @@
 import ./scale { Band }
 
 const a_fifth = Scale { bands: [Band { above: 0, percent: 20 }] }
+const all_year = Trial { days_in_use: 365, days_in_year: 365, ruined_a_lot: false }
 
 // The advance is 100.00, on a forecast of 1,000 pieces.
 fn settled(saving: Money, pieces: Count) -> Settlement {
   precise_saving = Millionths.units(saving.units * 10_000)
-  settle(a_fifth, 100, Performance { saving, precise_saving, pieces, forecast_pieces: 1000 })
+  settle(
+    a_fifth,
+    100,
+    Performance { saving, precise_saving, pieces, forecast_pieces: 1000 },
+    all_year,
+  )
 }
 
 test "a team that earned more than its advance gets the balance, whatever the output" {
@@ -35,5 +41,5 @@ test "if both fell short, only the idea's own shortfall is reclaimed" {
 test "a saving that was rounded down on a few pieces doesn't cost the advance" {
   // 1,000 pieces at 0.504 each would have earned 100.80.
   year = Performance { saving: 0.50, precise_saving: 0.504, pieces: 1, forecast_pieces: 1000 }
-  expect settle(a_fifth, 100.80, year).balance == 0
+  expect settle(a_fifth, 100.80, year, all_year).balance == 0
 }

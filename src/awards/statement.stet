@@ -11,7 +11,7 @@ import ./money { Money, TooLarge }
 import ./process { Count, Idea, Millionths, Process }
 import ./reconciliation { Reconciliation, reconcile }
 import ./scale { Scale }
-import ./settlement { Performance, Settlement, may_keep_more, settle }
+import ./settlement { Performance, Settlement, Trial, may_keep_more, settle }
 import ./shortfall { savings_with_missing_pieces }
 import ./team { Portion, Team }
 
@@ -59,12 +59,19 @@ pub fn ProcessStatement.new(process: Process, scale: Scale) -> ProcessStatement 
   }
 
   claim if succeeds {
-    result.follows_the_rule(scale, value_missing_pieces(process, Ledger(process), scale))
+    result.follows_the_rule(process, scale, value_missing_pieces(process, Ledger(process), scale))
   }
 
   claim if succeeds {
     every idea in result.ideas {
-      idea.is_not_overpaid(scale) and idea.loses_nothing_to_low_output(scale)
+      idea.is_not_overpaid(scale) and idea.is_within_the_cap(scale)
+    }
+  }
+
+  claim if succeeds {
+    every at, idea in process.ideas_by_adoption() {
+      result.ideas[at].loses_nothing_to_low_output(scale, given_trial(idea, process))
+        and result.ideas[at].gains_nothing_by_no_output(given_trial(idea, process))
     }
   }
 
@@ -73,7 +80,8 @@ pub fn ProcessStatement.new(process: Process, scale: Scale) -> ProcessStatement 
   with_missing_pieces = value_missing_pieces(process, ledger, scale)
   var ideas = List<IdeaStatement>()
   for at, account in ledger.accounts {
-    ideas.push(IdeaStatement(account, scale, recorded, with_missing_pieces.get(at)))
+    trial = trial_of(account.idea, process)
+    ideas.push(IdeaStatement(account, scale, recorded, trial, with_missing_pieces.get(at)))
   }
 
   ProcessStatement {
@@ -118,10 +126,26 @@ fn is_due(idea: Idea, recorded: Days?) -> Bool {
   recorded is some(days) and days.last >= idea.award_year().last
 }
 
+// The idea has to have passed its checks.
+fn trial_of(idea: Idea, process: Process) -> Trial {
+  claim result == given_trial(idea, process)
+
+  year = idea.award_year()
+  days_in_use = idea.award_days_in_use()
+  ruined_a_lot = days_in_use > 0 and process.output.any(record => {
+    record.is_ruined_at_steps_of(idea)
+      and record.days().shared_with(Days { first: year.first, last: year.first + days_in_use - 1 })
+        > 0
+  })
+
+  Trial { days_in_use, days_in_year: year.count(), ruined_a_lot }
+}
+
 fn IdeaStatement.new(
   account: Account,
   scale: Scale,
   recorded: Days?,
+  trial: Trial,
   with_missing_pieces: Money?,
 ) -> IdeaStatement {
   claim if succeeds {
@@ -132,14 +156,18 @@ fn IdeaStatement.new(
     result.is_about(account.idea) and result.is_not_overpaid(scale)
   }
 
-  claim if succeeds { result.loses_nothing_to_low_output(scale) }
+  claim if succeeds { result.is_within_the_cap(scale) }
+  claim if succeeds { result.loses_nothing_to_low_output(scale, trial) }
+  claim if succeeds { result.gains_nothing_by_no_output(trial) }
   claim if succeeds { result.award_year == performance(account) }
   claim if succeeds {
     (result.settlement is not none) == is_due(account.idea, recorded)
   }
 
   claim if succeeds and result.settlement is some(settlement) {
-    settlement.follows_the_rule(scale, result.advance, result.award_year, with_missing_pieces)
+    settlement.follows_the_rule(
+      scale, result.advance, result.award_year, trial, with_missing_pieces,
+    )
   }
 
   idea = account.idea
@@ -159,7 +187,7 @@ fn IdeaStatement.new(
     award_year,
     advance: idea.advance,
     settlement: if is_due(idea, recorded) {
-      settle(scale, idea.advance, award_year, with_missing_pieces)
+      settle(scale, idea.advance, award_year, trial, with_missing_pieces)
     } else {
       none
     },
