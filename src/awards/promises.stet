@@ -100,6 +100,7 @@ pub spec fn IdeaStatement.gains_nothing_by_no_output(self, trial: Trial) -> Bool
 
 // An idea's trial, as its dates and the process's records give it.
 pub spec fn given_trial(idea: Idea, process: Process) -> Trial {
+  opaque
   Trial {
     days_in_use: max(days_in_use(idea), 0),  // An idea for which it would be less is refused.
     days_in_year: days_in_year(idea),
