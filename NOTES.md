@@ -12,7 +12,7 @@ None.
 6. The members' portions add up exactly to their team's award, and each is fair to the cent.
 7. Low output never lifts an award above its advance, or above the cap.
 
-The owner has accepted the limits that README.md gives for these.
+README.md gives the limits of these rules.
 
 ## Other rules
 - An advance may be reclaimed if the idea was withdrawn, or saved too little on each piece. What's taken back is the part that it wouldn't have earned even with the missing pieces, which README.md says how to value.
