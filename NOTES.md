@@ -4,30 +4,35 @@
 None.
 
 ## Rules that must always hold
-1. The savings credited to the ideas on one process add up exactly to its verified saving.
+1. The savings credited to the ideas on one process add up exactly to its verified saving, setups included.
 2. An idea earns nothing before its adoption or after its withdrawal.
-3. An advance is never reclaimed merely because the plant produced less than forecast, whichever months were slow, within the limits that README.md gives.
+3. An advance is never reclaimed merely because the plant produced less than forecast, in fewer lots or in smaller ones, and whichever months were slow, within the limits that README.md gives.
 4. Nobody gains or loses a saving because volume or material prices moved.
 5. A later idea never takes the saving that an earlier one was measured to make. Nor does it cost an earlier one the saving that the earlier one's own steps still show, whichever steps the later one names.
 6. The members' portions add up exactly to their team's award, and each is fair to the cent.
 7. Low output never lifts an award above its advance, or above the cap.
+8. The number of setups changes no saving or award, beyond rounding, so long as each takes the baseline's time and no idea forecasts less.
 
 README.md gives the limits of these rules.
 
 ## Other rules
 - An advance may be reclaimed if the idea was withdrawn, or saved too little on each piece. What's taken back is the part that it wouldn't have earned even with the missing pieces, which README.md says how to value.
+- Missing pieces are valued twice: with the saving or loss on setups counted in what each piece saved, and with it left out. The real saving includes it both times, and the team keeps the larger amount.
 - Missing pieces don't count in how ideas divide a step's saving, since credits go by the real pieces. So slow months can still cost one of the ideas some of its advance.
 - To value its missing pieces, a record is measured by itself, with earlier ideas keeping the same cuts as in those days' credits. Good and bad records don't cancel out first.
 - When a later idea changes the same step, an earlier one keeps the cut that it was measured to make before then, as far as the figures still show it. So if the step slips back, the later idea loses its credit first, and then the earlier one. An idea that was never measured as the newest at its step keeps up to its forecast cut instead.
-- An earlier idea keeps at least as much of its cut as its own steps still show, each judged by itself, up to the whole cut. At one step, scrap and machine time count together, and a scrapped piece is valued as the idea leaves the steps before it. Its own harm at one step is still set against what it keeps at another.
+- A cut has three parts: scrap, machine time, and hours for each setup. Until an idea has been measured on a setup at a step, its forecast stands in for that part alone.
+- An earlier idea keeps at least as much of its cut as its own steps still show, each judged by itself, up to the whole cut. At one step, scrap, machine time and setup time count together, and a scrapped piece is valued as the idea leaves the steps before it. Its own harm at one step is still set against what it keeps at another.
 - Its steps are also judged together with those that later ideas tie to them, by naming several. That may let it keep more, but never less. So an idea that has faded keeps its cut while the other steps save enough, at the cost of the newest idea at its own step.
 - A saving that an earlier idea gives up comes off at its own steps that no longer show it, upstream first, and no more at a step than its cut there. Any harm beyond that falls on the later ideas at the step that did worse.
-- An idea answers for both scrap and machine time at the steps that it names, and changes elsewhere are nobody's. If an idea may cause scrap further down the line, name that step too.
+- An idea answers for scrap, machine time and setup time at the steps that it names, and changes elsewhere are nobody's. If an idea may cause scrap further down the line, name that step too.
+- The setups really made are costed at the step's machine-hour price, at the baseline's hours for each and at the actual hours. So making fewer saves nothing. A scrapped piece takes no setup cost with it.
 - An idea is measured against the baseline. If a step had already drifted when its first idea was adopted, the drift counts for that idea or against it from then on.
-- If an idea is adopted or withdrawn in the middle of an output record, the record isn't refused, but shared out evenly over its days. To measure it exactly, split the record at that date.
-- All machine time is taken to vary with the pieces. So record running hours, since fixed hours in a slow year would look like a slower machine.
+- If an idea is adopted or withdrawn in the middle of an output record, the record isn't refused, but shared out evenly over its days, setups included. To measure it exactly, split the record at that date.
+- All machine time is taken to vary with the pieces. So record running hours, and setups apart from them, since fixed hours in a slow year would look like a slower machine.
+- A step gives both `setups` and `setup_hours`, or neither. Setup hours above 0 need a setup, and a setup in the output needs one at that step in the baseline.
 - Ideas that were adopted on the same day take their turns in the order they're listed.
-- An idea's measured cut is the average, by pieces, over the records in which it was the newest idea at the step. It keeps that, and not its latest cut, whether it was bedding in or fading. A record in which an idea came or went at that step is left out of the average. An idea that was withdrawn on the day of its adoption was never in use, so it leaves no record out.
+- An idea's measured cut is the average, by pieces, over the records in which it was the newest idea at the step. Its setup part is averaged over the same records, by setups. It keeps that, and not its latest cut, whether it was bedding in or fading. A record in which an idea came or went at that step is left out of the average. An idea that was withdrawn on the day of its adoption was never in use, so it leaves no record out.
 - Ideas are separated afresh after each adoption, withdrawal or anniversary on the process, even one at another step, so good and bad months don't cancel out across such a date. That leaves out an anniversary that comes after a withdrawal, and the dates of an idea that was never in use.
 - A credit can be negative. A loss lowers that idea's saving for the year, but never makes an award negative, and isn't set against the team's other ideas.
 - Undoing an earlier idea's harm isn't a saving, unless that harm bought a saving at another step. Then the earlier idea goes on bearing it.
@@ -36,9 +41,11 @@ README.md gives the limits of these rules.
 - A withdrawn idea is settled at the end of its year, like any other. Its forecast output is scaled down to the days it was in use.
 - In counting the missing pieces, the forecast is rounded up to a whole piece, and the pieces made are rounded down.
 - If pieces were forecast, and less than one good piece was counted in an idea's award year, it keeps its days' share of the advance, up to the cap, or nothing if it ruined a lot. README.md has the exact rule. If none were forecast, or it was withdrawn on the day of its adoption, it gets only what it earned.
-- A lot that was wholly scrapped is borne by the ideas at its step, unless no good piece was finished between two adoptions, withdrawals or anniversaries. Then the cost of those days is in nobody's credits.
+- A lot that was wholly scrapped is borne by the ideas at its step, unless no good piece was finished between two adoptions, withdrawals or anniversaries. Then the cost of those days, setups and all, is in nobody's credits.
 - The scale and its cap apply to each idea by itself. A team's balance nets what's due on some ideas against what's reclaimed on others, and leaves out those that aren't settled.
 - A final award and a balance are each divided by shares. Spare cents go to whoever lost the most by rounding, and then to whoever is listed first.
 - An idea belongs to one process. It can't be adopted before the baseline has ended, or before the first output record.
+- The cost table's change in volume keeps the baseline's setups for each good piece. Its change in lot sizes is the cost of the setups made beyond that number, or short of it, at the baseline's hours and price.
+- The report shows lot sizes, and each award year's saving on setups, only for a process whose baseline has a setup. The JSON always has them.
 - Names of teams, processes and ideas must each be distinct, as must a team's members and a process's steps, ignoring case and outer spaces. A reference to a team or a step is spelled exactly.
 - Money has two decimal places, as do percentages. Prices and hours have six. An unknown field is refused.
