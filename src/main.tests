@@ -90,6 +90,15 @@ test "a figure that's out of range, or a blank name, is refused" with scenarios 
   })
 }
 
+test "a negative figure for setups is refused" with scenarios {
+  with_tool(() => {
+    expect run_with(`1050`, `1050, "setups": -1, "setup_hours": 1`)
+      == refused(`"processes[0].output[0].steps.*.setups, line 52": must be at least 0`)
+    expect run_with(`1050`, `1050, "setups": 1, "setup_hours": -1`)
+      == refused(`"processes[0].output[0].steps.*.setup_hours, line 52": must be at least 0`)
+  })
+}
+
 test "a missing file and a request for help" with scenarios {
   with_tool(() => {
     expect run_command("x")

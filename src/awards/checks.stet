@@ -1,6 +1,6 @@
 // Refuses input that would give a wrong award. The other modules rely on these checks.
 import unicode
-import ./process { Idea, Process, Record }
+import ./process { Idea, Process, Record, Usage }
 import ./team { Team }
 
 pub data Problem { place: Text, reason: Reason }
@@ -11,6 +11,9 @@ pub table Reason      | message: Str {
   unknown_team        | "its team isn't listed"
   unknown_step        | "the process has no such step"
   missing_step        | "its figures are missing"
+  unpaired_setups     | "it has only one of `setups` and `setup_hours`"
+  hours_without_setup | "it has setup hours, but no setup"
+  no_baseline_setup   | "it has a setup, but the baseline has none there to compare with"
   empty_baseline      | "it has no good pieces to compare with"
   priced_baseline     | "its material prices belong in the process's steps"
   overlap             | "it begins before the baseline or the previous record has ended"
@@ -127,6 +130,23 @@ fn check_record(place: Str, process: Process, record: Record) {
   if process.steps.first_where(step => not record.steps.has(step.name)) is some(missing) {
     fail Problem { place: named("{place}, step", missing.name), reason: :missing_step }
   }
+
+  for step, usage in record.steps {
+    baseline = process.baseline.steps.get(step) else panic("the baseline is checked first")
+    if setup_problem(usage, baseline) is some(reason) {
+      fail Problem { place: named("{place}, step", step), reason }
+    }
+  }
+}
+
+fn setup_problem(usage: Usage, baseline: Usage) -> Reason? {
+  if (usage.setups is none) != (usage.setup_hours is none) { return :unpaired_setups }
+  if usage.setup_hours is some(hours) and hours > 0 and not usage.has_setups() {
+    return :hours_without_setup
+  }
+
+  if usage.has_setups() and not baseline.has_setups() { return :no_baseline_setup }
+  none
 }
 
 fn check_idea(place: Str, process: Process, idea: Idea) {

@@ -1,3 +1,4 @@
+import ./process { Count, Hours }
 import ./samples { date, idea, idle, record, rings }
 
 fn refusal(process: Process) -> Reason? {
@@ -59,4 +60,55 @@ test "an idea changes steps that exist, on dates that can be measured" {
     == :withdrawn_too_early
   expect refusal(rings([], [Idea { ..dresser, changes: Map() }])) == :no_steps
   expect refusal(rings([], [idea("stone", "honing", "2025-01-31")])) == :unknown_step
+}
+
+fn with_setups(take record: Record, setups: Count?, setup_hours: Hours?) -> Record {
+  record.steps["grinding"] = Usage { ..record.steps["grinding"], setups, setup_hours }
+  record
+}
+
+test "a step gives both figures for its setups or neither, and no hours without a setup" {
+  (setups, hours, reason): (Count?, Hours?, Reason?) = each(
+    (none, none, none),
+    (0, 0, none),
+    (120, 0, none),
+    (120, 120, none),
+    (120, none, :unpaired_setups),
+    (0, none, :unpaired_setups),
+    (none, 120, :unpaired_setups),
+    (none, 0, :unpaired_setups),
+    (0, 120, :hours_without_setup),
+    (0, 0.000001, :hours_without_setup),
+  )
+
+  var process = rings([with_setups(record("2025-01-01", "2025-12-31"), setups, hours)])
+  process.baseline = with_setups(process.baseline, 120, 240)
+  in_baseline = Process { ..rings(), baseline: with_setups(rings().baseline, setups, hours) }
+  if reason is some(why) {
+    expect check_process(process) fails Problem {
+      place: `process "rings", output from 2025-01-01, step "grinding"`,
+      reason: why,
+    }
+
+    expect check_process(in_baseline) fails Problem {
+      place: `process "rings", baseline, step "grinding"`,
+      reason: why,
+    }
+  } else {
+    expect refusal(process) is none and refusal(in_baseline) is none
+  }
+}
+
+test "a setup needs one at its own step in the baseline" {
+  var process = rings([with_setups(record("2025-01-01", "2025-12-31"), 1, 2)])
+  process.baseline.steps["turning"].setups = 100
+  process.baseline.steps["turning"].setup_hours = 200
+  if each(true, false) { process.baseline = with_setups(process.baseline, 0, 0) }
+  expect check_process(process) fails Problem {
+    place: `process "rings", output from 2025-01-01, step "grinding"`,
+    reason: :no_baseline_setup,
+  }
+
+  process.output[0] = with_setups(process.output[0], 0, 0)
+  expect refusal(process) is none
 }

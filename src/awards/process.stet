@@ -40,7 +40,13 @@ pub data Record {
   material_prices: Map<Text, Price> = Map(),  // for the steps where it differed from the baseline's
 } where from.day_number() <= to.day_number(), "`to` is before `from`"
 
-pub data Usage { scrapped: Count, machine_hours: Hours }
+// It gives both of the figures for setups, or neither if there were none.
+pub data Usage {
+  scrapped: Count,
+  machine_hours: Hours,
+  setups: Count? = none,
+  setup_hours: Hours? = none,  // their total time, which isn't part of machine_hours
+}
 
 pub data Idea {
   name: Name,
@@ -54,6 +60,8 @@ pub data Idea {
 
 // How much of a step's baseline scrap and machine time an idea was expected to cut.
 pub data Forecast { scrap_cut_percent: Percent = 0, time_cut_percent: Percent = 0 }
+
+pub fn Usage.has_setups(self) -> Bool { @setups is some(count) and count > 0 }
 
 pub fn Record.days(self) -> Days { Days { first: @from.day_number(), last: @to.day_number() } }
 
