@@ -1,5 +1,5 @@
 import ./process { Count, Hours }
-import ./samples { date, idea, idle, record, rings }
+import ./samples { date, idea, idle, record, rings, with_setups }
 
 fn refusal(process: Process) -> Reason? {
   check_process(process) catch problem { return problem.reason }
@@ -62,11 +62,6 @@ test "an idea changes steps that exist, on dates that can be measured" {
   expect refusal(rings([], [idea("stone", "honing", "2025-01-31")])) == :unknown_step
 }
 
-fn with_setups(take record: Record, setups: Count?, setup_hours: Hours?) -> Record {
-  record.steps["grinding"] = Usage { ..record.steps["grinding"], setups, setup_hours }
-  record
-}
-
 test "a step gives both figures for its setups or neither, and no hours without a setup" {
   (setups, hours, reason): (Count?, Hours?, Reason?) = each(
     (none, none, none),
@@ -81,9 +76,13 @@ test "a step gives both figures for its setups or neither, and no hours without 
     (0, 0.000001, :hours_without_setup),
   )
 
-  var process = rings([with_setups(record("2025-01-01", "2025-12-31"), setups, hours)])
-  process.baseline = with_setups(process.baseline, 120, 240)
-  in_baseline = Process { ..rings(), baseline: with_setups(rings().baseline, setups, hours) }
+  var process = rings([with_setups(record("2025-01-01", "2025-12-31"), "grinding", setups, hours)])
+  process.baseline = with_setups(process.baseline, "grinding", 120, 240)
+  in_baseline = Process {
+    ..rings(),
+    baseline: with_setups(rings().baseline, "grinding", setups, hours),
+  }
+
   if reason is some(why) {
     expect check_process(process) fails Problem {
       place: `process "rings", output from 2025-01-01, step "grinding"`,
@@ -100,15 +99,17 @@ test "a step gives both figures for its setups or neither, and no hours without 
 }
 
 test "a setup needs one at its own step in the baseline" {
-  var process = rings([with_setups(record("2025-01-01", "2025-12-31"), 1, 2)])
-  process.baseline.steps["turning"].setups = 100
-  process.baseline.steps["turning"].setup_hours = 200
-  if each(true, false) { process.baseline = with_setups(process.baseline, 0, 0) }
+  var process = rings([with_setups(record("2025-01-01", "2025-12-31"), "grinding", 1, 2)])
+  process.baseline = with_setups(process.baseline, "turning", 100, 200)
+  if each(true, false) {
+    process.baseline = with_setups(process.baseline, "grinding", 0, 0)
+  }
+
   expect check_process(process) fails Problem {
     place: `process "rings", output from 2025-01-01, step "grinding"`,
     reason: :no_baseline_setup,
   }
 
-  process.output[0] = with_setups(process.output[0], 0, 0)
+  process.output[0] = with_setups(process.output[0], "grinding", 0, 0)
   expect refusal(process) is none
 }

@@ -1,21 +1,31 @@
-// Turns records into rates for each piece, and rates into costs at the baseline's prices. Comparing
-// two sets of rates for the same pieces at the same prices is what removes volume and price.
+// Turns records into rates for each piece and each setup, and rates into costs at the baseline's
+// prices. Comparing two sets of rates for the same pieces and setups at the same prices is what
+// removes volume, lot sizes and price.
 import ./days { Days }
 import ./fraction { Fraction }
 import ./process { Record, Step, Usage }
 
 // How well one step runs.
 pub data Rates {
-  scrap: Fraction,  // pieces scrapped for each one that leaves the step good
-  hours: Fraction,  // machine hours for each piece that enters it
+  scrap: Fraction,        // pieces scrapped for each one that leaves the step good
+  hours: Fraction,        // machine hours for each piece that enters it
+  setup_hours: Fraction,  // for each setup, or 0 if there were none
 }
 
-// Returns a step's rates if this part of its good pieces are made at the other rates. The cost then
-// goes just that part of the way.
+// Returns a step's rates if this part of its good pieces and of its setups are made at the other
+// rates. The cost then goes just that part of the way.
 pub fn Rates.blended(self, other: Rates, part: Fraction) -> Rates {
   scrap = @scrap.moved_toward(other.scrap, part)
   hours_part = part.times(other.scrap.plus(Fraction(1))).over(scrap.plus(Fraction(1)))
-  Rates { scrap, hours: @hours.moved_toward(other.hours, hours_part) }
+
+  // Setups that take the same time at both rates aren't rounded, so their number can't tip a tie.
+  setup_hours = if @setup_hours.compare(other.setup_hours) == 0 {
+    @setup_hours
+  } else {
+    @setup_hours.moved_toward(other.setup_hours, part)
+  }
+
+  Rates { scrap, hours: @hours.moved_toward(other.hours, hours_part), setup_hours }
 }
 
 // What a process did on some days. A record that's partly outside them counts by its share of days.
@@ -43,6 +53,10 @@ pub fn Period.record_count(self) -> Int { @records.size }
 
 pub fn Period.good_pieces(self) -> Fraction { @total(record => Fraction(record.good_pieces)) }
 
+pub fn Period.setups(self, step: Step) -> Fraction {
+  @total(record => Fraction(usage(record, step).setups else 0))
+}
+
 // Returns the rates of one step, or none if no good piece was finished.
 pub fn Period.rates_at(self, steps: [Step], at: Int) -> Rates? {
   if @good_pieces().is_zero() { return none }
@@ -50,7 +64,17 @@ pub fn Period.rates_at(self, steps: [Step], at: Int) -> Rates? {
   leaving = @total(record => pieces_entering(record, steps[at + 1..]))
   scrapped = @total(record => Fraction(usage(record, steps[at]).scrapped))
   hours = @total(record => Fraction.from_decimal(usage(record, steps[at]).machine_hours))
-  Rates { scrap: scrapped.over(leaving), hours: hours.over(leaving.plus(scrapped)) }
+  Rates {
+    scrap: scrapped.over(leaving),
+    hours: hours.over(leaving.plus(scrapped)),
+    setup_hours: @hours_per_setup(steps[at]),
+  }
+}
+
+fn Period.hours_per_setup(self, step: Step) -> Fraction {
+  setups = @setups(step)
+  if setups.is_zero() { return Fraction(0) }
+  @total(record => Fraction.from_decimal(usage(record, step).setup_hours else 0)).over(setups)
 }
 
 pub fn Period.rates(self, steps: [Step]) -> List<Rates>? {
@@ -122,4 +146,18 @@ pub fn cost(steps: [Step], rates: [Rates], good_pieces: Fraction) -> Fraction {
   }
 
   piece_cost.times(good_pieces)
+}
+
+// Returns what this many setups at each step cost at the given rates. Scrap has no part in it.
+pub fn setup_cost(steps: [Step], rates: [Rates], setups: [Fraction]) -> Fraction {
+  require rates.size == steps.size and setups.size == steps.size
+
+  var total = Fraction(0)
+  for at, step in steps {
+    if setups[at].is_zero() { continue }
+    hours = setups[at].times(rates[at].setup_hours)
+    total = total.plus(hours.times(Fraction.from_decimal(step.machine_hour_price)))
+  }
+
+  total
 }

@@ -7,7 +7,7 @@ import ./days { Days }
 import ./evidence { Evidence }
 import ./fraction { Fraction }
 import ./money { Money }
-import ./overlap { Comparison, Effect, Turn }
+import ./overlap { Effect, Turn, compare }
 import ./process { Idea, Process, Step }
 
 // What an idea saved in one stretch. It's negative for a loss.
@@ -78,12 +78,11 @@ pub fn Ledger.new(process: Process) -> Ledger {
     stretches.push(stretch)
 
     period = Period(process.output, days)
-    actual = period.rates(steps) else continue  // Without a good piece, there's nothing to compare.
-    good_pieces = period.good_pieces()
-    separation = Comparison { steps, baseline, actual, good_pieces }.separate(effects)
+    comparison = compare(steps, baseline, period) else continue
+    separation = comparison.separate(effects)
 
     learn(edit evidence, stretch, separation.turns, period, steps, baseline, change_days)
-    post(edit accounts, in_use, separation.turns, days, good_pieces)
+    post(edit accounts, in_use, separation.turns, days, comparison.good_pieces)
     verified_saving = money.add(verified_saving, separation.verified_saving)
   }
 
@@ -110,8 +109,8 @@ pub fn Ledger.savings_per_piece(
 
 // Separates the ideas on just a part of the stretch. Returns none if the part has no good piece.
 fn Stretch.turns_in(self, part: Period, steps: [Step], baseline: [Rates]) -> List<Turn>? {
-  actual = try part.rates(steps)
-  Comparison { steps, baseline, actual, good_pieces: part.good_pieces() }.separate(@effects).turns
+  comparison = try compare(steps, baseline, part)
+  comparison.separate(@effects).turns
 }
 
 fn stretch_days(process: Process) -> List<Days> {

@@ -3,14 +3,19 @@
 // The process starts at its baseline rates. In order of adoption, each idea moves the rates of the
 // steps that it changed, and is credited with what that takes off the cost. So a later idea is
 // measured against a process that the earlier ones have already improved.
-import ./costing { Rates }
+import ./costing { Period, Rates }
 import ./fraction { Fraction, rounded_difference }
 import ./money { Money }
 import ./process { Step }
 
 // One period's actual rates beside the baseline's.
-pub data Comparison { steps: [Step], baseline: [Rates], actual: List<Rates>, good_pieces: Fraction }
-  where baseline.size == steps.size and actual.size == steps.size
+pub data Comparison {
+  steps: [Step],
+  baseline: [Rates],
+  actual: List<Rates>,
+  good_pieces: Fraction,
+  setups: List<Fraction>,  // how many were made at each step
+} where baseline.size == steps.size and actual.size == steps.size and setups.size == steps.size
 
 // How far an idea is known to lower a step's rates. It's negative if the idea raises them.
 pub data Cut { scrap: Fraction, hours: Fraction }
@@ -22,6 +27,17 @@ pub data Effect { cuts: Map<Int, Cut> }
 pub data Turn { saving: Money, unrounded_saving: Fraction, before: List<Rates> }
 
 pub data Separation { verified_saving: Money, turns: List<Turn> }
+
+// Returns none if the period has no good piece, since there's then nothing to compare.
+pub fn compare(steps: [Step], baseline: [Rates], period: Period) -> Comparison? {
+  Comparison {
+    steps,
+    baseline,
+    actual: try period.rates(steps),
+    good_pieces: period.good_pieces(),
+    setups: steps.map(step => period.setups(step)),
+  }
+}
 
 fn is_changed(step: Int, ideas: [Effect]) -> Bool { ideas.any(idea => idea.cuts.has(step)) }
 
@@ -213,6 +229,7 @@ fn Comparison.apply(
       :own_cut if idea.cuts.get(step) is some(cut) => Rates {
         scrap: lowered(before[step].scrap, cut.scrap),
         hours: lowered(before[step].hours, cut.hours),
+        setup_hours: before[step].setup_hours,
       }
       :all_that_is_left(linked) if linked.has(step) => @actual[step]
       :partway(rates) => rates[step]
@@ -250,4 +267,6 @@ fn unrounded_saving_between(cost_before: Fraction, cost_after: Fraction) -> Frac
   cost_before.minus(cost_after).shortened()
 }
 
-fn Comparison.cost(self, rates: [Rates]) -> Fraction { costing.cost(@steps, rates, @good_pieces) }
+fn Comparison.cost(self, rates: [Rates]) -> Fraction {
+  costing.cost(@steps, rates, @good_pieces).plus(costing.setup_cost(@steps, rates, @setups))
+}

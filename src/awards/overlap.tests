@@ -20,6 +20,7 @@ fn month(scrapped: Count = 100, turning_pace: Hours = 1, grinding_pace: Hours = 
       record("2025-01-01", "2025-01-31", 1000, scrapped, turning_pace, grinding_pace)
     ),
     good_pieces: Fraction(1000),
+    setups: [Fraction(0), Fraction(0)],
   }
 }
 
@@ -138,7 +139,7 @@ test "the rates that ideas hand on stay short, however many there are" {
   cut = Cut { scrap: Fraction(1, 7000).shortened(), hours: Fraction(1, 70_000).shortened() }
   ideas = List.filled(200, Effect { cuts: Map.of_pairs([(grinding, cut)]) })
   for turn in month(scrapped: 0, grinding_pace: 1).separate(ideas).turns[1..] {
-    Rates { scrap, hours } = turn.before[grinding]
+    Rates { scrap, hours, .. } = turn.before[grinding]
     expect scrap == scrap.shortened() and hours == hours.shortened()
   }
 }
@@ -152,7 +153,9 @@ const timed_steps: List<Step> =
 
 const timed_baseline: List<Rates> = List.filled(3, timed(0))
 
-fn timed(saved: Int) -> Rates { Rates { scrap: Fraction(0), hours: Fraction(100 - saved) } }
+fn timed(saved: Int) -> Rates {
+  Rates { scrap: Fraction(0), hours: Fraction(100 - saved), setup_hours: Fraction(0) }
+}
 
 fn hours_saved(rates: Rates) -> Int { 100 - rates.hours.to_int(:half_up) }
 
@@ -175,6 +178,7 @@ test "at each shared step, an idea keeps what the step still shows, and bears on
     baseline: timed_baseline,
     actual,
     good_pieces: Fraction(1),
+    setups: List.filled(3, Fraction(0)),
   }
 
   turns = comparison.separate(ideas.map(cuts => timed_effect(cuts))).turns

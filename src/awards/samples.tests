@@ -55,6 +55,11 @@ pub fn record(
   }
 }
 
+pub fn with_setups(take record: Record, step: Str, setups: Count?, setup_hours: Hours?) -> Record {
+  record.steps[step] = Usage { ..record.steps[step], setups, setup_hours }
+  record
+}
+
 pub fn idle(from: Str, to: Str) -> Record {
   Record { from: date(from), to: date(to), good_pieces: 0 }
 }

@@ -1,0 +1,109 @@
+// Setups, at a grinding step that's easy to follow by hand. At the baseline, a piece takes 1.00 of
+// material and 0.80 of machine time, and each lot of 1,000 takes a setup that costs 200.00.
+import ./money { Amount, Money }
+import ./plant { Plant, true_up }
+import ./process { Count, Forecast, Hours, Idea, Process, Record, Step, Usage }
+import ./samples { date, idea, plant_with, record, rings, with_setups }
+import ./scale { Band, Scale }
+import ./statement { ProcessStatement }
+
+fn ground(
+  from: Str,
+  to: Str,
+  good_pieces: Count,
+  machine_hours: Hours,
+  setups: Count,
+  setup_hours: Hours,
+) -> Record {
+  usage = Usage { scrapped: 0, machine_hours, setups, setup_hours }
+  steps = Map.of_pairs([(Text("grinding"), usage)])
+  Record { from: date(from), to: date(to), good_pieces, steps }
+}
+
+fn year(good_pieces: Count, machine_hours: Hours, setups: Count, setup_hours: Hours) -> Record {
+  ground("2026-01-01", "2026-12-31", good_pieces, machine_hours, setups, setup_hours)
+}
+
+fn adopted(on: Str = "2026-01-01", advance: Amount = 1200) -> Idea {
+  Idea { ..idea("from {on}", "grinding", on), forecast_pieces: 120_000, advance }
+}
+
+fn grinding(output: [Record], ideas: [Idea] = [adopted()]) -> Process {
+  Process {
+    name: "rings",
+    steps: [Step { name: "grinding", material_price: 1, machine_hour_price: 100 }],
+    baseline: ground("2025-01-01", "2025-12-31", 120_000, 960, 120, 240),
+    output: copy output,
+    ideas: copy ideas,
+  }
+}
+
+// The scale pays a tenth.
+fn statement_of(process: Process) -> ProcessStatement {
+  scale = Scale { bands: [Band { above: 0, percent: 10 }] }
+  true_up(Plant { ..plant_with(process), scale }).processes[0]
+}
+
+// Returns each idea's savings, stretch by stretch.
+fn credits(process: Process) -> List<List<Money>> {
+  statement_of(process).ideas.map(idea => idea.credits.map(credit => credit.saving))
+}
+
+// Returns the first idea's saving in its year, what that earns, its final award and its balance.
+fn outcome(process: Process) -> (Money, Money, Money, Money) {
+  first = statement_of(process).ideas[0]
+  settlement = first.settlement else panic("the records cover its year")
+  (
+    first.award_year.saving,
+    Money(settlement.earned),
+    Money(settlement.final_award),
+    settlement.balance,
+  )
+}
+
+// The idea stops the scrap at grinding. Only turning has setups, and they take longer than before.
+fn two_steps() -> Process {
+  baseline = record("2025-01-01", "2025-12-31", 100_000, 10_000, grinding_pace: 1)
+  output = record("2026-01-01", "2026-12-31", 100_000, 0, grinding_pace: 1)
+  Process {
+    ..rings([with_setups(output, "turning", 100, 300)], [adopted()]),
+    baseline: with_setups(baseline, "turning", 100, 200),
+  }
+}
+
+test "an idea that halves the time for a setup is paid for it" {
+  expect outcome(grinding([year(120_000, 960, 120, 120)])) == (12_000, 1200, 1200, 0)
+}
+
+test "smaller lots don't look like a slower machine" {
+  expect outcome(grinding([year(84_000, 588, 120, 240)])) == (8400, 840, 1200, 0)
+}
+
+test "making fewer setups saves nothing, and making more loses nothing" {
+  setups: Count = each(0, 1, 60, 500)
+  expect credits(grinding([year(120_000, 960, setups, Hours(2 * setups))])) == [[0]]
+}
+
+test "a scrapped piece takes no setup with it, and setups count only at an idea's steps" {
+  var process = two_steps()
+  expect outcome(process) == (30_000, 3000, 3000, 1800)
+
+  process.ideas[0].changes["turning"] = Forecast {}
+  expect credits(process) == [[20_000]]
+}
+
+test "setups are shared over a record's days" {
+  // Half a setup falls on each of these days, and saves 50.00.
+  output = [ground("2026-01-01", "2026-01-10", 1000, 8, 5, 5)]
+  expect credits(grinding(output, [adopted("2026-01-08")])) == [[150]]
+}
+
+test "setups with no good piece count beside good ones, but not on days that are left out" {
+  output = [
+    ground("2026-01-01", "2026-01-31", 10_000, 80, 10, 10),
+    ground("2026-02-01", "2026-02-28", 0, 0, 1, 5),
+  ]
+
+  expect credits(grinding(output)) == [[700]]
+  expect credits(grinding(output, [adopted(), adopted("2026-02-01")])) == [[1000], []]
+}
