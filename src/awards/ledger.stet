@@ -179,7 +179,8 @@ fn learn(
       unmixed_turns[newest].before[step]
     }
 
-    evidence[in_use[newest]].observe(step, before, after, unmixed.good_pieces())
+    setups = unmixed.setups(steps[step])
+    evidence[in_use[newest]].observe(step, before, after, unmixed.good_pieces(), setups)
   }
 }
 

@@ -18,7 +18,7 @@ pub data Comparison {
 } where baseline.size == steps.size and actual.size == steps.size and setups.size == steps.size
 
 // How far an idea is known to lower a step's rates. It's negative if the idea raises them.
-pub data Cut { scrap: Fraction, hours: Fraction }
+pub data Cut { scrap: Fraction, hours: Fraction, setup_hours: Fraction = Fraction(0) }
 
 // An idea's cut at each step that it changed, by the step's position.
 pub data Effect { cuts: Map<Int, Cut> }
@@ -229,7 +229,12 @@ fn Comparison.apply(
       :own_cut if idea.cuts.get(step) is some(cut) => Rates {
         scrap: lowered(before[step].scrap, cut.scrap),
         hours: lowered(before[step].hours, cut.hours),
-        setup_hours: before[step].setup_hours,
+        // Without a cut this isn't rounded, so that the number of setups can't tip a tie.
+        setup_hours: if cut.setup_hours.is_zero() {
+          before[step].setup_hours
+        } else {
+          lowered(before[step].setup_hours, cut.setup_hours)
+        },
       }
       :all_that_is_left(linked) if linked.has(step) => @actual[step]
       :partway(rates) => rates[step]

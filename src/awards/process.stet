@@ -58,8 +58,12 @@ pub data Idea {
   advance: Amount,
 }
 
-// How much of a step's baseline scrap and machine time an idea was expected to cut.
-pub data Forecast { scrap_cut_percent: Percent = 0, time_cut_percent: Percent = 0 }
+// How much of a step's baseline scrap, machine time and setup time an idea was expected to cut.
+pub data Forecast {
+  scrap_cut_percent: Percent = 0,
+  time_cut_percent: Percent = 0,
+  setup_cut_percent: Percent = 0,
+}
 
 pub fn Usage.has_setups(self) -> Bool { @setups is some(count) and count > 0 }
 

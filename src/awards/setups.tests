@@ -107,3 +107,55 @@ test "setups with no good piece count beside good ones, but not on days that are
   expect credits(grinding(output)) == [[700]]
   expect credits(grinding(output, [adopted(), adopted("2026-02-01")])) == [[1000], []]
 }
+
+fn january(setups: Count, setup_hours: Hours, machine_hours: Hours = 80) -> Record {
+  ground("2026-01-01", "2026-01-31", 10_000, machine_hours, setups, setup_hours)
+}
+
+fn february(setups: Count, setup_hours: Hours, machine_hours: Hours = 80) -> Record {
+  ground("2026-02-01", "2026-02-28", 10_000, machine_hours, setups, setup_hours)
+}
+
+fn march(setups: Count, setup_hours: Hours, machine_hours: Hours = 80) -> Record {
+  ground("2026-03-01", "2026-03-31", 10_000, machine_hours, setups, setup_hours)
+}
+
+// The second idea is adopted in March, and the first has this forecast.
+fn two_ideas(forecast: Forecast = Forecast {}) -> List<Idea> {
+  var first = adopted()
+  first.changes["grinding"] = forecast
+  [first, adopted("2026-03-01")]
+}
+
+test "an earlier idea keeps its average cut for each setup, as far as the step still shows it" {
+  // Its cut is 0.8 hours a setup. In the last of these, the machine time makes up for the setups.
+  (setup_hours, machine_hours, first, second): (Hours, Hours, Money, Money) =
+    each((20, 80, 1600, 400), (30, 80, 1000, 0), (40, 60, 1600, 400), (50, 80, 0, -1000))
+  output = [january(10, 15), february(30, 33), march(20, setup_hours, machine_hours)]
+  ideas = two_ideas(Forecast { setup_cut_percent: each(0, 90) })
+  expect credits(grinding(output, ideas)) == [[3200, first], [second]]
+}
+
+test "a cut is averaged by setups from one stretch to the next, and one with none leaves it alone" {
+  (setups, hours, first): (Count, Hours, Money) = each((30, 33, 1600), (0, 0, 1000))
+  var process = grinding([january(10, 15), february(setups, hours), march(20, 20)], two_ideas())
+
+  // An idea at another step begins a stretch in February.
+  process.steps.push(Step { name: "packing" })
+  unused = Usage { scrapped: 0, machine_hours: 0 }
+  process.baseline.steps["packing"] = unused
+  for edit month in process.output { month.steps["packing"] = unused }
+  process.ideas.push(idea("elsewhere", "packing", "2026-02-01"))
+  expect credits(process)[0][2] == first
+}
+
+test "until an idea has been measured on a setup, its forecast stands in for that part alone" {
+  output = [january(0, 0), february(0, 0), march(20, 20)]
+  forecast = Forecast { setup_cut_percent: 20, time_cut_percent: each(0, 50) }
+  expect credits(grinding(output, two_ideas(forecast))) == [[0, 800], [1200]]
+}
+
+test "setups in a record that mixes two ideas aren't evidence for the earlier one" {
+  output = [january(10, 15), february(30, 3), march(20, 20)]
+  expect credits(grinding(output, [adopted(), adopted("2026-02-15")]))[0][1] == 1750
+}
