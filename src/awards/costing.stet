@@ -85,7 +85,7 @@ pub fn Period.rates(self, steps: [Step]) -> List<Rates>? {
 
 pub type Prices = baseline | actual
 
-// Returns what was spent on material and machine time.
+// Returns what was spent on material, machine time and setups.
 pub fn Period.spending(self, steps: [Step], prices: Prices) -> Fraction {
   @total(record => {
     var spent = Fraction(0)
@@ -96,7 +96,8 @@ pub fn Period.spending(self, steps: [Step], prices: Prices) -> Fraction {
       }
 
       material = pieces_entering(record, steps[at..]).times(Fraction.from_decimal(material_price))
-      hours = Fraction.from_decimal(usage(record, step).machine_hours)
+      Usage { machine_hours, setup_hours, .. } = usage(record, step)
+      hours = Fraction.from_decimal(machine_hours).plus(Fraction.from_decimal(setup_hours else 0))
       spent = spent.plus(material.plus(hours.times(Fraction.from_decimal(step.machine_hour_price))))
     }
 

@@ -3,6 +3,7 @@
 import ./money { Amount, Money }
 import ./plant { Plant, true_up }
 import ./process { Count, Forecast, Hours, Idea, Process, Record, Step, Usage }
+import ./reconciliation { Reconciliation }
 import ./samples { date, idea, plant_with, record, rings, with_setups }
 import ./scale { Band, Scale }
 import ./statement { ProcessStatement }
@@ -158,4 +159,33 @@ test "until an idea has been measured on a setup, its forecast stands in for tha
 test "setups in a record that mixes two ideas aren't evidence for the earlier one" {
   output = [january(10, 15), february(30, 3), march(20, 20)]
   expect credits(grinding(output, [adopted(), adopted("2026-02-15")]))[0][1] == 1750
+}
+
+test "the cost table tells lot sizes from volume" {
+  expect statement_of(grinding([year(84_000, 588, 120, 240)])).reconciliation == Reconciliation {
+    baseline_cost: 240_000,
+    volume: -72_000,
+    lot_sizes: 7200,
+    material_prices: 0,
+    ideas: -8400,
+    other: 0,
+    actual_cost: 166_800,
+  }
+}
+
+test "larger lots lower the cost by the baseline's hours, however long a setup now takes" {
+  costs = statement_of(grinding([year(120_000, 960, 40, 40)])).reconciliation
+  expect costs?.lot_sizes == -16_000 and costs?.ideas == -4000 and costs?.other == 0
+}
+
+test "slower setups at a step that no idea names are among the other changes" {
+  expect statement_of(two_steps()).reconciliation == Reconciliation {
+    baseline_cost: 350_000,
+    volume: 0,
+    lot_sizes: 0,
+    material_prices: 0,
+    ideas: -30_000,
+    other: 10_000,
+    actual_cost: 330_000,
+  }
 }
