@@ -46,6 +46,7 @@ README.md gives the limits of these rules.
 - A final award and a balance are each divided by shares. Spare cents go to whoever lost the most by rounding, and then to whoever is listed first.
 - An idea belongs to one process. It can't be adopted before the baseline has ended, or before the first output record.
 - The cost table's change in volume keeps the baseline's setups for each good piece. Its change in lot sizes is the cost of the setups made beyond that number, or short of it, at the baseline's hours and price.
+- An award year's saving on setups is rounded to the cent once, while its whole saving is a sum of rounded credits. So the two can differ by a few cents even if it was all on setups.
 - The report shows lot sizes, and each award year's saving on setups, only for a process whose baseline has a setup. The JSON always has them.
 - Names of teams, processes and ideas must each be distinct, as must a team's members and a process's steps, ignoring case and outer spaces. A reference to a team or a step is spelled exactly.
 - Money has two decimal places, as do percentages. Prices and hours have six. An unknown field is refused.

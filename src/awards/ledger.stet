@@ -11,7 +11,13 @@ import ./overlap { Effect, Turn, compare }
 import ./process { Idea, Process, Step }
 
 // What an idea saved in one stretch. It's negative for a loss.
-pub data Credit { days: Days, good_pieces: Fraction, saving: Money, unrounded_saving: Fraction }
+pub data Credit {
+  days: Days,
+  good_pieces: Fraction,
+  saving: Money,
+  unrounded_saving: Fraction,
+  setup_saving: Fraction,  // the part of that which is on setups
+}
 
 pub type Account {
   pub readonly idea: Idea,
@@ -219,8 +225,8 @@ fn post(
         and if at < in_use.size and in_use[at] <= position { account.ends_before(days.first) }
     }
 
-    Turn { saving, unrounded_saving, .. } = turn
-    accounts[in_use[at]].add(Credit { days, good_pieces, saving, unrounded_saving })
+    Turn { saving, unrounded_saving, setup_saving, .. } = turn
+    accounts[in_use[at]].add(Credit { days, good_pieces, saving, unrounded_saving, setup_saving })
   }
 }
 

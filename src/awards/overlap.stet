@@ -24,7 +24,12 @@ pub data Cut { scrap: Fraction, hours: Fraction, setup_hours: Fraction = Fractio
 pub data Effect { cuts: Map<Int, Cut> }
 
 // What one idea saved, and the rates that the ideas before it had reached.
-pub data Turn { saving: Money, unrounded_saving: Fraction, before: List<Rates> }
+pub data Turn {
+  saving: Money,
+  unrounded_saving: Fraction,
+  setup_saving: Fraction,  // the part of that which is on setups
+  before: List<Rates>,
+}
 
 pub data Separation { verified_saving: Money, turns: List<Turn> }
 
@@ -80,6 +85,7 @@ pub fn Comparison.separate(self, ideas: [Effect]) -> Separation {
     turns.push(Turn {
       saving: saving_between(cost, cost_after),
       unrounded_saving: unrounded_saving_between(cost, cost_after),
+      setup_saving: @setup_cost(rates).minus(@setup_cost(rates_after)).shortened(),
       before: rates,
     })
 
@@ -273,5 +279,9 @@ fn unrounded_saving_between(cost_before: Fraction, cost_after: Fraction) -> Frac
 }
 
 fn Comparison.cost(self, rates: [Rates]) -> Fraction {
-  costing.cost(@steps, rates, @good_pieces).plus(costing.setup_cost(@steps, rates, @setups))
+  costing.cost(@steps, rates, @good_pieces).plus(@setup_cost(rates))
+}
+
+fn Comparison.setup_cost(self, rates: [Rates]) -> Fraction {
+  costing.setup_cost(@steps, rates, @setups)
 }

@@ -10,6 +10,7 @@ const millionths_in_a_cent = 10_000
 pub data Performance {
   saving: Money,
   precise_saving: Millionths,  // the same, but not rounded to cents
+  setup_saving: Money = 0,     // the part of it that's on setups
   pieces: Count,
   forecast_pieces: Count,
 }

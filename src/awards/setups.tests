@@ -189,3 +189,26 @@ test "slower setups at a step that no idea names are among the other changes" {
     actual_cost: 330_000,
   }
 }
+
+fn on_setups(process: Process) -> List<Money> {
+  statement_of(process).ideas.map(idea => idea.award_year.setup_saving)
+}
+
+test "an award year shows how much of its saving is on setups" {
+  expect on_setups(grinding([year(120_000, 960, 120, 120)])) == [12_000]
+  expect on_setups(grinding([year(84_000, 588, 120, 240)])) == [0]
+  expect on_setups(grinding([year(60_000, 480, 60, 75)])) == [4500]
+  expect on_setups(grinding([year(60_000, 360, 120, 300)])) == [-6000]
+  expect on_setups(two_steps()) == [0]
+}
+
+test "that leaves out the setups after the award year, and is rounded to the nearest cent" {
+  two_years = ground("2026-01-01", "2027-12-31", 240_000, 1920, 1, 1.00011)
+  expect on_setups(grinding([two_years])) == [49.99]
+  expect on_setups(grinding([year(120_000, 960, 1, 1.00004)])) == [100]
+}
+
+test "where machine time makes up for the setups, the earlier idea keeps its cut on setups" {
+  output = [january(10, 15), february(30, 33), march(20, 40, machine_hours: 60)]
+  expect on_setups(grinding(output, two_ideas())) == [4800, -1600]
+}

@@ -209,7 +209,7 @@ fn performance(account: Account) -> Performance {
   idea = account.idea
   year = idea.award_year()
   credits = account.credits.filter(credit => credit.days.last <= year.last)
-  var pieces = Fraction(0), saving = Fraction(0)
+  var pieces = Fraction(0), saving = Fraction(0), setup_saving = Fraction(0)
   for at, credit in credits {
     invariant if at == 0 {
       saving.top() == 0 and saving.bottom() == 1
@@ -223,11 +223,13 @@ fn performance(account: Account) -> Performance {
 
     pieces = pieces.plus(credit.good_pieces)
     saving = saving.plus(credit.unrounded_saving)
+    setup_saving = setup_saving.plus(credit.setup_saving)
   }
 
   Performance {
     saving: money.total(credits.map(credit => credit.saving)),
     precise_saving: Millionths.units(saving.times(Fraction(1_000_000)).to_int(:ceiling)),
+    setup_saving: setup_saving.to_money(),
     pieces: pieces.to_int(:floor),
     // The plant isn't short of its forecast just because the idea was withdrawn early.
     forecast_pieces: idea.forecast_pieces.mul_div(idea.award_days_in_use(), year.count(), :ceiling)
