@@ -95,6 +95,9 @@ pub fn Ledger.new(process: Process) -> Ledger {
   Ledger { accounts, verified_saving, stretches, baseline }
 }
 
+// What an idea saved, and how much of that was on setups, for each good piece.
+pub data PieceSaving { in_all: Fraction, on_setups: Fraction }
+
 // Measures a part of a stretch by itself. Returns what each account in use saved on a good piece
 // there, by its position, or none if the part has no good piece.
 pub fn Ledger.savings_per_piece(
@@ -102,12 +105,15 @@ pub fn Ledger.savings_per_piece(
   steps: [Step],
   stretch: Stretch,
   part: Period,
-) -> Map<Int, Fraction>? {
+) -> Map<Int, PieceSaving>? {
   turns = try stretch.turns_in(part, steps, @baseline)
   good_pieces = part.good_pieces()
-  var savings = Map<Int, Fraction>()
+  var savings = Map<Int, PieceSaving>()
   for at, turn in turns {
-    savings[stretch.in_use[at]] = turn.unrounded_saving.over(good_pieces)
+    savings[stretch.in_use[at]] = PieceSaving {
+      in_all: turn.unrounded_saving.over(good_pieces),
+      on_setups: turn.setup_saving.over(good_pieces),
+    }
   }
 
   savings

@@ -88,8 +88,8 @@ pub fn true_up(plant: Plant) -> Statement fails Problem | TooLarge {
 
 // Takes an idea from the statements of two plants, with the same scale, advance and forecast. One
 // plant made the forecast, and the other made less, while the idea saved no less on its average
-// piece. No more is reclaimed in the second. If that made no piece at all, the idea has to have
-// been in use all year, and to have ruined no lot.
+// piece, or the same on setups and otherwise no less. No more is reclaimed in the second. If that
+// made no piece at all, the idea has to have been in use all year, and to have ruined no lot.
 pub fn a_slow_plant_reclaims_no_more(
   busy: Plant,
   slow: Plant,
@@ -111,7 +111,7 @@ pub fn a_slow_plant_reclaims_no_more(
         and as_forecast.award_year.pieces == as_forecast.award_year.forecast_pieces
         and low.award_year.pieces < low.award_year.forecast_pieces == as_forecast.award_year.pieces
         and (low.award_year.pieces > 0 or trial.is_full_and_clean())
-        and low.award_year.is_no_worse_per_piece(as_forecast.award_year.saving) {
+        and low.award_year.is_no_worse_than(as_forecast.award_year.saving) {
       settled.balance >= min(due.balance, 0)
     } else {
       true

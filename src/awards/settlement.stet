@@ -11,9 +11,12 @@ pub data Performance {
   saving: Money,
   precise_saving: Millionths,  // the same, but not rounded to cents
   setup_saving: Money = 0,     // the part of it that's on setups
+  precise_setup_saving: Millionths = 0,
   pieces: Count,
   forecast_pieces: Count,
 }
+
+pub Performance is Json { skip precise_setup_saving }
 
 // What an idea is judged by if no good piece was made on those days.
 pub data Trial {
@@ -67,9 +70,9 @@ pub spec fn Trial.is_full_and_clean(self) -> Bool {
   @days_in_use == @days_in_year and not @ruined_a_lot
 }
 
-// At low output, no more is reclaimed than if the forecast pieces had been made, and each had saved
-// what the year's average piece did, or less. With no pieces at all, that takes a full and clean
-// trial, which then keeps its whole advance up to the cap.
+// At low output, no more is reclaimed than if the forecast pieces had been made, in more lots or in
+// larger ones, and the idea had done as well as it did, or worse. With no pieces at all, that takes
+// a full and clean trial, which then keeps its whole advance up to the cap.
 pub spec fn Settlement.protects_low_output(
   self,
   scale: Scale,
@@ -82,7 +85,7 @@ pub spec fn Settlement.protects_low_output(
     or (year.pieces == 0 and not trial.is_full_and_clean())
     or ((year.pieces > 0 or @final_award >= min(advance, scale.cap else advance))
       and every at_forecast: Money {
-        if year.is_no_worse_per_piece(at_forecast) {
+        if year.is_no_worse_than(at_forecast) {
           @balance.units >= min(scale.award_in_cents(at_forecast.units) - advance.units, 0)
         }
       })
@@ -93,9 +96,21 @@ pub spec fn Performance.is_precise_within(self, cents: Int) -> Bool {
   (@precise_saving.units - @saving.units * 10_000).abs() <= cents * 10_000
 }
 
+// Only the output fell short of a year that made the forecast and saved this much.
+pub spec fn Performance.is_no_worse_than(self, at_forecast: Money) -> Bool {
+  @is_no_worse_per_piece(at_forecast) or @is_no_worse_in_smaller_lots(at_forecast)
+}
+
 // Its average piece saved no less than each of the forecast's would, if they saved this in all.
-pub spec fn Performance.is_no_worse_per_piece(self, at_forecast: Money) -> Bool {
+spec fn Performance.is_no_worse_per_piece(self, at_forecast: Money) -> Bool {
   at_forecast.units * 10_000 * @pieces <= @precise_saving.units * @forecast_pieces
+}
+
+// The same, apart from the setups, if those saved or lost just as much at the forecast.
+spec fn Performance.is_no_worse_in_smaller_lots(self, at_forecast: Money) -> Bool {
+  on_setups = @precise_setup_saving.units
+  (at_forecast.units * 10_000 - on_setups) * @pieces
+    <= (@precise_saving.units - on_setups) * @forecast_pieces
 }
 
 // Output was low, and how the missing pieces are valued could change the award.
@@ -105,11 +120,16 @@ pub spec fn Performance.is_at_stake(self, scale: Scale, advance: Amount) -> Bool
     and scale.award_in_cents(@cents_at_average()) < advance.units
 }
 
-// What the forecast pieces would have saved at the year's average, to the nearest cent. A loss
-// earns nothing, so it counts as 0.
+// The real saving plus that of the missing pieces at the year's average, to the nearest cent. That
+// average has the setups in it or leaves them out, whichever gives more. A loss earns nothing, so
+// it counts as 0.
 spec fn Performance.cents_at_average(self) -> Int {
   if @pieces == 0 { return 0 }
-  (max(@precise_saving.units, 0) * @forecast_pieces + 5_000 * @pieces) / (10_000 * @pieces)
+  real = @precise_saving.units
+  missing = @forecast_pieces - @pieces
+  with_setups = real * @pieces + real * missing
+  without_setups = real * @pieces + (real - @precise_setup_saving.units) * missing
+  (max(max(with_setups, without_setups), 0) + 5_000 * @pieces) / (10_000 * @pieces)
 }
 
 // `with_missing_pieces` is the year's saving plus that of the pieces that are missing from its
@@ -190,7 +210,7 @@ fn advance_kept(
   year: Performance,
   with_missing_pieces: Money?,
 ) -> Amount {
-  require year.pieces > 0
+  require 0 < year.pieces < year.forecast_pieces
 
   claim if succeeds {
     result.units == min(
@@ -200,7 +220,10 @@ fn advance_kept(
   }
 
   // Scaling up would magnify a lost fraction of a cent, so this starts from the precise saving.
+  // The missing pieces may have needed no more setups, so a loss on those isn't scaled up.
+  setup_loss = -i128(min(year.precise_setup_saving.units, 0))
   scaled_up = i128(year.precise_saving.units) * year.forecast_pieces
+    + setup_loss * (year.forecast_pieces - year.pieces)
   cents = scaled_up.div_round(i128(year.pieces) * millionths_in_a_cent, :half_up)
     else panic("there are pieces")
   at_average = Money.units(Int.of(cents) else fail TooLarge {})
@@ -221,7 +244,7 @@ proof fn rule_protects_low_output(
 
   counted = max(year.cents_at_average(), with_missing_pieces?.units else 0)
   prove every at_forecast: Money {
-    if year.pieces > 0 and year.is_no_worse_per_piece(at_forecast) {
+    if year.pieces > 0 and year.is_no_worse_than(at_forecast) {
       scale.award_in_cents(at_forecast.units) <= scale.award_in_cents(counted)
     }
   } by {
@@ -230,9 +253,9 @@ proof fn rule_protects_low_output(
 }
 
 // Takes two years in which the plant has the same forecast. In one it makes that, and in the other
-// it makes less, while the idea saves no less, either on the average piece or once the missing
-// pieces are counted. No more is reclaimed in the second. If it has no piece at all, its trial has
-// to be full and clean.
+// it makes less, while the idea saves no less, either on the average piece, with or without its
+// setups, or once the missing pieces are counted. No more is reclaimed in the second. If it has no
+// piece at all, its trial has to be full and clean.
 pub fn low_output_alone_reclaims_nothing(
   scale: Scale,
   advance: Amount,
@@ -244,8 +267,7 @@ pub fn low_output_alone_reclaims_nothing(
   proved require low.pieces < as_forecast.pieces
   proved require low.pieces > 0 or trial.is_full_and_clean()
   proved require as_forecast.pieces == as_forecast.forecast_pieces == low.forecast_pieces
-  proved require as_forecast.saving.units * 10_000 * low.pieces
-      <= low.precise_saving.units * as_forecast.pieces
+  proved require low.is_no_worse_than(as_forecast.saving)
     or (with_missing_pieces is some(saving) and as_forecast.saving <= saving)
 
   claim if succeeds { result }

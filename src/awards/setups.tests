@@ -212,3 +212,40 @@ test "where machine time makes up for the setups, the earlier idea keeps its cut
   output = [january(10, 15), february(30, 33), march(20, 40, machine_hours: 60)]
   expect on_setups(grinding(output, two_ideas())) == [4800, -1600]
 }
+
+test "at low output, a saving on setups counts for the missing pieces too" {
+  expect outcome(grinding([year(60_000, 480, 60, 75)])) == (4500, 450, 900, -300)
+}
+
+test "a loss on setups counts in the real saving, but not for the missing pieces" {
+  expect outcome(grinding([year(60_000, 360, 120, 300)], [adopted(advance: 2000)]))
+    == (6000, 600, 1800, -200)
+}
+
+test "that holds even if the loss on setups was more than the few pieces saved" {
+  expect outcome(grinding([year(10_000, 60, 120, 300)], [adopted(advance: 2000)]))
+    == (-4000, 0, 1800, -200)
+}
+
+test "a loss on setups that's less than a cent isn't scaled up either" {
+  // The one piece saves 0.20, and its setup loses 0.004.
+  expect outcome(grinding([year(1, 0.006, 1, 2.00004)], [adopted(advance: 3000)]))
+    == (0.20, 0.02, 2400, -600)
+}
+
+test "the missing pieces count as their own record's did, with its setups or without them" {
+  // The first half makes its share at the baseline. The second makes 30,000 of its 60,000 pieces,
+  // and saves 6,000.00 on them, and 3,000.00 more or less on its setups.
+  (setup_hours, saving, award): (Hours, Money, Money) = each((90, 9000, 1800), (150, 3000, 900))
+  output = [
+    ground("2028-01-01", "2028-07-01", 60_000, 480, 60, 120),
+    ground("2028-07-02", "2028-12-31", 30_000, 180, 60, setup_hours),
+  ]
+
+  (real, _, final_award, _) = outcome(grinding(output, [adopted("2028-01-01", advance: 2000)]))
+  expect real == saving and final_award == award
+}
+
+test "with no good piece, setups change nothing that's kept" {
+  expect outcome(grinding([year(0, 0, 10, each(0, 20, 90))])) == (0, 0, 1200, 0)
+}

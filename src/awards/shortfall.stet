@@ -3,7 +3,7 @@
 import ./costing { Period }
 import ./days { Days }
 import ./fraction { Fraction }
-import ./ledger { Ledger }
+import ./ledger { Ledger, PieceSaving }
 import ./money { Money }
 import ./process { Idea, Process }
 import ./settlement { Performance }
@@ -13,7 +13,8 @@ type Shortfall {
   idea: Idea,
   year: Performance,
   pieces: Fraction = Fraction(0),
-  saving: Fraction = Fraction(0),  // on those pieces, at what each record's own pieces saved
+  saving: Fraction = Fraction(0),        // on those pieces, at what each record's own pieces saved
+  setup_saving: Fraction = Fraction(0),  // the part of that which is on setups
 }
 
 // Returns each of these years' real saving plus that of its missing pieces. Both Maps go by an
@@ -62,15 +63,28 @@ fn Shortfall.share(self, days: Days) -> Fraction {
 }
 
 // Adds a record that made less than its share. It has no saving per piece if it has no good piece.
-fn Shortfall.add(edit self, part: Period, saving_per_piece: Fraction?) {
+fn Shortfall.add(edit self, part: Period, saving_per_piece: PieceSaving?) {
   pieces = @share(part.days).minus(part.good_pieces())
-  average = Fraction.from_decimal(@year.precise_saving).over(Fraction(@year.pieces))
+  PieceSaving { in_all, on_setups } = (saving_per_piece else @average())
   @pieces = @pieces.plus(pieces)
-  @saving = @saving.plus(pieces.times(saving_per_piece else average))
+  @saving = @saving.plus(pieces.times(in_all))
+
+  // Even adding nothing would make the fraction longer.
+  if not on_setups.is_zero() { @setup_saving = @setup_saving.plus(pieces.times(on_setups)) }
+}
+
+fn Shortfall.average(self) -> PieceSaving {
+  pieces = Fraction(@year.pieces)
+  PieceSaving {
+    in_all: Fraction.from_decimal(@year.precise_saving).over(pieces),
+    on_setups: Fraction.from_decimal(@year.precise_setup_saving).over(pieces),
+  }
 }
 
 // Busy records make up for some of the shortfall, so there may be fewer pieces missing than that.
+// They may have needed more setups or not, so the setups are left out if that gives the team more.
 fn Shortfall.saving_with_missing_pieces(self) -> Money {
   missing = Fraction(@year.forecast_pieces - @year.pieces)
-  Fraction.from_decimal(@year.precise_saving).plus(missing.times(@saving.over(@pieces))).to_money()
+  saving = @saving.minus(@setup_saving.at_most(Fraction(0)))
+  Fraction.from_decimal(@year.precise_saving).plus(missing.times(saving.over(@pieces))).to_money()
 }

@@ -230,6 +230,7 @@ fn performance(account: Account) -> Performance {
     saving: money.total(credits.map(credit => credit.saving)),
     precise_saving: Millionths.units(saving.times(Fraction(1_000_000)).to_int(:ceiling)),
     setup_saving: setup_saving.to_money(),
+    precise_setup_saving: Millionths.units(setup_saving.times(Fraction(1_000_000)).to_int(:floor)),
     pieces: pieces.to_int(:floor),
     // The plant isn't short of its forecast just because the idea was withdrawn early.
     forecast_pieces: idea.forecast_pieces.mul_div(idea.award_days_in_use(), year.count(), :ceiling)
