@@ -29,12 +29,13 @@ fn main() -> u8 {
   input = read_input(options.file) catch e { return report_error(2, "{e}") }
 
   // The reading is strict, since a misspelled "withdrawn" would otherwise go on earning.
-  statement = true_up(json.decode_strict<Plant>(input)) catch e { return report_error(1, "{e}") }
+  plant = json.decode_strict<Plant>(input) catch e { return report_error(1, "{e}") }
+  statement = true_up(plant) catch e { return report_error(1, "{e}") }
 
   output = if options.json {
     json.pretty(json.encode(statement)) + "\n"
   } else {
-    report.render(statement)
+    report.render(plant, statement)
   }
 
   io.with_stdout(add => add(output)) catch e {

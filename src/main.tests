@@ -1,10 +1,13 @@
 // These tests run the real main on a simulated machine.
 import server/scenarios { CommandResult, run_command, start_command }
 import ./awards/process { Process }
+import ./awards/samples { with_setups }
 import ./awards/statement { Statement }
 
 const example_bytes: [u8] = embed "../examples/bearings.json"
 const report_bytes: [u8] = embed "../examples/bearings.txt"
+const setups_bytes: [u8] = embed "../examples/setups.json"
+const setups_report_bytes: [u8] = embed "../examples/setups.txt"
 
 fn example() -> Text { example_bytes.utf8_lossy() }
 
@@ -33,6 +36,45 @@ test "the command prints the library's statement, from a file or standard input"
 test "the example's report" with scenarios {
   with_tool(() => {
     expect run_command("plant.json") == CommandResult { stdout: report_bytes.utf8_lossy() }
+  })
+}
+
+test "the report of the example with setups" with scenarios {
+  with_tool(() => {
+    expect run_command("", input: setups_bytes.utf8_lossy())
+      == CommandResult { stdout: setups_report_bytes.utf8_lossy() }
+  })
+}
+
+test "a process shows its setups if its baseline has one, even if they come to 0" with scenarios {
+  var plant = json.decode<Plant>(setups_bytes)
+  var without = json.decode<Plant>(example()).processes[0]
+  without.ideas.retain(idea => idea.team == "Toolroom")
+  without.baseline = with_setups(without.baseline, "turning", 0, 0)
+  plant.processes.insert(0, without)
+  edit output = plant.processes[1].output[0]
+  output = with_setups(output, "grinding", 84, 168)
+  with_tool(() => {
+    lines = run_command("", input: json.encode(plant)).stdout.lines().map(line => Text(line))
+    shown = lines.filter(line => ["PROCESS", "lot sizes", "setups"].any(it => line.contains(it)))
+    expect shown.map(line => line.words().list().join(" "))[1..] == [
+      "PROCESS 6204 inner ring: verified saving 700.00",
+      "Change in lot sizes 0.00",
+      "Of that year, on setups 0.00",
+    ]
+  })
+}
+
+test "the JSON always has the two figures for setups, and no other" with scenarios {
+  with_tool(() => {
+    (input, lot_sizes, on_setups) =
+      each((example(), "0.00", "0.00"), (setups_bytes.utf8_lossy(), "3200.00", "11000.00"))
+    output = run_command("--json", input: input).stdout
+    process = json.parse(output).at("processes").item(0)
+    year = process.at("ideas").item(0).at("award_year")
+    expect process.at("reconciliation").at("lot_sizes").json() == lot_sizes
+    expect year.at("setup_saving").json() == on_setups
+    expect output.count("setup") == output.count(`"setup_saving"`)
   })
 }
 
@@ -87,6 +129,22 @@ test "a figure that's out of range, or a blank name, is refused" with scenarios 
     expect run_with(`1050`, `-1050`)
       == refused(`"processes[0].output[0].steps.*.machine_hours, line 52": must be at least 0`)
     expect run_with(`"Bert"`, `" "`) == refused(`"teams[0].members[1].name": can't be blank`)
+  })
+}
+
+test "setups that can't be measured are refused, naming their place" with scenarios {
+  (figures, why) = each(
+    (`"setups": 0, "setup_hours": 120`, "it has setup hours, but no setup"),
+    (`"setups": 120`, "it has only one of `setups` and `setup_hours`"),
+    (
+      `"setups": 1, "setup_hours": 2`,
+      "it has a setup, but the baseline has none there to compare with",
+    ),
+  )
+
+  place = `process "6204 outer ring", output from 2025-01-01, step "grinding"`
+  with_tool(() => {
+    expect run_with("1560", "1560, {figures}") == refused("{place}: {why}")
   })
 }
 

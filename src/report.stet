@@ -2,34 +2,46 @@
 import printf
 import unicode { Align }
 import ./awards/money { Money }
+import ./awards/plant { Plant }
 import ./awards/reconciliation { Reconciliation }
 import ./awards/statement { IdeaStatement, ProcessStatement, Statement, TeamStatement }
 
-pub fn render(statement: Statement) -> Text {
-  sections = statement.processes.flat_map(process_sections) + statement.teams.map(team_section)
+// The statement has to be this plant's.
+pub fn render(plant: Plant, statement: Statement) -> Text {
+  var sections = List<Text>()
+  for at, process in statement.processes {
+    sections += process_sections(process, plant.processes[at].baseline.has_setups())
+  }
+
+  sections += statement.teams.map(team_section)
   sections.join("\n")
 }
 
-fn process_sections(process: ProcessStatement) -> List<Text> {
+fn process_sections(process: ProcessStatement, shows_setups: Bool) -> List<Text> {
   var sections: List<Text> = [
     line("PROCESS {process.name}: verified saving {amount(process.verified_saving)}"),
   ]
-  if process.reconciliation is some(costs) { sections.push(cost_table(costs)) }
-  sections + process.ideas.map(idea_section)
+  if process.reconciliation is some(costs) { sections.push(cost_table(costs, shows_setups)) }
+  sections + process.ideas.map(idea => idea_section(idea, shows_setups))
 }
 
-fn cost_table(costs: Reconciliation) -> Text {
-  figures([
+fn cost_table(costs: Reconciliation, shows_setups: Bool) -> Text {
+  var rows: List<List<Text>> = [
     ["Baseline cost for the same days", amount(costs.baseline_cost)],
     ["Change in volume", amount(costs.volume)],
-    ["Change in material prices", amount(costs.material_prices)],
-    ["Ideas", amount(costs.ideas)],
-    ["Other changes", amount(costs.other)],
-    ["Actual cost", amount(costs.actual_cost)],
-  ])
+  ]
+  if shows_setups { rows.push(["Change in lot sizes", amount(costs.lot_sizes)]) }
+  figures(
+    rows + [
+      ["Change in material prices", amount(costs.material_prices)],
+      ["Ideas", amount(costs.ideas)],
+      ["Other changes", amount(costs.other)],
+      ["Actual cost", amount(costs.actual_cost)],
+    ]
+  )
 }
 
-fn idea_section(idea: IdeaStatement) -> Text {
+fn idea_section(idea: IdeaStatement, shows_setups: Bool) -> Text {
   var heading = "IDEA {idea.name} ({idea.team}), adopted {idea.adopted}"
   if idea.withdrawn is some(date) { heading += ", withdrawn {date}" }
 
@@ -41,6 +53,10 @@ fn idea_section(idea: IdeaStatement) -> Text {
   year = idea.award_year
   rows.push(["Verified saving", amount(idea.verified_saving)])
   rows.push(["Of that, by {idea.award_year_ends}", amount(year.saving)])
+  if shows_setups {
+    rows.push(["Of that year, on setups", amount(year.setup_saving)])
+  }
+
   if idea.settlement is some(settlement) {
     rows.push(["Earned on the scale", amount(settlement.earned)])
     if settlement.protected > 0 {

@@ -71,6 +71,8 @@ pub fn Record.days(self) -> Days { Days { first: @from.day_number(), last: @to.d
 
 pub fn Record.stood_still(self) -> Bool { @good_pieces == 0 and @steps.is_empty() }
 
+pub fn Record.has_setups(self) -> Bool { @steps.any((_, usage) => usage.has_setups()) }
+
 // Returns true if it has no good piece, and has scrap at a step that the idea names.
 pub fn Record.is_ruined_at_steps_of(self, idea: Idea) -> Bool {
   @good_pieces == 0 and @steps.any((step, usage) => usage.scrapped > 0 and idea.changes.has(step))
