@@ -161,8 +161,9 @@ fn Comparison.is_a_saving(self, cost_before: Fraction, cost_after: Fraction) -> 
 }
 
 // Moves these steps from one set of rates to another until the cost reaches the target, which they
-// have to be able to do. It skips a step that leads away. They have to be upstream first, since a
-// step's cost depends on what the earlier ones spend.
+// have to be able to do. They have to be upstream first, since a step's cost depends on what the
+// earlier ones spend. A step that leads away waits until no other leads toward the target. It can
+// still be needed, because scrap downstream changes what its pieces cost, but not its setups.
 fn Comparison.rates_costing(
   self,
   target: Fraction,
@@ -170,14 +171,16 @@ fn Comparison.rates_costing(
   to: [Rates],
   order: [Int],
 ) -> List<Rates> {
-  var rates = copy from, cost = @cost(from)
+  var rates = copy from, cost = @cost(from), left = copy order
   direction = target.compare(cost)
   if direction == 0 { return rates }
 
-  for step in order {
+  while not left.is_empty() {
+    costs = left.map(step => @cost(with_step(rates, step, to[step])))
+    next = costs.find_where(moved_cost => moved_cost.compare(cost) == direction) else 0
+    step = left.remove(next)
     moved = with_step(rates, step, to[step])
-    moved_cost = @cost(moved)
-    if moved_cost.compare(cost) != direction { continue }
+    moved_cost = costs[next]
     if target.compare(moved_cost) == 0 { return moved }
     if target.compare(moved_cost) != direction {
       part = target.minus(cost).abs().over(moved_cost.minus(cost).abs())

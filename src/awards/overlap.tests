@@ -134,6 +134,38 @@ test "an idea that keeps its cut at one step goes on bearing its own harm at the
   expect savings(month(turning_pace: 1, grinding_pace: 1.6), ideas) == [330, 110, 0]
 }
 
+// Each step makes one setup, which takes 20 hours at the baseline. These are the hours taken off.
+fn with_setups(take month: Comparison, turning_saved: Int, grinding_saved: Int) -> Comparison {
+  month.actual[turning].setup_hours = Fraction(20 - turning_saved)
+  month.actual[grinding].setup_hours = Fraction(20 - grinding_saved)
+  Comparison { ..month, baseline: baseline_with_setups, setups: [Fraction(1), Fraction(1)] }
+}
+
+const baseline_with_setups: List<Rates> =
+  baseline.map(rates => Rates { ..rates, setup_hours: Fraction(20) })
+
+fn Cut.and_setups(self, hours: Fraction) -> Cut { Cut { ..self, setup_hours: hours } }
+
+test "an idea gives up its cut in setup time only at the step that lost it" {
+  // The first idea saved 300.00 at each step.
+  cut = time_cut(0).and_setups(Fraction(3))
+  ideas = [cutting_both(cut, cut), cutting(turning), cutting(grinding)]
+  expect savings(with_setups(month(), 3, 1), ideas) == [400, 0, 0]
+  expect savings(with_setups(month(), -5, 3), ideas) == [300, -500, 0]
+
+  // As with machine time, the steps that it ties together make up for one another.
+  expect savings(with_setups(month(), 4, 1), ideas) == [500, 100, -100]
+}
+
+test "undoing an idea's harm isn't a saving, even if no one step seems to have done it" {
+  // Beside its own scrap, the idea's faster turning seems to pay for its slower setups there. In
+  // the second of these, its faster setups at grinding seem to pay for that scrap too.
+  at_turning = time_cut(5).and_setups(Fraction(-7))
+  at_grinding = scrap_cut(-400).and_setups(Fraction(each(0, 145), 10))
+  ideas = [cutting_both(at_turning, at_grinding), cutting(turning), cutting(grinding)]
+  expect savings(with_setups(month(), 0, 0), ideas) == [0, 0, 0]
+}
+
 // If they grew with each idea, a process with hundreds of ideas would take minutes.
 test "the rates that ideas hand on stay short, however many there are" {
   cut = Cut { scrap: Fraction(1, 7000).shortened(), hours: Fraction(1, 70_000).shortened() }
