@@ -123,13 +123,39 @@ fn Comparison.fair_share(self, idea: Effect, before: [Rates], later: [Effect]) -
   // later idea would gain or lose by a step that it doesn't name.
   own_steps = shared.filter(step => idea.cuts.has(step))
   own_cut = @apply(idea, :own_cut, before, later)
-  :partway(
-    if fair_cost.is_below(@cost(own_cut)) {
-      @rates_costing(fair_cost, own_cut, @apply(idea, :nothing, before, later), own_steps)
-    } else {
-      @give_up_saving(fair_cost, own_cut, before, own_steps)
-    }
-  )
+  own_cost = @cost(own_cut)
+  nothing = @apply(idea, :nothing, before, later)
+  if fair_cost.is_below(own_cost) {
+    return :partway(@rates_costing(fair_cost, own_cut, nothing, own_steps))
+  }
+
+  kept = @give_up_saving(fair_cost, own_cut, before, own_steps)
+  if own_steps.all(step => @setups[step].is_zero()) { return :partway(kept) }
+
+  // That weighs a step's pieces against its setups with the idea's cut in scrap downstream. If it
+  // then gives that cut up, it may be left with less than its steps still show.
+  shown = @cuts_still_shown(nothing, own_cut, own_steps)
+  if not @is_a_saving(@cost(kept), @cost(shown)) { return :partway(kept) }
+  if @cost(shown).is_below(own_cost) { :own_cut } else { :partway(shown) }
+}
+
+// Starts from nothing, and gives an idea what each of its steps shows, up to its cut there. It goes
+// upstream first, so what it gets at one step isn't changed by the next.
+fn Comparison.cuts_still_shown(
+  self,
+  nothing: [Rates],
+  own_cut: [Rates],
+  own_steps: [Int],
+) -> List<Rates> {
+  var rates = copy nothing
+  for step in own_steps {
+    as_it_ran = with_step(rates, step, @actual[step])
+    if @cost(as_it_ran).is_below(@cost(rates)) { rates = as_it_ran }
+    with_its_cut = with_step(rates, step, own_cut[step])
+    if not @cost(with_its_cut).is_below(@cost(rates)) { rates = with_its_cut }
+  }
+
+  rates
 }
 
 // Moves an idea's steps from its own cut toward their actual rates, upstream first. It stops short

@@ -166,6 +166,13 @@ test "undoing an idea's harm isn't a saving, even if no one step seems to have d
   expect savings(with_setups(month(), 0, 0), ideas) == [0, 0, 0]
 }
 
+test "harm that swamps a cut in setup time doesn't cost an idea what its next step still shows" {
+  // Turning is 1,100.00 slower, and the scrap is back. Only grinding's setups still save 300.00.
+  first = cutting_both(time_cut(0).and_setups(Fraction(5)), scrap_cut(100).and_setups(Fraction(3)))
+  ideas = [first, cutting(turning), cutting(grinding)]
+  expect savings(with_setups(month(turning_pace: 2), 5, 3), ideas) == [300, -600, 0]
+}
+
 // If they grew with each idea, a process with hundreds of ideas would take minutes.
 test "the rates that ideas hand on stay short, however many there are" {
   cut = Cut { scrap: Fraction(1, 7000).shortened(), hours: Fraction(1, 70_000).shortened() }
@@ -224,4 +231,73 @@ test "at each shared step, an idea keeps what the step still shows, and bears on
       expect min(cut, max(saved[step] - before, 0)) <= kept <= max(cut, 0)
     }
   }
+}
+
+// These draw a line of three steps that has scrap and setups too. At the baseline, a step scraps
+// half a piece for each good one, and takes 10 hours for each that enters and 40 for its one setup.
+data Parts { scrap: PartSaved, hours: PartSaved, setup_hours: PartSaved }
+
+// This is in tenths of a piece for scrap, in hours for a piece, and in fours of hours for a setup.
+type PartSaved = Int where -5 <= it <= 5
+
+const unimproved = Parts { scrap: 0, hours: 0, setup_hours: 0 }
+const full_baseline: List<Rates> = List.filled(3, unimproved.rates())
+
+fn Parts.cut(self) -> Cut {
+  Cut {
+    scrap: Fraction(@scrap, 10),
+    hours: Fraction(@hours),
+    setup_hours: Fraction(4 * @setup_hours),
+  }
+}
+
+fn Parts.rates(self) -> Rates {
+  Rates {
+    scrap: Fraction(5 - @scrap, 10),
+    hours: Fraction(10 - @hours),
+    setup_hours: Fraction(40 - 4 * @setup_hours),
+  }
+}
+
+// Returns what a good piece has cost after this step, given what it had cost before.
+fn Parts.piece_cost(self, so_far: F64) -> F64 {
+  (so_far + F64(10 - @hours)) * (1.5 - F64(@scrap) / 10.0)
+}
+
+// Returns what the step saves by itself, with the later ones at their baseline.
+fn Parts.saving(self, step: Int, so_far: F64) -> F64 {
+  on_a_piece = unimproved.piece_cost(so_far) - @piece_cost(so_far)
+  on_a_piece * F64(1.5).powi(2 - step) + F64(4 * @setup_hours)
+}
+
+test "with scrap and setups, the first idea keeps the sum of what its steps still show" (
+  cuts: [Parts; 3],
+  actual: [Parts; 3],
+  later: [[Parts?; 3]; 2],
+) {
+  var ideas: List<Effect> = [Effect { cuts: Map() }, Effect { cuts: Map() }, Effect { cuts: Map() }]
+  var least = 0.0, whole_cut = 0.0, so_far = 0.0, with_whole_cut = 0.0
+  for step, cut in cuts {
+    ideas[0].cuts[step] = cut.cut()
+    ideas[1].cuts[step] = (later[0][step] else unimproved).cut()
+    if later[1][step] is some(other) { ideas[2].cuts[step] = other.cut() }
+
+    shown = if actual[step].saving(step, so_far) > 0.0 { actual[step] } else { unimproved }
+    kept = if cut.saving(step, so_far) <= shown.saving(step, so_far) { cut } else { shown }
+    least += kept.saving(step, so_far)
+    so_far = kept.piece_cost(so_far)
+    whole_cut += cut.saving(step, with_whole_cut)
+    with_whole_cut = cut.piece_cost(with_whole_cut)
+  }
+
+  comparison = Comparison {
+    steps: timed_steps,
+    baseline: full_baseline,
+    actual: actual.map(parts => parts.rates()),
+    good_pieces: Fraction(1),
+    setups: List.filled(3, Fraction(1)),
+  }
+
+  saving = F64(savings(comparison, ideas)[0])
+  expect min(least, whole_cut) - 0.0101 <= saving <= max(whole_cut, 0.0) + 0.0101
 }
