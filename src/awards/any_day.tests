@@ -1,6 +1,6 @@
 // Ideas that come and go on any day, and whose effects vary. Where records can show the truth, the
 // library has to find it. Elsewhere it has to agree with the plain rules.
-import ./daily_plant { Cut, Millions, StepNumber, Truth, World, all_days, month_days }
+import ./daily_plant { Batches, Cut, Millions, StepNumber, Truth, World, all_days, month_days }
 import ./plain_award { final_award_for, total }
 import ./plain_credits { anniversary, days_in_use, plain_accounts }
 import ./plant { true_up }
@@ -16,7 +16,24 @@ fn statement_of(process: Process, position: Int) -> IdeaStatement {
 // Each credit may be rounded by up to a cent.
 fn rounding(idea: IdeaStatement) -> F64 { 0.01 * F64(idea.credits.size) }
 
-fn Cut.harmless(self) -> Cut { Cut { scrap: @scrap.abs(), time: @time.abs() } }
+fn Cut.harmless(self) -> Cut {
+  Cut { scrap: @scrap.abs(), time: @time.abs(), setup: @setup.abs() }
+}
+
+// Gives these first months some output, and some setups if the plant records them.
+fn World.keep_busy(edit self, months: Int) {
+  for month in 0..months {
+    @output[month] = max(@output[month], 1)
+    if edit @batches is some(batches) { batches[month] = max(batches[month], 1) }
+  }
+}
+
+// Setups on days with no good piece may be left out, so what was saved on them can't be found.
+fn World.drop_idle_setups(edit self) {
+  for month in 0..14 {
+    if @output[month] == 0 and edit @batches is some(batches) { batches[month] = 0 }
+  }
+}
 
 // The same idea, but it keeps to its own step, and does no harm there.
 fn Truth.harmless(self) -> Truth {
@@ -30,7 +47,7 @@ fn World.measurable(self) -> World {
   var world = self
 
   // Each idea has a day with some output before the next is adopted.
-  for edit millions in world.output { millions = max(millions, 1) }
+  world.keep_busy(14)
   for at, edit idea in world.ideas {
     idea = Truth { ..idea.harmless(), adopted: min(idea.adopted, 395) / 5 * 5 + at }
   }
@@ -69,7 +86,7 @@ test "if records are split at the ideas' dates, each gets what it really saved" 
 // their cuts may be harm.
 fn World.calm_at(self, step: StepNumber) -> World {
   var world = self
-  for edit millions in world.output { millions = max(millions, 1) }
+  world.keep_busy(14)
   for at, edit idea in world.ideas {
     first = idea.monthly[0]
     idea.adopted = min(idea.adopted, 395) / 5 * 5 + at
@@ -87,12 +104,13 @@ test "the newest idea gets what it really saved, whatever happens at steps that 
   earlier: [Truth; 4],
   newest: Truth,
   output: [Millions; 14],
+  batches: [Batches; 14]?,
 ) {
   // The others come in the first 105 days, and stay.
   var ideas =
     earlier.map(idea => Truth { ..idea, adopted: idea.adopted / 4, withdrawn_after: none })
   ideas.push(Truth { ..newest, at_next_step: none, adopted: 120, withdrawn_after: none })
-  world = World { ideas, output }.calm_at(newest.step)
+  world = World { ideas, output, batches }.calm_at(newest.step)
   idea = statement_of(world.process(splits_records: true), 4)
   expect (F64(idea.verified_saving) - total(world.true_savings(4))).abs() <= rounding(idea)
 }
@@ -100,9 +118,11 @@ test "the newest idea gets what it really saved, whatever happens at steps that 
 test "an idea that comes or goes inside a record gets its days' share of what it saved there" (
   drawn: Truth,
   output: [Millions; 14],
+  batches: [Batches; 14]?,
 ) {
   truth = Truth { ..drawn, at_next_step: none }
-  world = World { ideas: [truth], output }
+  var world = World { ideas: [truth], output, batches }
+  world.drop_idle_setups()
   savings = world.true_savings(0)
   shares = List.filled_by(all_days, today => {
     first = today - today % month_days
@@ -128,7 +148,8 @@ test "later ideas that do no harm never take a steady idea's saving, whenever th
   }
 
   world.ideas[0].monthly = [world.ideas[0].monthly[0]; 14]
-  world.output[0] = max(world.output[0], 1)
+  world.keep_busy(1)
+  world.drop_idle_setups()
   for later in drawn.ideas.first_items(4) {
     world.ideas.push(Truth { ..later.harmless(), adopted: max(later.adopted, month_days) })
   }
@@ -153,6 +174,7 @@ test "a steady idea gets what it really saved, whatever harm later ideas do at o
   first: Truth,
   later: [Truth; 3],
   output: [Millions; 14],
+  batches: [Batches; 14]?,
 ) {
   // The first idea has the first month to itself, so that it's measured.
   steady = Truth {
@@ -163,8 +185,9 @@ test "a steady idea gets what it really saved, whatever harm later ideas do at o
     withdrawn_after: none,
   }
 
-  var world = World { ideas: [steady], output }
-  world.output[0] = max(world.output[0], 1)
+  var world = World { ideas: [steady], output, batches }
+  world.keep_busy(1)
+  world.drop_idle_setups()
   for other in later {
     world.ideas.push(Truth { ..other.sparing(steady), adopted: max(other.adopted, month_days) })
   }
@@ -198,6 +221,8 @@ test "every award year and final award is the plain rules' too" (world: World) {
     credits = account.credits.filter(credit => credit.days.end <= end)
     saving = total(credits.map(credit => credit.saving))
     expect (F64(idea.award_year.precise_saving) - saving).abs() <= 0.0001
+    on_setups = total(credits.map(credit => credit.on_setups))
+    expect (F64(idea.award_year.setup_saving) - on_setups).abs() <= 0.0051
     expect F64(idea.award_year.pieces) == total(credits.map(credit => credit.pieces))
 
     settlement = idea.settlement else continue
@@ -205,7 +230,8 @@ test "every award year and final award is the plain rules' too" (world: World) {
     share = F64(account.idea.forecast_pieces * (min(used.end, end) - used.first))
     year_days = F64(end - used.first)
     forecast = (share / year_days).ceil()
-    award = final_award_for(saving, account.records, forecast, F64(idea.advance), year_days)
+    award =
+      final_award_for(saving, on_setups, account.records, forecast, F64(idea.advance), year_days)
 
     // The scale pays a fifth of the credits, and rounds that to a cent.
     expect (F64(settlement.final_award) - award).abs() <= rounding(idea) / 5.0 + 0.0071

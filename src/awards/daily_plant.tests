@@ -16,9 +16,10 @@ pub type Day = Int where 0 <= it <= 400
 pub type ScrapCut = Int where -1 <= it <= 2
 pub type TimeCut = Int where -4 <= it <= 9
 pub type Millions = Int where 0 <= it <= 6
+pub type Batches = Int where 0 <= it <= 6
 
 // What an idea takes off a Line's figures at one step.
-pub data Cut { scrap: ScrapCut, time: TimeCut }
+pub data Cut { scrap: ScrapCut, time: TimeCut, setup: TimeCut }
 
 // An idea as it really works.
 pub data Truth {
@@ -33,8 +34,13 @@ pub data Truth {
 
 pub type Truths = List<Truth> where it.size <= 5
 
-// The output is in pieces a day. Each idea's forecast is about four million.
-pub data World { ideas: Truths, output: [Millions; 14] }
+// The output is in pieces a day. Each idea's forecast is about four million. The batches are for a
+// day too, and are none in a plant that records no setups.
+pub data World { ideas: Truths, output: [Millions; 14], batches: [Batches; 14]? }
+
+fn World.batches_on(self, today: Int) -> Int {
+  if @batches is some(monthly) { monthly[today / month_days] } else { 0 }
+}
 
 pub fn day(number: Int) -> Date {
   date("2027-09-01").plus_days(number) else panic("it's near 2027")
@@ -49,9 +55,11 @@ fn Truth.improve(self, edit line: Line, today: Int) {
 
   line.scrap[@step] -= @monthly[today / month_days].scrap
   line.time[@step] -= @monthly[today / month_days].time
+  line.setup[@step] -= @monthly[today / month_days].setup
   if @at_next_step is some(cut) {
     line.scrap[(@step + 1) % 3] -= cut.scrap
     line.time[(@step + 1) % 3] -= cut.time
+    line.setup[(@step + 1) % 3] -= cut.setup
   }
 }
 
@@ -64,9 +72,9 @@ pub fn World.true_savings(self, position: Int) -> List<F64> {
       if (other.adopted, at) < (idea.adopted, position) { other.improve(edit line, today) }
     }
 
-    before = line.cost(@output[today / month_days])
+    before = line.cost(@output[today / month_days], @batches_on(today))
     idea.improve(edit line, today)
-    before - line.cost(@output[today / month_days])
+    before - line.cost(@output[today / month_days], @batches_on(today))
   })
 }
 
@@ -80,7 +88,9 @@ pub fn World.process(self, splits_records: Bool = false) -> Process {
     if not is_change { continue }
 
     if today > 0 {
-      spell = record(line, first, today - 1, @output[first / month_days] * (today - first))
+      days = today - first
+      batches = @batches.map(_ => @batches_on(first) * days)
+      spell = record(line, first, today - 1, @output[first / month_days] * days, batches)
       if splits_records or first % month_days == 0 {
         output.push(spell)
       } else {
@@ -95,15 +105,16 @@ pub fn World.process(self, splits_records: Bool = false) -> Process {
   }
 
   ideas = List.filled_by(@ideas.size, at => @ideas[at].as_reported("{at}"))
-  Process { name: "rings", steps: steps(), baseline: record(Line {}, -90, -1, 1), output, ideas }
+  baseline = record(Line {}, -90, -1, 1, @batches.map(_ => 1))
+  Process { name: "rings", steps: steps(), baseline, output, ideas }
 }
 
-fn record(line: Line, first: Int, last: Int, millions: Int) -> Record {
+fn record(line: Line, first: Int, last: Int, millions: Int, batches: Int?) -> Record {
   Record {
     from: day(first),
     to: day(last),
     good_pieces: millions * 1_000_000,
-    steps: line.usage(millions),
+    steps: line.usage(millions, batches),
   }
 }
 
@@ -111,13 +122,21 @@ fn add_to(edit total: Record, more: Record) {
   total.to = more.to
   total.good_pieces += more.good_pieces
   for step, usage in more.steps {
-    total.steps[step].scrapped += usage.scrapped
-    total.steps[step].machine_hours += usage.machine_hours
+    edit sum = total.steps[step]
+    sum.scrapped += usage.scrapped
+    sum.machine_hours += usage.machine_hours
+    if usage.setups is some(setups) { sum.setups = (sum.setups else 0) + setups }
+    if usage.setup_hours is some(hours) { sum.setup_hours = (sum.setup_hours else 0) + hours }
   }
 }
 
 fn Truth.as_reported(self, name: Str) -> Idea {
-  forecast = Forecast { scrap_cut_percent: @forecast, time_cut_percent: @forecast }
+  forecast = Forecast {
+    scrap_cut_percent: @forecast,
+    time_cut_percent: @forecast,
+    setup_cut_percent: @forecast,
+  }
+
   var changes = Map.of_pairs([("{@step}", forecast)])
   if @at_next_step is not none {
     changes["{(@step + 1) % 3}"] = Forecast { time_cut_percent: 1 }

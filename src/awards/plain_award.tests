@@ -3,15 +3,24 @@
 
 // One record, on the days of the award year that the idea was in use. It's ruined if it has no good
 // piece, and has scrap at one of the idea's steps.
-pub data Span { days: F64, pieces: F64, saving: F64, is_ruined: Bool = false }
+pub data Span { days: F64, pieces: F64, saving: F64, on_setups: F64 = 0.0, is_ruined: Bool = false }
 
 pub fn final_award(spans: [Span], forecast: F64, advance: F64, year_days: F64) -> F64 {
-  final_award_for(total(spans.map(span => span.saving)), spans, forecast, advance, year_days)
+  saving = total(spans.map(span => span.saving))
+  final_award_for(
+    saving,
+    total(spans.map(span => span.on_setups)),
+    spans,
+    forecast,
+    advance,
+    year_days,
+  )
 }
 
 // Where ideas share a step, the year's saving needn't be the sum of its records', each by itself.
 pub fn final_award_for(
   saving: F64,
+  on_setups: F64,
   spans: [Span],
   forecast: F64,
   advance: F64,
@@ -26,15 +35,23 @@ pub fn final_award_for(
     return if spans.any(span => span.is_ruined) { 0.0 } else { advance * days / year_days }
   }
 
-  average = saving / pieces
+  // The rule is applied twice. The second time, the missing pieces save nothing on setups.
   shortfalls = spans.map(span => max(forecast * span.days / days - span.pieces, 0.0))
-  var with_missing = saving
-  for at, span in spans {
-    missing = (forecast - pieces) * shortfalls[at] / total(shortfalls)
-    with_missing += missing * if span.pieces == 0.0 { average } else { span.saving / span.pieces }
+  var award = earned
+  for left_out in [0.0, 1.0] {
+    average = (saving - left_out * on_setups) / pieces
+    var with_missing = saving
+    for at, span in spans {
+      missing = (forecast - pieces) * shortfalls[at] / total(shortfalls)
+      counted = span.saving - left_out * span.on_setups
+      with_missing += missing * if span.pieces == 0.0 { average } else { counted / span.pieces }
+    }
+
+    at_average = saving + (forecast - pieces) * average
+    award = max(award, min(advance, max(with_missing, at_average) / 5.0))
   }
 
-  max(earned, min(advance, max(with_missing, average * forecast) / 5.0))
+  award
 }
 
 pub fn total(amounts: [F64]) -> F64 {

@@ -1,24 +1,34 @@
 // The rules for crediting ideas, as README.md and NOTES.md give them, worked out plainly in floats.
 // It reads only the process's input, and calls nothing in the library.
 import ./plain_award { Span, total }
-import ./process { Idea, Process, Record }
+import ./process { Idea, Process, Record, Step }
 
 // The days from `first` up to `end`, which isn't one of them.
 pub data Run { first: Int, end: Int }
 
-pub data PlainCredit { days: Run, pieces: F64, saving: F64 }
+pub data PlainCredit { days: Run, pieces: F64, saving: F64, on_setups: F64 }
 
 // `records` has the award year's records, each measured by itself.
 pub data PlainAccount { idea: Idea, credits: List<PlainCredit> = [], records: List<Span> = [] }
 
-// Scrap for each piece that leaves a step good, and hours for each that enters it.
-data Rates { scrap: F64, hours: F64 }
+// Scrap for each piece that leaves a step good, hours for each that enters it, and hours for each
+// setup.
+data Rates { scrap: F64, hours: F64, setup: F64 }
+
+// The steps, and the setups that were made at each of them for one good piece.
+data Work { steps: List<Step>, setups: List<F64> }
 
 // An idea's cut at each of its steps, by the step's position.
 type Cuts = Map<Int, Rates>
 
-// An idea's cuts at one step, each times the good pieces that it was measured on.
-data Measured { scrap: F64 = 0.0, hours: F64 = 0.0, pieces: F64 = 0.0 }
+// An idea's cuts at one step, each times the good pieces or the setups that it was measured on.
+data Measured {
+  scrap: F64 = 0.0,
+  hours: F64 = 0.0,
+  pieces: F64 = 0.0,
+  setup: F64 = 0.0,
+  setups: F64 = 0.0,
+}
 
 pub fn anniversary(idea: Idea) -> Int {
   (idea.adopted.plus_months(12) else panic("it's near 2027")).day_number()
@@ -49,12 +59,29 @@ fn good_pieces(records: [Record], days: Run) -> F64 {
   added_up(records, days, record => F64(record.good_pieces))
 }
 
+fn setups_made(records: [Record], days: Run, step: Step) -> F64 {
+  added_up(records, days, record => F64(record.steps[step.name].setups else 0))
+}
+
+fn work_done(process: Process, records: [Record], days: Run) -> Work {
+  pieces = good_pieces(records, days)
+  setups = process.steps.map(step => setups_made(records, days, step) / pieces)
+  Work { steps: process.steps, setups }
+}
+
 fn rates(process: Process, records: [Record], days: Run) -> List<Rates> {
   var leaving = good_pieces(records, days), all = List<Rates>()
   for step in reverse process.steps {
     scrapped = added_up(records, days, record => F64(record.steps[step.name].scrapped))
     hours = added_up(records, days, record => F64(record.steps[step.name].machine_hours))
-    all.insert(0, Rates { scrap: scrapped / leaving, hours: hours / (leaving + scrapped) })
+    setups = setups_made(records, days, step)
+    setup_hours = added_up(records, days, record => F64(record.steps[step.name].setup_hours else 0))
+    all.insert(0, Rates {
+      scrap: scrapped / leaving,
+      hours: hours / (leaving + scrapped),
+      setup: if setups == 0.0 { 0.0 } else { setup_hours / setups },
+    })
+
     leaving += scrapped
   }
 
@@ -65,9 +92,19 @@ fn baseline(process: Process) -> List<Rates> {
   rates(process, [process.baseline], days_of(process.baseline))
 }
 
-fn piece_cost(process: Process, line: [Rates]) -> F64 {
-  var pieces = 1.0, cost = 0.0
-  for at, step in reverse process.steps {
+fn setup_cost(work: Work, line: [Rates]) -> F64 {
+  total(
+    List.filled_by(
+      line.size,
+      at => work.setups[at] * line[at].setup * F64(work.steps[at].machine_hour_price),
+    )
+  )
+}
+
+// Returns what a good piece costs, with its share of the setups.
+fn piece_cost(work: Work, line: [Rates]) -> F64 {
+  var pieces = 1.0, cost = setup_cost(work, line)
+  for at, step in reverse work.steps {
     pieces += pieces * line[at].scrap
     cost += pieces * (F64(step.material_price) + line[at].hours * F64(step.machine_hour_price))
   }
@@ -77,7 +114,7 @@ fn piece_cost(process: Process, line: [Rates]) -> F64 {
 
 // Returns the line as an idea leaves it, given the ideas that come after it.
 fn after_turn(
-  process: Process,
+  work: Work,
   before: [Rates],
   actual: [Rates],
   own: Cuts,
@@ -85,7 +122,7 @@ fn after_turn(
 ) -> List<Rates> {
   // The steps that are judged together with its own.
   var linked = Set.of(own.keys())
-  for _ in process.steps {
+  for _ in work.steps {
     for other in later {
       if other.keys().any(step => linked.has(step)) { linked.extend(other.keys()) }
     }
@@ -99,6 +136,7 @@ fn after_turn(
       own_cut[step] = Rates {
         scrap: max(before[step].scrap - cut.scrap, 0.0),
         hours: max(before[step].hours - cut.hours, 0.0),
+        setup: max(before[step].setup - cut.setup, 0.0),
       }
     } else {
       (nothing[step], own_cut[step]) = (actual[step], actual[step])
@@ -106,20 +144,20 @@ fn after_turn(
   }
 
   // The margin is for the floats' rounding. Harm that bought a saving stays with the idea.
-  bought_a_saving = piece_cost(process, nothing) < piece_cost(process, before) - 1e-12
-  does_harm = piece_cost(process, own_cut) > piece_cost(process, nothing)
+  bought_a_saving = piece_cost(work, nothing) < piece_cost(work, before) - 1e-12
+  does_harm = piece_cost(work, own_cut) > piece_cost(work, nothing)
   if bought_a_saving and does_harm { return own_cut }
 
   choices: List<List<Rates>> = [nothing, own_cut, everything]
-  fair = choices.sorted_by(line => piece_cost(process, line))[1]
+  fair = choices.sorted_by(line => piece_cost(work, line))[1]
   shared = linked.keys().filter(step => later.any(other => other.has(step))).sorted()
   if shared.size <= 1 { return fair }
 
   // It gets that amount by giving up some of its own harm, or else some of its own saving.
-  target = piece_cost(process, fair)
+  target = piece_cost(work, fair)
   own_steps = shared.filter(step => own.has(step))
-  if target < piece_cost(process, own_cut) {
-    return give_up(process, own_cut, nothing, own_steps, target)
+  if target < piece_cost(work, own_cut) {
+    return give_up(work, own_cut, nothing, own_steps, target)
   }
 
   // It keeps at least what each step shows of that saving, judged as if it were the only one.
@@ -127,41 +165,54 @@ fn after_turn(
   for step in own_steps {
     var without = copy least, as_it_ran = copy least
     (without[step], as_it_ran[step]) = (before[step], actual[step])
-    if piece_cost(process, least) < piece_cost(process, without) {
+    if piece_cost(work, least) < piece_cost(work, without) {
       alone: List<List<Rates>> = [without, least, as_it_ran]
-      middle = alone.map(line => piece_cost(process, line)).sorted_by(cost => cost)[1]
-      least = give_up(process, least, actual, [step], middle)
+      middle = alone.map(line => piece_cost(work, line)).sorted_by(cost => cost)[1]
+      least = give_up(work, least, actual, [step], middle)
     }
   }
 
-  give_up(process, own_cut, least, own_steps, min(target, piece_cost(process, least)))
+  kept = give_up(work, own_cut, least, own_steps, min(target, piece_cost(work, least)))
+
+  // That's never less than the steps show one after another, or else its whole cut.
+  var shown = copy nothing
+  for step in own_steps {
+    var with_cut = copy shown, as_it_ran = copy shown
+    (with_cut[step], as_it_ran[step]) = (own_cut[step], actual[step])
+    better = if piece_cost(work, as_it_ran) < piece_cost(work, shown) { as_it_ran } else { shown }
+    shown = if piece_cost(work, with_cut) < piece_cost(work, better) { better } else { with_cut }
+  }
+
+  if piece_cost(work, kept) <= piece_cost(work, shown) + 1e-9 { return kept }
+  if piece_cost(work, shown) < piece_cost(work, own_cut) { own_cut } else { shown }
 }
 
-// Each step that brings the cost nearer to the target moves to its limit. One that would pass the
-// target goes only part of the way.
-fn give_up(
-  process: Process,
-  start: [Rates],
-  limit: [Rates],
-  steps: [Int],
-  target: F64,
-) -> List<Rates> {
-  sign = if piece_cost(process, start) < target { 1.0 } else { -1.0 }
-  var line = copy start
-  for step in steps {
-    var moved = copy line
-    moved[step] = limit[step]
-    offered = sign * (piece_cost(process, moved) - piece_cost(process, line))
-    needed = sign * (target - piece_cost(process, line))
-    if offered < 1e-12 or needed < 1e-12 { continue }
+// The first step that brings the cost nearer to the target moves to its limit, or else the first
+// that's left, and so on. One that would pass the target goes only part of the way.
+fn give_up(work: Work, start: [Rates], limit: [Rates], steps: [Int], target: F64) -> List<Rates> {
+  sign = if piece_cost(work, start) < target { 1.0 } else { -1.0 }
+  var line = copy start, left = copy steps
+  for _ in steps {
+    needed = sign * (target - piece_cost(work, line))
+    if needed < 1e-12 { break }
+
+    offers = left.map(step => {
+      var moved = copy line
+      moved[step] = limit[step]
+      sign * (piece_cost(work, moved) - piece_cost(work, line))
+    })
+
+    next = offers.find_where(offer => offer >= 1e-12) else 0
+    (step, offered) = (left.remove(next), offers[next])
 
     // These are the pieces that enter the step at each of the rates, for one that leaves it good.
-    part = min(needed / offered, 1.0)
+    part = if offered > needed { needed / offered } else { 1.0 }
     at_start = (1.0 - part) * (1.0 + line[step].scrap)
     at_limit = part * (1.0 + limit[step].scrap)
     line[step] = Rates {
       scrap: at_start + at_limit - 1.0,
       hours: (at_start * line[step].hours + at_limit * limit[step].hours) / (at_start + at_limit),
+      setup: (1.0 - part) * line[step].setup + part * limit[step].setup,
     }
   }
 
@@ -171,20 +222,25 @@ fn give_up(
 // Returns the line before each idea's turn, and after the last.
 fn turns(process: Process, records: [Record], days: Run, cuts: [Cuts]) -> List<List<Rates>> {
   actual = rates(process, records, days)
+  work = work_done(process, records, days)
   var lines: List<List<Rates>> = [baseline(process)]
   for at, own in cuts {
-    lines.push(after_turn(process, lines[at], actual, own, cuts[at + 1..]))
+    lines.push(after_turn(work, lines[at], actual, own, cuts[at + 1..]))
   }
 
   lines
 }
 
-fn savings(process: Process, days: Run, cuts: [Cuts]) -> List<F64> {
+// Returns each idea's saving, and the part of it that's on setups.
+fn savings(process: Process, days: Run, cuts: [Cuts]) -> List<(F64, F64)> {
   pieces = good_pieces(process.output, days)
-  if pieces == 0.0 { return List.filled(cuts.size, 0.0) }
+  if pieces == 0.0 { return List.filled(cuts.size, (0.0, 0.0)) }
 
-  costs = turns(process, process.output, days, cuts).map(line => pieces * piece_cost(process, line))
-  List.filled_by(cuts.size, at => costs[at] - costs[at + 1])
+  work = work_done(process, process.output, days)
+  lines = turns(process, process.output, days, cuts)
+  costs = lines.map(line => pieces * piece_cost(work, line))
+  on_setups = lines.map(line => pieces * setup_cost(work, line))
+  List.filled_by(cuts.size, at => (costs[at] - costs[at + 1], on_setups[at] - on_setups[at + 1]))
 }
 
 // An idea goes by its forecast at a step until it has been measured there.
@@ -192,13 +248,20 @@ fn known_cuts(process: Process, idea: Idea, measured: [Measured]) -> Cuts {
   var cuts = Map<Int, Rates>()
   for step, start in baseline(process) {
     forecast = idea.changes.get(process.steps[step].name) else continue
-    Measured { scrap, hours, pieces } = measured[step]
-    cuts[step] = if pieces > 0.0 {
-      Rates { scrap: scrap / pieces, hours: hours / pieces }
+    sums = measured[step]
+    setup = if sums.setups > 0.0 {
+      sums.setup / sums.setups
+    } else {
+      start.setup * F64(forecast.setup_cut_percent) / 100.0
+    }
+
+    cuts[step] = if sums.pieces > 0.0 {
+      Rates { scrap: sums.scrap / sums.pieces, hours: sums.hours / sums.pieces, setup }
     } else {
       Rates {
         scrap: start.scrap * F64(forecast.scrap_cut_percent) / 100.0,
         hours: start.hours * F64(forecast.time_cut_percent) / 100.0,
+        setup,
       }
     }
   }
@@ -246,19 +309,25 @@ pub fn plain_accounts(process: Process) -> List<PlainAccount> {
     for record in process.output {
       part = days_of(record).within(days)
       if part.count() == 0.0 { continue }
-      for turn, saving in savings(process, part, cuts) {
+      for turn, (saving, on_setups) in savings(process, part, cuts) {
         if days.end > anniversary(ideas[in_use[turn]]) { continue }
         pieces = good_pieces([record], part)
         is_ruined = record.good_pieces == 0
           and ideas[in_use[turn]].changes.keys().any(step => record.steps[step].scrapped > 0)
-        accounts[in_use[turn]].records.push(Span { days: part.count(), pieces, saving, is_ruined })
+        accounts[in_use[turn]].records.push(Span {
+          days: part.count(),
+          pieces,
+          saving,
+          on_setups,
+          is_ruined,
+        })
       }
     }
 
     pieces = good_pieces(process.output, days)
     if pieces == 0.0 { continue }
-    for turn, saving in savings(process, days, cuts) {
-      accounts[in_use[turn]].credits.push(PlainCredit { days, pieces, saving })
+    for turn, (saving, on_setups) in savings(process, days, cuts) {
+      accounts[in_use[turn]].credits.push(PlainCredit { days, pieces, saving, on_setups })
     }
 
     // The newest idea at each step is measured.
@@ -273,6 +342,9 @@ pub fn plain_accounts(process: Process) -> List<PlainAccount> {
       sums.scrap += weight * (before.scrap - after.scrap)
       sums.hours += weight * (before.hours - after.hours)
       sums.pieces += weight
+      setups = setups_made(unmixed, days, step)
+      sums.setup += setups * (before.setup - after.setup)
+      sums.setups += setups
     }
   }
 
