@@ -3,7 +3,7 @@
 import time { Date }
 import ./plant { true_up }
 import ./process { Forecast, Idea, Millionths, Percent, Record }
-import ./samples { date, idea, plant_with, record, rings }
+import ./samples { date, idea, plant_with, record, rings, with_setups }
 import ./statement { CreditLine, IdeaStatement, ProcessStatement }
 
 type Small = Int where 0 <= it <= 4
@@ -68,6 +68,37 @@ test "material prices change no saving and no award" (runs: Runs, proposals: Pro
   var repriced = records(runs)
   for edit each_record in repriced { each_record.material_prices["turning"] = Millionths(price) }
   expect statement_of(repriced, proposals).ideas == statement_of(records(runs), proposals).ideas
+}
+
+test "the number of setups changes nothing, if each takes the baseline's time" (
+  runs: Runs,
+  proposals: Proposals,
+  threes: [[u8; 2]; 12],
+) {
+  // A setup takes a third of an hour, which no decimal gives exactly.
+  var process = rings(records(runs), ideas(proposals))
+  for step_at, step in rings().steps {
+    process.baseline = with_setups(process.baseline, step.name, 3, 1)
+    for at, edit each_record in process.output {
+      hours = Int(threes[at][step_at])
+      each_record = with_setups(each_record, step.name, 3 * hours, Millionths(hours))
+    }
+  }
+
+  without = statement_of(records(runs), proposals).ideas
+  for at, shown in true_up(plant_with(process)).processes[0].ideas {
+    expect shown.award_year.precise_saving == without[at].award_year.precise_saving
+    expect shown.award_year.setup_saving == 0
+
+    // Each credit may be rounded the other way, and the scale pays a fifth of that.
+    expect shown.credits.size == without[at].credits.size
+    for line_at, line in shown.credits {
+      expect (line.saving - without[at].credits[line_at].saving).units.abs() <= 1
+    }
+
+    awards = [shown, without[at]].map(each_idea => each_idea.settlement?.final_award.units else 0)
+    expect (awards[0] - awards[1]).abs() <= shown.credits.size.ceil_div(5)
+  }
 }
 
 test "later records change no settled award, and nothing of a withdrawn idea" (

@@ -249,3 +249,22 @@ test "the missing pieces count as their own record's did, with its setups or wit
 test "with no good piece, setups change nothing that's kept" {
   expect outcome(grinding([year(0, 0, 10, each(0, 20, 90))])) == (0, 0, 1200, 0)
 }
+
+// README.md gives each of these as a limit.
+test "larger lots leave an idea fewer setups to save on, whatever the output" {
+  expect outcome(grinding([year(120_000, 960, 60, 60)])) == (6000, 600, 600, -600)
+  expect outcome(grinding([year(60_000, 480, 30, 30)])) == (3000, 300, 600, -600)
+}
+
+test "the missing pieces count for a saving on setups, even if they would have needed none" {
+  ideas = [adopted(advance: 3000)]
+  expect outcome(grinding([year(120_000, 960, 120, 120)], ideas)) == (12_000, 1200, 1200, -1800)
+  expect outcome(grinding([year(60_000, 480, 120, 120)], ideas)) == (12_000, 1200, 2400, -600)
+}
+
+test "in smaller lots, a later idea's slower setups can hide what an earlier one saves" {
+  // The first idea saves 0.10 a piece. From February, the second loses 6,000.00 on setups.
+  (pieces, hours, award): (Count, Hours, Money) = each((110_000, 770, 600), (55_000, 385, 184.62))
+  output = [january(10, 20, 70), ground("2026-02-01", "2026-12-31", pieces, hours, 110, 280)]
+  expect outcome(grinding(output, [adopted(advance: 600), adopted("2026-02-01")])).2 == award
+}

@@ -4,7 +4,7 @@ import ./money { Amount, Money }
 import ./plain_award { Span, final_award }
 import ./plant { Plant, true_up }
 import ./process { Count, Forecast, Hours, Idea, Millionths, Process, Record, Step, Usage }
-import ./samples { date, idea, idle, plant_with, record, rings }
+import ./samples { date, idea, idle, plant_with, record, rings, with_setups }
 import ./scale { Band, Scale }
 import ./settlement { Settlement }
 
@@ -184,7 +184,10 @@ fn day(number: Int) -> Date {
   date("2025-01-01").plus_days(number) else panic("it's near 2025")
 }
 
-fn Year.settlement(self, volumes: [Int]) -> Settlement {
+// A month's setups at the grinding step, and the hours for each. They took 20 at the baseline.
+data Setups { count: Int, hours_each: Int }
+
+fn Year.settlement(self, volumes: [Int], setups: [Setups] = []) -> Settlement {
   output = List.filled_by(
     @months.size,
     at => record(
@@ -206,7 +209,17 @@ fn Year.settlement(self, volumes: [Int]) -> Settlement {
   ]
 
   if @other_adopted is some(other) { ideas.push(idea("insert", "turning", "{day(other)}")) }
-  statement = true_up(plant_with(rings(output, ideas))).processes[0]
+  var process = rings(output, ideas)
+  if not setups.is_empty() {
+    process.baseline = with_setups(process.baseline, "grinding", 1, 20)
+  }
+
+  for at, month in setups {
+    hours = Millionths(month.count * month.hours_each)
+    process.output[at] = with_setups(process.output[at], "grinding", month.count, hours)
+  }
+
+  statement = true_up(plant_with(process)).processes[0]
   statement.ideas.first_where(idea => idea.name == "dresser")?.settlement
     else panic("the records cover its year")
 }
@@ -217,6 +230,23 @@ test "whichever months were slow, no more is reclaimed than at the forecast" (
 ) {
   at_forecast = year.settlement([4; 14])
   slow = year.settlement(volumes.map(volume => Int(volume)))
+  expect slow.balance >= min(at_forecast.balance, 0)
+  expect slow.balance <= 0 or slow.final_award == slow.earned
+}
+
+type SetupHours = Int where 0 <= it <= 40
+
+test "nor is more reclaimed for making fewer lots, or smaller ones" (
+  year: Year,
+  volumes: [UpToForecast; 14],
+  hours: [SetupHours; 14],
+  are_smaller: Bool,
+) {
+  planned = List.filled_by(14, at => Setups { count: 4, hours_each: hours[at] })
+  fewer = List.filled_by(14, at => Setups { count: volumes[at], hours_each: hours[at] })
+  at_forecast = year.settlement([4; 14], planned)
+  slow =
+    year.settlement(volumes.map(volume => Int(volume)), if are_smaller { planned } else { fewer })
   expect slow.balance >= min(at_forecast.balance, 0)
   expect slow.balance <= 0 or slow.final_award == slow.earned
 }
