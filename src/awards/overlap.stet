@@ -109,9 +109,10 @@ fn Comparison.fair_share(self, idea: Effect, before: [Rates], later: [Effect]) -
   linked = linked_steps(idea, later)
   choices: List<Share> = [:nothing, :own_cut, :all_that_is_left(linked)]
   var costs = choices.map(share => (share, @cost(@apply(idea, share, before, later))))
+  own_cost = copy costs[1].1
 
   // Harm that paid for a saving at another step stays with the idea, whoever mends it later.
-  if @is_a_saving(@cost(before), costs[0].1) and costs[0].1.is_below(costs[1].1) { return :own_cut }
+  if @is_a_saving(@cost(before), costs[0].1) and costs[0].1.is_below(own_cost) { return :own_cut }
 
   costs.sort_with((a, b) => a.1.is_below(b.1))
   (share, fair_cost) = costs[1]
@@ -123,9 +124,8 @@ fn Comparison.fair_share(self, idea: Effect, before: [Rates], later: [Effect]) -
   // later idea would gain or lose by a step that it doesn't name.
   own_steps = shared.filter(step => idea.cuts.has(step))
   own_cut = @apply(idea, :own_cut, before, later)
-  own_cost = @cost(own_cut)
-  nothing = @apply(idea, :nothing, before, later)
   if fair_cost.is_below(own_cost) {
+    nothing = @apply(idea, :nothing, before, later)
     return :partway(@rates_costing(fair_cost, own_cut, nothing, own_steps))
   }
 
@@ -134,7 +134,7 @@ fn Comparison.fair_share(self, idea: Effect, before: [Rates], later: [Effect]) -
 
   // That weighs a step's pieces against its setups with the idea's cut in scrap downstream. If it
   // then gives that cut up, it may be left with less than its steps still show.
-  shown = @cuts_still_shown(nothing, own_cut, own_steps)
+  shown = @cuts_still_shown(@apply(idea, :nothing, before, later), own_cut, own_steps)
   if not @is_a_saving(@cost(kept), @cost(shown)) { return :partway(kept) }
   if @cost(shown).is_below(own_cost) { :own_cut } else { :partway(shown) }
 }
@@ -308,7 +308,9 @@ fn unrounded_saving_between(cost_before: Fraction, cost_after: Fraction) -> Frac
 }
 
 fn Comparison.cost(self, rates: [Rates]) -> Fraction {
-  costing.cost(@steps, rates, @good_pieces).plus(@setup_cost(rates))
+  on_pieces = costing.cost(@steps, rates, @good_pieces)
+  on_setups = @setup_cost(rates)
+  if on_setups.is_zero() { on_pieces } else { on_pieces.plus(on_setups) }
 }
 
 fn Comparison.setup_cost(self, rates: [Rates]) -> Fraction {
