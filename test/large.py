@@ -2,6 +2,7 @@
 """Runs the built program on a large plant, and checks that its statement adds up.
 
 Its arguments are the number of processes, and the steps, ideas and daily records of each.
+Every other process has setups, starting with the second.
 """
 import datetime
 import decimal
@@ -21,7 +22,7 @@ def day(number):
     return str(datetime.date(2020, 1, 1) + datetime.timedelta(number))
 
 
-def record(first, last, efficiency):
+def record(first, last, efficiency, has_setups):
     good = random.randrange(4000, 6000) * (last - first + 1)
     usage = {
         step: {
@@ -30,6 +31,11 @@ def record(first, last, efficiency):
         }
         for step in steps
     }
+    if has_setups:
+        for figures in usage.values():
+            figures["setups"] = random.randint(1, 4) * (last - first + 1)
+            hours_each = random.uniform(0.9, 1.1) * efficiency
+            figures["setup_hours"] = round(figures["setups"] * hours_each, 3)
     return {"from": day(first), "to": day(last), "good_pieces": good, "steps": usage}
 
 
@@ -47,12 +53,12 @@ def idea(name):
     }
 
 
-def process(name):
+def process(name, has_setups):
     return {
         "name": name,
         "steps": [{"name": s, "material_price": 0.125, "machine_hour_price": 61.5} for s in steps],
-        "baseline": record(-365, -1, 1),
-        "output": [record(n, n, 1 - 0.4 * n / day_count) for n in range(day_count)],
+        "baseline": record(-365, -1, 1, has_setups),
+        "output": [record(n, n, 1 - 0.4 * n / day_count, has_setups) for n in range(day_count)],
         "ideas": [idea(f"{name}, idea {n}") for n in range(idea_count)],
     }
 
@@ -60,7 +66,7 @@ def process(name):
 plant = {
     "scale": {"bands": [{"above": 0, "percent": 20}, {"above": 10000, "percent": 7.5}]},
     "teams": [{"name": t, "members": [{"name": n} for n in "abc"]} for t in teams],
-    "processes": [process(f"process {n}") for n in range(process_count)],
+    "processes": [process(f"process {n}", n % 2 == 1) for n in range(process_count)],
 }
 with open("plant.json", "w") as file:
     json.dump(plant, file)
@@ -72,6 +78,8 @@ assert len(statement["processes"]) == process_count
 for each in statement["processes"]:
     assert len(each["ideas"]) == idea_count
     assert sum(i["verified_saving"] for i in each["ideas"]) == each["verified_saving"] > 0
+    costs = each["reconciliation"]
+    assert costs.pop("actual_cost") == sum(costs.values())
 
 ideas = [i for each in statement["processes"] for i in each["ideas"]]
 members = [m for team in statement["teams"] for m in team["members"]]
