@@ -13,6 +13,7 @@ spec fn IdeaStatement.is_sound(self) -> Bool {
     and @has_no_day_credited_twice()
     and @counts_just_its_award_year()
     and @award_year.is_precise_within(@credits.size)
+    and @award_year.is_precise_on_setups()
 }
 
 spec fn IdeaStatement.is_credited_only_in_use(self) -> Bool {

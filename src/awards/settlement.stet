@@ -96,6 +96,10 @@ pub spec fn Performance.is_precise_within(self, cents: Int) -> Bool {
   (@precise_saving.units - @saving.units * 10_000).abs() <= cents * 10_000
 }
 
+pub spec fn Performance.is_precise_on_setups(self) -> Bool {
+  (@precise_setup_saving.units - @setup_saving.units * 10_000).abs() <= 10_000
+}
+
 // Only the output fell short of a year that made the forecast and saved this much.
 pub spec fn Performance.is_no_worse_than(self, at_forecast: Money) -> Bool {
   @is_no_worse_per_piece(at_forecast) or @is_no_worse_in_smaller_lots(at_forecast)

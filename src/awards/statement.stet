@@ -6,7 +6,7 @@ import time { Date }
 import ./checks { gives_each_idea_one_team }
 import ./days { Days }
 import ./fraction { Fraction, short_units_in_a_cent, short_units_in_one }
-import ./ledger { Account, Ledger }
+import ./ledger { Account, Credit, Ledger }
 import ./money { Money, TooLarge }
 import ./process { Count, Idea, Millionths, Process }
 import ./reconciliation { Reconciliation, reconcile }
@@ -204,12 +204,13 @@ fn performance(account: Account) -> Performance {
   }
 
   claim if succeeds { result.is_precise_within(account.credits.size) }
+  claim if succeeds { result.is_precise_on_setups() }
   claim if succeeds { is_forecast_for(result.forecast_pieces, account.idea) }
 
   idea = account.idea
   year = idea.award_year()
   credits = account.credits.filter(credit => credit.days.last <= year.last)
-  var pieces = Fraction(0), saving = Fraction(0), setup_saving = Fraction(0)
+  var pieces = Fraction(0), saving = Fraction(0)
   for at, credit in credits {
     invariant if at == 0 {
       saving.top() == 0 and saving.bottom() == 1
@@ -223,19 +224,34 @@ fn performance(account: Account) -> Performance {
 
     pieces = pieces.plus(credit.good_pieces)
     saving = saving.plus(credit.unrounded_saving)
-    setup_saving = setup_saving.plus(credit.setup_saving)
   }
 
+  (setup_saving, precise_setup_saving) = saving_on_setups(credits)
   Performance {
     saving: money.total(credits.map(credit => credit.saving)),
     precise_saving: Millionths.units(saving.times(Fraction(1_000_000)).to_int(:ceiling)),
-    setup_saving: setup_saving.to_money(),
-    precise_setup_saving: Millionths.units(setup_saving.times(Fraction(1_000_000)).to_int(:floor)),
+    setup_saving,
+    precise_setup_saving,
     pieces: pieces.to_int(:floor),
     // The plant isn't short of its forecast just because the idea was withdrawn early.
     forecast_pieces: idea.forecast_pieces.mul_div(idea.award_days_in_use(), year.count(), :ceiling)
       else fail TooLarge {},
   }
+}
+
+// Returns it to the nearest cent, and also precisely. That's rounded down, which favors the team
+// when it's left out of what the missing pieces would have saved.
+fn saving_on_setups(credits: [Credit]) -> (Money, Millionths) {
+  claim if succeeds { (result.1.units - result.0.units * 10_000).abs() <= 10_000 }
+
+  var saving = Fraction(0)
+  for credit in credits { saving = saving.plus(credit.setup_saving) }
+  cents = saving.to_money()
+  millionths = saving.times(Fraction(1_000_000)).to_int(:floor)
+  spec bottom = saving.bottom()
+  prove millionths * bottom <= saving.top() * 1_000_000 < (millionths + 1) * bottom
+  prove -5_001 * bottom < (millionths - cents.units * 10_000) * bottom <= 5_000 * bottom
+  (cents, Millionths.units(millionths))
 }
 
 pub fn TeamStatement.new(team: Team, processes: [ProcessStatement]) -> TeamStatement {
