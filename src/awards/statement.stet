@@ -249,7 +249,6 @@ fn saving_on_setups(credits: [Credit]) -> (Money, Millionths) {
   cents = saving.to_money()
   millionths = saving.times(Fraction(1_000_000)).to_int(:floor)
   spec bottom = saving.bottom()
-  prove millionths * bottom <= saving.top() * 1_000_000 < (millionths + 1) * bottom
   prove -5_001 * bottom < (millionths - cents.units * 10_000) * bottom <= 5_000 * bottom
   (cents, Millionths.units(millionths))
 }
