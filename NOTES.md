@@ -1,7 +1,7 @@
 # Notes
 
 ## Open questions for the owner
-None.
+1. Should an earlier idea's advance be protected when smaller lots let a later idea's slower setups hide its saving? The step is judged on the real pieces and setups, and the missing pieces count only for what the idea was credited with. So it keeps 184.62 in README.md's example, and 600.00 at the forecast. For now that's a limit of rule 3.
 
 ## Rules that must always hold
 1. The savings credited to the ideas on one process add up exactly to its verified saving, setups included.
@@ -23,6 +23,7 @@ README.md gives the limits of these rules.
 - When a later idea changes the same step, an earlier one keeps the cut that it was measured to make before then, as far as the figures still show it. So if the step slips back, the later idea loses its credit first, and then the earlier one. An idea that was never measured as the newest at its step keeps up to its forecast cut instead.
 - A cut has three parts: scrap, machine time, and hours for each setup. Until an idea has been measured on a setup at a step, its forecast stands in for that part alone.
 - An earlier idea keeps at least as much of its cut as its own steps still show, each judged by itself, up to the whole cut. At one step, scrap, machine time and setup time count together, and a scrapped piece is valued as the idea leaves the steps before it. Its own harm at one step is still set against what it keeps at another.
+- In judging one of its steps, the pieces there are weighed against the setups with its own cut in scrap downstream. It keeps no less than the same judging gives with that scrap as the idea found it, up to its whole cut.
 - Its steps are also judged together with those that later ideas tie to them, by naming several. That may let it keep more, but never less. So an idea that has faded keeps its cut while the other steps save enough, at the cost of the newest idea at its own step.
 - A saving that an earlier idea gives up comes off at its own steps that no longer show it, upstream first, and no more at a step than its cut there. Any harm beyond that falls on the later ideas at the step that did worse.
 - An idea answers for scrap, machine time and setup time at the steps that it names, and changes elsewhere are nobody's. If an idea may cause scrap further down the line, name that step too.
