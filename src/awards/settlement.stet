@@ -9,9 +9,9 @@ const millionths_in_a_cent = 10_000
 // How an idea did on the days of its award year that it was in use.
 pub data Performance {
   saving: Money,
-  precise_saving: Millionths,  // the same, but not rounded to cents
-  setup_saving: Money = 0,     // the part of it that's on setups
-  precise_setup_saving: Millionths = 0,
+  precise_saving: Millionths,            // the same, but not rounded to cents
+  setup_saving: Money = 0,               // the part of it that's on setups
+  precise_setup_saving: Millionths = 0,  // that part, but not rounded to cents
   pieces: Count,
   forecast_pieces: Count,
 }

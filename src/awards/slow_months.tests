@@ -7,6 +7,7 @@ import ./process { Count, Forecast, Hours, Idea, Millionths, Process, Record, St
 import ./samples { date, idea, idle, plant_with, record, rings, with_setups }
 import ./scale { Band, Scale }
 import ./settlement { Settlement }
+import ./statement { IdeaStatement }
 
 fn pressed(from: Str, to: Str, good_pieces: Count, machine_hours: Hours) -> Record {
   steps = Map.of_pairs([(Text("press"), Usage { scrapped: 0, machine_hours })])
@@ -188,6 +189,10 @@ fn day(number: Int) -> Date {
 data Setups { count: Int, hours_each: Int }
 
 fn Year.settlement(self, volumes: [Int], setups: [Setups] = []) -> Settlement {
+  @statement(volumes, setups).settlement else panic("the records cover its year")
+}
+
+fn Year.statement(self, volumes: [Int], setups: [Setups]) -> IdeaStatement {
   output = List.filled_by(
     @months.size,
     at => record(
@@ -220,8 +225,7 @@ fn Year.settlement(self, volumes: [Int], setups: [Setups] = []) -> Settlement {
   }
 
   statement = true_up(plant_with(process)).processes[0]
-  statement.ideas.first_where(idea => idea.name == "dresser")?.settlement
-    else panic("the records cover its year")
+  statement.ideas.first_where(idea => idea.name == "dresser") else panic("every idea is shown")
 }
 
 test "whichever months were slow, no more is reclaimed than at the forecast" (
@@ -244,11 +248,24 @@ test "nor is more reclaimed for making fewer lots, or smaller ones" (
 ) {
   planned = List.filled_by(14, at => Setups { count: 4, hours_each: hours[at] })
   fewer = List.filled_by(14, at => Setups { count: volumes[at], hours_each: hours[at] })
-  at_forecast = year.settlement([4; 14], planned)
+
+  // Credits that were rounded up at the forecast may earn a cent more, as README.md says.
+  busy = year.statement([4; 14], planned)
+  unrounded = Money.units((busy.award_year.precise_saving.units + 5000) / 10_000)
+  at_forecast = plant_with(rings()).scale.award(min(busy.award_year.saving, unrounded))
   slow =
     year.settlement(volumes.map(volume => Int(volume)), if are_smaller { planned } else { fewer })
-  expect slow.balance >= min(at_forecast.balance, 0)
+  expect slow.final_award >= min(at_forecast, busy.advance)
   expect slow.balance <= 0 or slow.final_award == slow.earned
+}
+
+// README.md gives this as a limit.
+test "credits that were rounded up at the forecast can earn a cent more than low output keeps" {
+  // At the forecast, each of its two days saves 1,213.333, and is credited with 1,213.34.
+  months = [Month { scrap_in_fives: 0, grinding_pace: 0 }; 14]
+  year = Year { months, adopted: 2, withdrawn_after: 2, advance: 1, other_adopted: 3 }
+  expect year.settlement([4; 14], [Setups { count: 4, hours_each: 1 }]).final_award == 485.34
+  expect year.settlement([1; 14], [Setups { count: 1, hours_each: 1 }]).final_award == 485.33
 }
 
 test "with idle, slow and busy months, the award is the plain rule's" (
