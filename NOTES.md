@@ -1,7 +1,7 @@
 # Notes
 
 ## Open questions for the owner
-1. Should an earlier idea's advance be protected when smaller lots let a later idea's slower setups hide its saving? The step is judged on the real pieces and setups, and the missing pieces count only for what the idea was credited with. So it keeps 184.62 in README.md's example, and 600.00 at the forecast. For now that's a limit of rule 3.
+1. Should an idea that's short of the minimum only because output was low give back its advance? The ticket for the minimum says that an idea below it does, but rule 3 and SPEC.md say that low output alone never costs an advance. For now rule 3 wins. Such an idea earns nothing and is shown as short, but keeps as much of its advance as it would have earned at the forecast. So with a minimum of 5,000.00 and a scale of 10%, one that saves 4,000.00 on half its forecast keeps 800.00. With no good piece, an idea keeps its days' share, whatever the minimum.
 
 ## Rules that must always hold
 1. The savings credited to the ideas on one process add up exactly to its verified saving, setups included.
@@ -12,11 +12,15 @@
 6. The members' portions add up exactly to their team's award, and each is fair to the cent.
 7. Low output never lifts an award above its advance, or above the cap.
 8. The number of setups changes no saving or award, beyond rounding, so long as each takes the baseline's time and no idea forecasts less.
+9. A minimum changes no saving, and no award of an idea that reaches it.
+10. Raising the minimum never raises an award.
 
 README.md gives the limits of these rules.
 
 ## Other rules
 - An advance may be reclaimed if the idea was withdrawn, or saved too little on each piece. What's taken back is the part that it wouldn't have earned even with the missing pieces, which README.md says how to value.
+- An idea whose saving in its award year is below the scale's minimum earns nothing. Its advance is reclaimed, except for what rule 3 protects: at low output, the saving with the missing pieces is held to the same minimum. How far short it is always goes by the real saving.
+- A minimum of 0 is no minimum, so a loss isn't short of it.
 - Missing pieces are valued twice: with the saving or loss on setups counted in what each piece saved, and with it left out. The real saving includes it both times, and the team keeps the larger amount.
 - Missing pieces don't count in how ideas divide a step's saving, since credits go by the real pieces. So slow months can still cost one of the ideas some of its advance.
 - To value its missing pieces, a record is measured by itself, with earlier ideas keeping the same cuts as in those days' credits. Good and bad records don't cancel out first.
@@ -39,11 +43,11 @@ README.md gives the limits of these rules.
 - Undoing an earlier idea's harm isn't a saving, unless that harm bought a saving at another step. Then the earlier idea goes on bearing it.
 - After its award year, an idea is still credited, so that its saving doesn't pass to a later one, but it earns no more award.
 - The award year of an idea adopted on 29 February ends on 27 February.
-- A withdrawn idea is settled at the end of its year, like any other. Its forecast output is scaled down to the days it was in use.
+- A withdrawn idea is settled at the end of its year, like any other. Its forecast output is scaled down to the days it was in use, but the minimum isn't.
 - In counting the missing pieces, the forecast is rounded up to a whole piece, and the pieces made are rounded down.
 - If pieces were forecast, and less than one good piece was counted in an idea's award year, it keeps its days' share of the advance, up to the cap, or nothing if it ruined a lot. README.md has the exact rule. If none were forecast, or it was withdrawn on the day of its adoption, it gets only what it earned.
 - A lot that was wholly scrapped is borne by the ideas at its step, unless no good piece was finished between two adoptions, withdrawals or anniversaries. Then the cost of those days, setups and all, is in nobody's credits.
-- The scale and its cap apply to each idea by itself. A team's balance nets what's due on some ideas against what's reclaimed on others, and leaves out those that aren't settled.
+- The scale, its cap and its minimum apply to each idea by itself. A team's balance nets what's due on some ideas against what's reclaimed on others, and leaves out those that aren't settled.
 - A final award and a balance are each divided by shares. Spare cents go to whoever lost the most by rounding, and then to whoever is listed first.
 - An idea belongs to one process. It can't be adopted before the baseline has ended, or before the first output record.
 - The cost table's change in volume keeps the baseline's setups for each good piece. Its change in lot sizes is the cost of the setups made beyond that number, or short of it, at the baseline's hours and price.
