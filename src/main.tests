@@ -132,6 +132,16 @@ test "a figure that's out of range, or a blank name, is refused" with scenarios 
   })
 }
 
+test "a minimum that's negative, or finer than a cent, is refused as a cap is" with scenarios {
+  field = each("cap", "minimum_saving")
+  with_tool(() => {
+    expect run_with(`"cap": 15000`, "\"{field}\": -1")
+      == refused("\"scale.{field}\": must be at least 0")
+    expect run_with(`"cap": 15000`, "\"{field}\": 0.001")
+      == refused("\"scale.{field}\": must have at most 2 digits after the point")
+  })
+}
+
 test "setups that can't be measured are refused, naming their place" with scenarios {
   (figures, why) = each(
     (`"setups": 0, "setup_hours": 120`, "it has setup hours, but no setup"),

@@ -10,18 +10,25 @@ pub type Bands = List<Band>
   where it.size > 0 and every at in 1..it.size { it[at - 1].above < it[at].above },
     "needs at least one band, each beginning above the one before"
 
-pub data Scale { bands: Bands, cap: Amount? = none }
+pub data Scale {
+  bands: Bands,
+  cap: Amount? = none,
+  minimum_saving: Amount = 0,  // 0 if there's none
+}
 
 pub Scale is Json
 
 // A Percent counts in hundredths, so this many of its units make a whole.
 const whole = 100_00
 
-// Returns the award for one idea, to the nearest cent. A loss earns nothing.
+// Returns the award for one idea, to the nearest cent. A loss earns nothing, and nor does a saving
+// that's below the minimum.
 pub fn Scale.award(self, saving: Money) -> Amount {
   claim result.units == @award_in_cents(saving.units)
   claim result <= max(saving, 0)
   claim if @cap is some(cap) { result <= cap }
+
+  if saving < @minimum_saving { return 0 }
 
   var rest = saving, total: i128 = 0
   for at, band in reverse @bands {
@@ -38,6 +45,7 @@ pub fn Scale.award(self, saving: Money) -> Amount {
 }
 
 pub spec fn Scale.award_in_cents(self, saving: Int) -> Int {
+  if saving < @minimum_saving.units { return 0 }
   award = (banded(@bands, saving) + 5_000) / 10_000
   if @cap is some(cap) { min(award, cap.units) } else { award }
 }

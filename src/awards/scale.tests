@@ -21,6 +21,13 @@ test "only the cap limits an award" {
   expect Scale { bands: [Band { above: 0, percent: 100 }] }.award(largest) == largest
 }
 
+test "a saving below the minimum earns nothing, and one that reaches it has nothing deducted" {
+  with_minimum = Scale { ..scale, minimum_saving: 1000 }
+  expect with_minimum.award(each(-50, 0, 999.99)) == 0
+  expect with_minimum.award(1000) == 180
+  expect with_minimum.award(2000) == 255
+}
+
 test "a scale's bands have to rise" {
   bands = each("", `{"above": 5, "percent": 1}, {"above": 5, "percent": 2}`)
   expect json.decode<Scale>(`{"bands": [` + bands + "]}") fails json.Error { path: "bands", .. }
