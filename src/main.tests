@@ -8,6 +8,8 @@ const example_bytes: [u8] = embed "../examples/bearings.json"
 const report_bytes: [u8] = embed "../examples/bearings.txt"
 const setups_bytes: [u8] = embed "../examples/setups.json"
 const setups_report_bytes: [u8] = embed "../examples/setups.txt"
+const minimum_bytes: [u8] = embed "../examples/minimum.json"
+const minimum_report_bytes: [u8] = embed "../examples/minimum.txt"
 
 fn example() -> Text { example_bytes.utf8_lossy() }
 
@@ -75,6 +77,45 @@ test "the JSON always has the two figures for setups, and no other" with scenari
     expect process.at("reconciliation").at("lot_sizes").json() == lot_sizes
     expect year.at("setup_saving").json() == on_setups
     expect output.count("setup") == output.count(`"setup_saving"`)
+  })
+}
+
+test "the report of the example with a minimum" with scenarios {
+  with_tool(() => {
+    expect run_command("", input: minimum_bytes.utf8_lossy())
+      == CommandResult { stdout: minimum_report_bytes.utf8_lossy() }
+  })
+}
+
+test "the JSON always says how short a settled idea is, and the report only if it is"
+    with scenarios {
+  (minimum, hours, short) = each(
+    (`, "minimum_saving": 5000`, "1160", "1000.00"),
+    (`, "minimum_saving": 5000`, "1150", "0.00"),
+    (`, "minimum_saving": 5000`, "1150.0001", "0.01"),
+    (`, "minimum_saving": 5000`, "1210", "6000.00"),
+    (`, "minimum_saving": 0`, "1210", "0.00"),
+    ("", "1160", "0.00"),
+    ("", "1210", "0.00"),
+  )
+
+  input =
+    minimum_bytes.utf8_lossy().replace(`, "minimum_saving": 5000`, minimum).replace("1160", hours)
+  with_tool(() => {
+    output = run_command("--json", input: input).stdout
+    idea = json.parse(output).at("processes").item(0).at("ideas").item(0)
+    expect idea.at("settlement").at("short_of_minimum").json() == short
+
+    report = run_command("", input: input).stdout
+    expect report.contains("Short of the minimum by") == (short != "0.00")
+  })
+}
+
+test "an idea that isn't settled isn't shown as short" with scenarios {
+  with_tool(() => {
+    input = minimum_bytes.utf8_lossy().replace("2026-12-31", "2026-06-30")
+    report = run_command("", input: input).stdout
+    expect report.contains("Advance, not settled yet") and not report.contains("minimum")
   })
 }
 

@@ -58,6 +58,10 @@ fn idea_section(idea: IdeaStatement, shows_setups: Bool) -> Text {
   }
 
   if idea.settlement is some(settlement) {
+    if settlement.short_of_minimum > 0 {
+      rows.push(["Short of the minimum by", amount(settlement.short_of_minimum)])
+    }
+
     rows.push(["Earned on the scale", amount(settlement.earned)])
     if settlement.protected > 0 {
       output = "{year.pieces.with_commas()} of {year.forecast_pieces.with_commas()} pieces"

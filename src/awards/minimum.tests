@@ -1,6 +1,6 @@
 // The minimum saving for an award, at a grinding step where a piece took 1.00 of machine time at
 // the baseline. The scale pays a tenth, and its minimum is 5,000.00 unless a test changes it.
-import ./money { Amount, Money }
+import ./money { Amount, Money, TooLarge }
 import ./plant { Plant, true_up }
 import ./process { Count, Hours, Idea, Process, Record, Step, Usage }
 import ./samples { date, idea, idle, plant_with }
@@ -51,34 +51,51 @@ fn settled(plant: Plant) -> Settlement {
   shown(plant).settlement else panic("the records cover its year")
 }
 
-// Returns the idea's saving in its year, and its final award.
-fn outcome(plant: Plant) -> (Money, Money) {
-  (shown(plant).award_year.saving, Money(settled(plant).final_award))
+// Returns the idea's saving in its year, how far that's short of the minimum, and its final award.
+fn outcome(plant: Plant) -> (Money, Money, Money) {
+  settlement = settled(plant)
+  (
+    shown(plant).award_year.saving,
+    Money(settlement.short_of_minimum),
+    Money(settlement.final_award),
+  )
 }
 
 test "an idea that's below the minimum earns nothing, and its advance is reclaimed" {
-  expect outcome(grinding([year(1160)])) == (4000, 0)
-  expect settled(grinding([year(1160)]))
-    == Settlement { earned: 0, protected: 0, final_award: 0, balance: -1200 }
-  expect outcome(grinding([year(1160)], minimum_saving: 0)) == (4000, 400)
+  expect outcome(grinding([year(1160)])) == (4000, 1000, 0)
+  expect settled(grinding([year(1160)])) == Settlement {
+    short_of_minimum: 1000,
+    earned: 0,
+    protected: 0,
+    final_award: 0,
+    balance: -1200,
+  }
+
+  expect outcome(grinding([year(1160)], minimum_saving: 0)) == (4000, 0, 400)
 }
 
 test "the minimum itself is enough, and a cent less isn't" {
-  expect outcome(grinding([year(1150)])) == (5000, 500)
-  expect outcome(grinding([year(1150.0001)])) == (4999.99, 0)
+  expect outcome(grinding([year(1150)])) == (5000, 0, 500)
+  expect outcome(grinding([year(1150.0001)])) == (4999.99, 0.01, 0)
 }
 
 test "nothing is deducted from a larger award, and the cap still applies" {
   var plant = grinding([year(1040)], minimum_saving: each(0, 5000))
-  expect outcome(plant) == (16_000, 1600)
+  expect outcome(plant) == (16_000, 0, 1600)
 
   plant.scale.cap = 1500
-  expect outcome(plant) == (16_000, 1500)
+  expect outcome(plant) == (16_000, 0, 1500)
 }
 
-test "a loss is below any minimum" {
-  expect outcome(grinding([year(1210)])) == (-1000, 0)
-  expect outcome(grinding([year(1210)], minimum_saving: 0)) == (-1000, 0)
+test "a loss is below any minimum, but isn't short where there's none" {
+  expect outcome(grinding([year(1210)])) == (-1000, 6000, 0)
+  expect outcome(grinding([year(1210)], minimum_saving: 0)) == (-1000, 0, 0)
+}
+
+test "a shortfall that doesn't fit is refused" {
+  largest = Money.units(Int.max_value())
+  expect outcome(grinding([year(1200)], largest)) == (0, largest, 0)
+  expect true_up(grinding([year(1210)], largest)) fails TooLarge {}
 }
 
 test "a team's ideas don't reach the minimum together" {
@@ -92,6 +109,7 @@ test "a team's ideas don't reach the minimum together" {
 
   statement = true_up(plant)
   expect statement.processes.map(process => process.ideas[0].award_year.saving) == [3000, 3000]
+  expect statement.processes.all(process => process.ideas[0].settlement?.short_of_minimum == 2000)
 
   team = statement.teams[0]
   expect team.verified_saving == 6000 and team.final_award == 0
@@ -100,7 +118,7 @@ test "a team's ideas don't reach the minimum together" {
 
 test "the minimum isn't scaled down for a withdrawn idea" {
   plant = grinding([first_half(560), second_half(600)], withdrawn: "2026-07-01")
-  expect outcome(plant) == (4000, 0)
+  expect outcome(plant) == (4000, 1000, 0)
 }
 
 test "an idea isn't judged until it's settled" {
@@ -110,25 +128,36 @@ test "an idea isn't judged until it's settled" {
 test "what's saved after the award year doesn't count toward the minimum" {
   plant = grinding([year(1160), ground("2027-01-01", "2027-12-31", 120_000, 1160)])
   expect shown(plant).verified_saving == 8000
-  expect outcome(plant) == (4000, 0)
+  expect outcome(plant) == (4000, 1000, 0)
 }
 
 test "an idea that's short only for low output keeps what it would have earned at the forecast" {
-  expect outcome(grinding([year(1120)])) == (8000, 800)
-  expect settled(grinding([year(560, 60_000)]))
-    == Settlement { earned: 0, protected: 800, final_award: 800, balance: -400 }
+  expect outcome(grinding([year(1120)])) == (8000, 0, 800)
+  expect settled(grinding([year(560, 60_000)])) == Settlement {
+    short_of_minimum: 1000,
+    earned: 0,
+    protected: 800,
+    final_award: 800,
+    balance: -400,
+  }
 }
 
 test "it keeps no more than its advance, even if it would have earned more with no minimum" {
   var plant = grinding([year(560, 60_000)])
   plant.processes[0].ideas[0].advance = 300
-  expect settled(plant) == Settlement { earned: 0, protected: 300, final_award: 300, balance: 0 }
+  expect settled(plant) == Settlement {
+    short_of_minimum: 1000,
+    earned: 0,
+    protected: 300,
+    final_award: 300,
+    balance: 0,
+  }
 }
 
 test "an idea that would have been short at the forecast too keeps nothing" {
-  expect outcome(grinding([year(575, 60_000)])) == (2500, 500)
-  expect outcome(grinding([year(575.00005, 60_000)])) == (2499.99, 0)
-  expect outcome(grinding([year(580, 60_000)])) == (2000, 0)
+  expect outcome(grinding([year(575, 60_000)])) == (2500, 2500, 500)
+  expect outcome(grinding([year(575.00005, 60_000)])) == (2499.99, 2500.01, 0)
+  expect outcome(grinding([year(580, 60_000)])) == (2000, 3000, 0)
 }
 
 test "the missing pieces count toward the minimum as their own record's did" {
@@ -136,18 +165,18 @@ test "the missing pieces count toward the minimum as their own record's did" {
   // with no minimum. The slow half's own pieces bring it to 7,809.08.
   var plant = grinding([first_half(595.07, 59_507), second_half(134.93, 15_493)])
   plant.processes[0].ideas[0].advance = 300
-  expect outcome(plant) == (2000, 300)
+  expect outcome(plant) == (2000, 3000, 300)
 }
 
 test "a withdrawn idea's missing pieces are only those of its days in use" {
   // Of 59,507 pieces it makes 30,000, and saves 0.08 or 0.09 on each.
   (hours, saving, award): (Hours, Money, Money) = each((276, 2400, 0), (273, 2700, 535.56))
   plant = grinding([first_half(hours, 30_000), second_half(600)], withdrawn: "2026-07-01")
-  expect outcome(plant) == (saving, award)
+  expect outcome(plant) == (saving, 5000 - saving, award)
 }
 
 test "with no good piece, an idea keeps its days' share whatever the minimum" {
   output = [idle("2026-01-01", "2026-12-31")]
-  expect outcome(grinding(output)) == (0, 1200)
-  expect outcome(grinding(output, withdrawn: "2026-07-01")) == (0, 595.07)
+  expect outcome(grinding(output)) == (0, 5000, 1200)
+  expect outcome(grinding(output, withdrawn: "2026-07-01")) == (0, 5000, 595.07)
 }

@@ -50,6 +50,18 @@ pub spec fn Scale.award_in_cents(self, saving: Int) -> Int {
   if @cap is some(cap) { min(award, cap.units) } else { award }
 }
 
+// Returns how far the saving is below the minimum. With no minimum, even a loss isn't short.
+pub fn Scale.short_of_minimum(self, saving: Money) -> Amount {
+  claim if succeeds { result.units == @cents_short(saving.units) }
+
+  if @minimum_saving == 0 or saving >= @minimum_saving { return 0 }
+  money.subtract(@minimum_saving, saving)
+}
+
+pub spec fn Scale.cents_short(self, saving: Int) -> Int {
+  if @minimum_saving > 0 { max(@minimum_saving.units - saving, 0) } else { 0 }
+}
+
 // Adds up each band's part of the saving, in cents, times its percentage, in hundredths.
 spec fn banded(bands: [Band], saving: Int) -> Int {
   claim 0 <= result <= max(saving, 0) * 10_000

@@ -26,7 +26,8 @@ pub data Trial {
 } where 0 <= days_in_use <= days_in_year and days_in_year > 0
 
 pub data Settlement is Json {
-  earned: Amount,     // what the scale gives for the saving
+  short_of_minimum: Amount = 0,  // how far the saving is below the scale's minimum, if it has one
+  earned: Amount,  // what the scale gives for the saving
   protected: Amount,  // what the team keeps of its advance beyond that, because output was low
   final_award: Amount,
   balance: Money,  // the final award less the advance, so it's negative if some is reclaimed
@@ -52,7 +53,8 @@ pub spec fn Settlement.follows_the_rule(
     scale.award_in_cents(year.cents_at_average())
   }
 
-  @earned.units == earned
+  @short_of_minimum.units == scale.cents_short(year.saving.units)
+    and @earned.units == earned
     and @final_award.units == max(earned, min(advance.units, earnable))
     and @protected == @final_award - @earned
     and @balance == @final_award - advance
@@ -176,6 +178,7 @@ pub fn settle(
   }
 
   Settlement {
+    short_of_minimum: scale.short_of_minimum(year.saving),
     earned,
     protected: final_award - earned,
     final_award,
