@@ -1,16 +1,23 @@
 // Ideas that come and go on any day, and whose effects vary. Where records can show the truth, the
 // library has to find it. Elsewhere it has to agree with the plain rules.
 import ./daily_plant { Batches, Cut, Millions, StepNumber, Truth, World, all_days, month_days }
+import ./money { Amount, Money }
 import ./plain_award { final_award_for, total }
 import ./plain_credits { anniversary, days_in_use, plain_accounts }
 import ./plant { true_up }
 import ./process { Process }
 import ./samples { plant_with }
-import ./statement { IdeaStatement }
+import ./statement { IdeaStatement, ProcessStatement }
 
 fn statement_of(process: Process, position: Int) -> IdeaStatement {
   true_up(plant_with(process)).processes[0].ideas.first_where(idea => idea.name == "{position}")
     else panic("every idea is shown")
+}
+
+fn with_minimum(process: Process, minimum: Amount) -> ProcessStatement {
+  var plant = plant_with(process)
+  plant.scale.minimum_saving = minimum
+  true_up(plant).processes[0]
 }
 
 // Each credit may be rounded by up to a cent.
@@ -212,9 +219,15 @@ test "every credit is the plain rules', whatever the ideas do" (world: World) {
   }
 }
 
-test "every award year and final award is the plain rules' too" (world: World) {
+test "every award year and final award is the plain rules' too" (
+  world: World,
+  millions: Millions?,
+) {
   process = world.process()
-  ideas = true_up(plant_with(process)).processes[0].ideas
+
+  // The model doesn't round credits, so the minimum is kept off the round sums that ideas save.
+  minimum: Amount = millions.map(count => Money(10_000_000 * count) + 0.37) else 0
+  ideas = with_minimum(process, minimum).ideas
   for position, account in plain_accounts(process) {
     idea = ideas[position]
     end = anniversary(account.idea)
@@ -230,10 +243,44 @@ test "every award year and final award is the plain rules' too" (world: World) {
     share = F64(account.idea.forecast_pieces * (min(used.end, end) - used.first))
     year_days = F64(end - used.first)
     forecast = (share / year_days).ceil()
-    award =
-      final_award_for(saving, on_setups, account.records, forecast, F64(idea.advance), year_days)
+    award = final_award_for(
+      saving,
+      on_setups,
+      account.records,
+      forecast,
+      F64(idea.advance),
+      year_days,
+      F64(minimum),
+    )
 
     // The scale pays a fifth of the credits, and rounds that to a cent.
     expect (F64(settlement.final_award) - award).abs() <= rounding(idea) / 5.0 + 0.0071
+  }
+}
+
+fn ProcessStatement.without_settlements(self) -> ProcessStatement {
+  ProcessStatement { ..self, ideas: @ideas.map(idea => IdeaStatement { ..idea, settlement: none }) }
+}
+
+test "a rising minimum changes no saving, spares the ideas that reach it, and raises no award" (
+  world: World,
+) {
+  process = world.process()
+  without = with_minimum(process, 0)
+
+  // Each idea just reaches one of these, and just misses another.
+  savings = without.ideas.map(idea => max(idea.award_year.saving, 0))
+  minimums = savings + savings.map(saving => saving + 0.01)
+  var lower = without
+  for minimum in minimums.sorted() {
+    higher = with_minimum(process, minimum)
+    expect higher.without_settlements() == without.without_settlements()
+    for at, idea in higher.ideas {
+      if idea.award_year.saving >= minimum { expect idea == without.ideas[at] }
+      expect (idea.settlement?.final_award else 0)
+        <= (lower.ideas[at].settlement?.final_award else 0)
+    }
+
+    lower = higher
   }
 }

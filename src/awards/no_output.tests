@@ -16,9 +16,15 @@ fn dresser(withdrawn: Str? = none) -> Idea {
 }
 
 // Returns the idea's final award and its balance.
-fn outcome(idea: Idea, output: [Record], cap: Amount? = none) -> (Money, Money) {
+fn outcome(
+  idea: Idea,
+  output: [Record],
+  cap: Amount? = none,
+  minimum: Amount = 0,
+) -> (Money, Money) {
   var plant = plant_with(rings(output, [idea]))
   plant.scale.cap = cap
+  plant.scale.minimum_saving = minimum
   team = true_up(plant).teams[0]
   (Money(team.final_award), team.balance)
 }
@@ -133,6 +139,7 @@ test "wherever the idle days and ruined lots fall, the award is the plain rule's
   withdrawn_after: DaysInUse?,
   advance: Cents,
   cap: Cents?,
+  minimum: Cents,
 ) {
   calendar = Map.of_pairs(lots.filter_map(lot => lot))
   year_days = if adopted >= 8 { 366 } else { 365 }
@@ -162,7 +169,8 @@ test "wherever the idle days and ruined lots fall, the award is the plain rule's
     advance: Money.units(advance),
   }
 
-  (award, _) = outcome(tried, output, cap.map(cents => Amount(Money.units(cents))))
-  cents = final_award(spans, F64(1000 * days_in_use), F64(advance), F64(year_days))
+  (award, _) =
+    outcome(tried, output, cap.map(cents => Amount(Money.units(cents))), Money.units(minimum))
+  cents = final_award(spans, F64(1000 * days_in_use), F64(advance), F64(year_days), F64(minimum))
   expect award.units == min(cents.round().to_int() else panic("it's small"), cap else advance)
 }

@@ -1,11 +1,18 @@
 // The rule for a final award, worked out plainly from what an idea is known to have saved. It calls
-// nothing in the library. Its scale pays a fifth, like that of the sample plant.
+// nothing in the library. Its scale pays a fifth, like that of the sample plant, and may have a
+// minimum.
 
 // One record, on the days of the award year that the idea was in use. It's ruined if it has no good
 // piece, and has scrap at one of the idea's steps.
 pub data Span { days: F64, pieces: F64, saving: F64, on_setups: F64 = 0.0, is_ruined: Bool = false }
 
-pub fn final_award(spans: [Span], forecast: F64, advance: F64, year_days: F64) -> F64 {
+pub fn final_award(
+  spans: [Span],
+  forecast: F64,
+  advance: F64,
+  year_days: F64,
+  minimum: F64 = 0.0,
+) -> F64 {
   saving = total(spans.map(span => span.saving))
   final_award_for(
     saving,
@@ -14,6 +21,7 @@ pub fn final_award(spans: [Span], forecast: F64, advance: F64, year_days: F64) -
     forecast,
     advance,
     year_days,
+    minimum,
   )
 }
 
@@ -25,9 +33,10 @@ pub fn final_award_for(
   forecast: F64,
   advance: F64,
   year_days: F64,
+  minimum: F64,
 ) -> F64 {
   pieces = total(spans.map(span => span.pieces))
-  earned = max(saving, 0.0) / 5.0
+  earned = on_the_scale(saving, minimum)
   if pieces >= forecast { return earned }
 
   days = total(spans.map(span => span.days))
@@ -48,10 +57,15 @@ pub fn final_award_for(
     }
 
     at_average = saving + (forecast - pieces) * average
-    award = max(award, min(advance, max(with_missing, at_average) / 5.0))
+    award = max(award, min(advance, on_the_scale(max(with_missing, at_average), minimum)))
   }
 
   award
+}
+
+// A saving is taken to the nearest cent when it's compared with the minimum.
+fn on_the_scale(saving: F64, minimum: F64) -> F64 {
+  if saving + 0.005 < minimum { 0.0 } else { max(saving, 0.0) / 5.0 }
 }
 
 pub fn total(amounts: [F64]) -> F64 {

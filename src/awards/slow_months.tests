@@ -188,11 +188,11 @@ fn day(number: Int) -> Date {
 // A month's setups at the grinding step, and the hours for each. They took 20 at the baseline.
 data Setups { count: Int, hours_each: Int }
 
-fn Year.settlement(self, volumes: [Int], setups: [Setups] = []) -> Settlement {
-  @statement(volumes, setups).settlement else panic("the records cover its year")
+fn Year.settlement(self, volumes: [Int], setups: [Setups] = [], minimum: Amount = 0) -> Settlement {
+  @statement(volumes, setups, minimum).settlement else panic("the records cover its year")
 }
 
-fn Year.statement(self, volumes: [Int], setups: [Setups]) -> IdeaStatement {
+fn Year.statement(self, volumes: [Int], setups: [Setups], minimum: Amount = 0) -> IdeaStatement {
   output = List.filled_by(
     @months.size,
     at => record(
@@ -224,7 +224,9 @@ fn Year.statement(self, volumes: [Int], setups: [Setups]) -> IdeaStatement {
     process.output[at] = with_setups(process.output[at], "grinding", month.count, hours)
   }
 
-  statement = true_up(plant_with(process)).processes[0]
+  var plant = plant_with(process)
+  plant.scale.minimum_saving = minimum
+  statement = true_up(plant).processes[0]
   statement.ideas.first_where(idea => idea.name == "dresser") else panic("every idea is shown")
 }
 
@@ -236,6 +238,18 @@ test "whichever months were slow, no more is reclaimed than at the forecast" (
   slow = year.settlement(volumes.map(volume => Int(volume)))
   expect slow.balance >= min(at_forecast.balance, 0)
   expect slow.balance <= 0 or slow.final_award == slow.earned
+}
+
+test "a minimum that's just reached at the forecast costs a slow year nothing, and a higher one all" (
+  year: Year,
+  volumes: [UpToForecast; 14],
+) {
+  slow = volumes.map(volume => Int(volume))
+  minimum = max(year.statement([4; 14], []).award_year.saving, 0)
+  expect year.settlement(slow, minimum: minimum).balance >= min(year.settlement([4; 14]).balance, 0)
+
+  // If every month is as slow as the first, the missing pieces are valued exactly.
+  expect year.settlement([slow[0]; 14], minimum: minimum + 0.01).final_award == 0
 }
 
 type SetupHours = Int where 0 <= it <= 40
@@ -252,11 +266,14 @@ test "nor is more reclaimed for making fewer lots, or smaller ones" (
   // Credits that were rounded up at the forecast may earn a cent more, as README.md says.
   busy = year.statement([4; 14], planned)
   unrounded = Money.units((busy.award_year.precise_saving.units + 5000) / 10_000)
-  at_forecast = plant_with(rings()).scale.award(min(busy.award_year.saving, unrounded))
-  slow =
-    year.settlement(volumes.map(volume => Int(volume)), if are_smaller { planned } else { fewer })
-  expect slow.final_award >= min(at_forecast, busy.advance)
-  expect slow.balance <= 0 or slow.final_award == slow.earned
+  saving = max(min(busy.award_year.saving, unrounded), 0)
+  at_forecast = plant_with(rings()).scale.award(saving)
+  setups = if are_smaller { planned } else { fewer }
+  for minimum in [0, saving] {
+    slow = year.settlement(volumes.map(volume => Int(volume)), setups, minimum)
+    expect slow.final_award >= min(at_forecast, busy.advance)
+    expect slow.balance <= 0 or slow.final_award == slow.earned
+  }
 }
 
 // README.md gives this as a limit.
@@ -266,11 +283,16 @@ test "credits that were rounded up at the forecast can earn a cent more than low
   year = Year { months, adopted: 2, withdrawn_after: 2, advance: 1, other_adopted: 3 }
   expect year.settlement([4; 14], [Setups { count: 4, hours_each: 1 }]).final_award == 485.34
   expect year.settlement([1; 14], [Setups { count: 1, hours_each: 1 }]).final_award == 485.33
+
+  // That cent decides the whole award if it's the one that reaches the minimum.
+  expect year.settlement([4; 14], [Setups { count: 4, hours_each: 1 }], 2426.68).earned == 485.34
+  expect year.settlement([1; 14], [Setups { count: 1, hours_each: 1 }], 2426.68).final_award == 0
 }
 
 test "with idle, slow and busy months, the award is the plain rule's" (
   year: Year,
   volumes: [AnyVolume; 14],
+  thousands: Thousands,
 ) {
   days_in_use = min(year.withdrawn_after else 365, 365)
   var spans = List<Span>()
@@ -282,7 +304,10 @@ test "with idle, slow and busy months, the award is the plain rule's" (
     spans.push(Span { days: F64(days), pieces, saving: pieces * (4.4 - piece_cost) })
   }
 
-  expected = final_award(spans, F64(400 * days_in_use), F64(1000 * year.advance), year_days: 365.0)
-  award = year.settlement(volumes.map(volume => Int(volume))).final_award
-  expect (F64(award) - expected).abs() <= 0.0051
+  (forecast, advance) = (F64(400 * days_in_use), F64(1000 * year.advance))
+  for minimum in [0, 3000 * thousands] {
+    expected = final_award(spans, forecast, advance, year_days: 365.0, minimum: F64(minimum))
+    award = year.settlement(volumes.map(volume => Int(volume)), [], Money(minimum)).final_award
+    expect (F64(award) - expected).abs() <= 0.0051
+  }
 }
