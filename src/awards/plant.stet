@@ -2,7 +2,7 @@
 import json { Json }
 import ./checks { Problem, check_plant, records_each_day_once }
 import ./ledger { Ledger }
-import ./money { TooLarge }
+import ./money { Amount, TooLarge }
 import ./process { Process }
 import ./scale { Scale }
 import ./statement {
@@ -50,6 +50,17 @@ pub fn true_up(plant: Plant) -> Statement fails Problem | TooLarge {
       every idea in process.ideas {
         idea.is_not_overpaid(plant.scale) and idea.is_within_the_cap(plant.scale)
       }
+    }
+  }
+
+  // The scale has no part in a saving, and an idea that's below its minimum earns nothing.
+  claim if succeeds {
+    every at, process in plant.processes { result.processes[at].has_savings_of(Ledger(process)) }
+  }
+
+  claim if succeeds {
+    every process in result.processes {
+      every idea in process.ideas { idea.gains_nothing_below_the_minimum(plant.scale) }
     }
   }
 
@@ -116,5 +127,25 @@ pub fn a_slow_plant_reclaims_no_more(
     } else {
       true
     }
+  )
+}
+
+// Takes an idea from the statements of a plant, and of the same plant with another minimum.
+pub fn a_minimum_changes_no_saving(
+  plant: Plant,
+  minimum_saving: Amount,
+  process_at: Int,
+  idea_at: Int,
+) -> ProofOnly<Bool> {
+  claim if succeeds { result }
+
+  changed = Plant { ..plant, scale: Scale { ..plant.scale, minimum_saving } }
+  before = true_up(plant).processes[process_at]
+  after = true_up(changed).processes[process_at]
+  (idea_before, idea_after) = (before.ideas[idea_at], after.ideas[idea_at])
+  proof_only(
+    after.verified_saving == before.verified_saving
+      and idea_after.verified_saving == idea_before.verified_saving
+      and idea_after.award_year == idea_before.award_year
   )
 }

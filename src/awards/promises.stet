@@ -87,6 +87,29 @@ pub spec fn IdeaStatement.is_within_the_cap(self, scale: Scale) -> Bool {
   if scale.cap is some(cap) { @final_award() <= cap.units }
 }
 
+// An idea that's below the minimum earns nothing, and is paid no balance. Unless output was low,
+// its whole advance is reclaimed.
+pub spec fn IdeaStatement.gains_nothing_below_the_minimum(self, scale: Scale) -> Bool {
+  if @settlement is some(settlement) and @award_year.saving < scale.minimum_saving {
+    settlement.earned == 0
+      and settlement.balance <= 0
+      and if @award_year.pieces >= @award_year.forecast_pieces { settlement.balance == -@advance }
+  } else {
+    true
+  }
+}
+
+// Its savings are the ledger's, which is drawn up without the scale.
+pub spec fn ProcessStatement.has_savings_of(self, ledger: Ledger) -> Bool {
+  @verified_saving == ledger.verified_saving
+    and @ideas.size == ledger.accounts.size
+    and every at, idea in @ideas { idea.has_savings_of(ledger.accounts[at]) }
+}
+
+spec fn IdeaStatement.has_savings_of(self, account: Account) -> Bool {
+  @verified_saving == account.saving and performance(account) returns year and @award_year == year
+}
+
 // With no good piece, an idea keeps no more than it earned or its days' share of the advance, to
 // the nearest cent. If it ruined a lot, it keeps only what it earned.
 pub spec fn IdeaStatement.gains_nothing_by_no_output(self, trial: Trial) -> Bool {

@@ -27,6 +27,7 @@ pub fn Scale.award(self, saving: Money) -> Amount {
   claim result.units == @award_in_cents(saving.units)
   claim result <= max(saving, 0)
   claim if @cap is some(cap) { result <= cap }
+  claim if saving < @minimum_saving { result == 0 }
 
   if saving < @minimum_saving { return 0 }
 

@@ -321,3 +321,35 @@ pub fn missing_pieces_only_help(
     by_record.final_award >= at_average.final_award and (is_at_stake or by_record == at_average)
   )
 }
+
+// Settles one year twice, the second time with a minimum that's no lower. That never raises the
+// award, and an idea that reaches it is settled just as before. The first scale may have no
+// minimum.
+pub fn a_higher_minimum_only_costs_those_below_it(
+  scale: Scale,
+  minimum_saving: Amount,
+  advance: Amount,
+  year: Performance,
+  trial: Trial,
+  with_missing_pieces: Money?,
+) -> ProofOnly<Bool> {
+  proved require minimum_saving >= scale.minimum_saving
+
+  claim if succeeds { result }
+
+  before = settle(scale, advance, year, trial, with_missing_pieces)
+  after = settle(Scale { ..scale, minimum_saving }, advance, year, trial, with_missing_pieces)
+  prove every less: Int {
+    if less <= year.saving.units {
+      scale.award_in_cents(less) <= scale.award_in_cents(year.saving.units)
+    }
+  } by {
+    if less <= year.saving.units { saving_more_never_earns_less(scale, less, year.saving.units) }
+  }
+
+  proof_only(
+    after.earned <= before.earned
+      and after.final_award <= before.final_award
+      and if year.saving >= minimum_saving { after == before }
+  )
+}

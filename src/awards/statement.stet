@@ -54,6 +54,7 @@ pub data TeamStatement {
 pub fn ProcessStatement.new(process: Process, scale: Scale) -> ProcessStatement {
   claim if succeeds { result.is_sound() }
   claim if succeeds { result.is_about(process) }
+  claim if succeeds { result.has_savings_of(Ledger(process)) }
   claim if succeeds {
     every idea in result.ideas { idea.is_settled_when_due(process) }
   }
@@ -64,7 +65,9 @@ pub fn ProcessStatement.new(process: Process, scale: Scale) -> ProcessStatement 
 
   claim if succeeds {
     every idea in result.ideas {
-      idea.is_not_overpaid(scale) and idea.is_within_the_cap(scale)
+      idea.is_not_overpaid(scale)
+        and idea.is_within_the_cap(scale)
+        and idea.gains_nothing_below_the_minimum(scale)
     }
   }
 
@@ -157,6 +160,7 @@ fn IdeaStatement.new(
   }
 
   claim if succeeds { result.is_within_the_cap(scale) }
+  claim if succeeds { result.gains_nothing_below_the_minimum(scale) }
   claim if succeeds { result.loses_nothing_to_low_output(scale, trial) }
   claim if succeeds { result.gains_nothing_by_no_output(trial) }
   claim if succeeds { result.award_year == performance(account) }
