@@ -16,6 +16,7 @@ process_count, step_count, idea_count, day_count = map(int, sys.argv[1:] or (10,
 random.seed(1)
 steps = [f"step {n}" for n in range(step_count)]
 teams = [f"team {n}" for n in range(100)]
+minimum = 5000
 
 
 def day(number):
@@ -64,7 +65,10 @@ def process(name, has_setups):
 
 
 plant = {
-    "scale": {"bands": [{"above": 0, "percent": 20}, {"above": 10000, "percent": 7.5}]},
+    "scale": {
+        "bands": [{"above": 0, "percent": 20}, {"above": 10000, "percent": 7.5}],
+        "minimum_saving": minimum,
+    },
     "teams": [{"name": t, "members": [{"name": n} for n in "abc"]} for t in teams],
     "processes": [process(f"process {n}", n % 2 == 1) for n in range(process_count)],
 }
@@ -86,3 +90,9 @@ members = [m for team in statement["teams"] for m in team["members"]]
 for figure in "final_award", "balance":
     settled = sum(i["settlement"][figure] for i in ideas if "settlement" in i)
     assert sum(m[figure] for m in members) == settled
+
+for each in ideas:
+    if "settlement" in each:
+        short = max(minimum - each["award_year"]["saving"], 0)
+        assert each["settlement"]["short_of_minimum"] == short
+        assert (each["settlement"]["earned"] == 0) == (short > 0)
