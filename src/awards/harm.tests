@@ -70,3 +70,15 @@ test "nor does a saving at a step that it has to itself let it keep the one that
   expect outcomes(line, [a(["turning", "grinding", "honing"]), b(), c()])
     == [([3000, -2000], 100), ([0], none), ([0], none)]
 }
+
+test "harm that ends at one step stays at the other, whichever is listed first" {
+  var line: List<Ran> = [turning([700, 700, 700]), grinding([700, 600, 600])]
+  if each(false, true) { line.reverse() }
+  expect outcomes(line) == [([-20_000, -10_000, -10_000], 0), ([0, 0], 0), ([0, 0], 0)]
+}
+
+test "a real saving at that other step goes to the idea there" {
+  var line: List<Ran> = [turning([700, 700, 540]), grinding([700, 600, 600])]
+  if each(false, true) { line.reverse() }
+  expect outcomes(line) == [([-20_000, -10_000, 0], 0), ([0, 6000], 600), ([0, 0], 0)]
+}
