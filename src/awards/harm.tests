@@ -82,3 +82,9 @@ test "a real saving at that other step goes to the idea there" {
   if each(false, true) { line.reverse() }
   expect outcomes(line) == [([-20_000, -10_000, 0], 0), ([0, 6000], 600), ([0, 0], 0)]
 }
+
+test "naming a step where an earlier idea does harm doesn't cost an idea its saving elsewhere" {
+  line = [turning([700, 700, 700]), grinding([600, 500, 500])]
+  expect outcomes(line, [a(["turning"]), each(b(["grinding"]), b(["turning", "grinding"]))])
+    == [([-10_000, -10_000, -10_000], 0), ([10_000, 10_000], 2000)]
+}
