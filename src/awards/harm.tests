@@ -88,3 +88,27 @@ test "naming a step where an earlier idea does harm doesn't cost an idea its sav
   expect outcomes(line, [a(["turning"]), each(b(["grinding"]), b(["turning", "grinding"]))])
     == [([-10_000, -10_000, -10_000], 0), ([10_000, 10_000], 2000)]
 }
+
+test "a saving of 1.00 makes only 1.00 of mended harm count" {
+  mended = turning([700, 600, 600])
+  expect outcomes([mended, grinding([599.99, 599.99, 599.99])], [a(), b()])
+    == [([-9999, 0, 0], 0), ([1, 1], 0.20)]
+  expect outcomes([mended, grinding([600, 600, 600])], [a(), b()])
+    == [([-10_000, 0, 0], 0), ([0, 0], 0)]
+}
+
+test "a later idea's harm at another step doesn't make mended harm count" {
+  expect outcomes([turning([700, 600, 600]), grinding([600, 700, 700])])
+    == [([-10_000, 0, 0], 0), ([0, 0], 0), ([-10_000, -10_000], 0)]
+}
+
+test "mended harm counts up to the earlier idea's saving, whoever shares the step that makes it" {
+  line = [turning([750, 670, 600]), grinding([500, 500, 500])]
+  expect outcomes(line, [a(), b()]) == [([-5000, 0, 0], 0), ([3000, 10_000], 1300)]
+  expect outcomes(line) == [([-5000, 0, 0], 0), ([3000, 10_000], 1300), ([0, 0], 0)]
+}
+
+test "all of the mended harm counts if the earlier idea saves more than that" {
+  expect outcomes([turning([640, 600, 600]), grinding([500, 500, 500])], [a(), b()])
+    == [([6000, 6000, 6000], 1200), ([4000, 4000], 800)]
+}
