@@ -1,3 +1,4 @@
+import arrays
 import ./costing { Period }
 import ./process { Count, Hours, Record }
 import ./samples { record, rings }
@@ -207,28 +208,87 @@ fn timed_effect(cuts: [HoursSaved?]) -> Effect {
   effect
 }
 
-test "at each shared step, an idea keeps what the step still shows, and bears only its own harm" (
-  ideas: [[HoursSaved?; 3]; 4],
-  saved: [HoursSaved; 3],
-) {
-  actual = saved.map(hours => timed(hours))
-  comparison = Comparison {
+// Each idea's cut at the steps that it names, and what each step really saved.
+data Timed { ideas: [[HoursSaved?; 3]; 4], saved: [HoursSaved; 3] }
+
+fn Timed.comparison(self) -> Comparison {
+  Comparison {
     steps: timed_steps,
     baseline: timed_baseline,
-    actual,
+    actual: @saved.map(hours => timed(hours)),
     good_pieces: Fraction(1),
     setups: List.filled(3, Fraction(0)),
   }
+}
 
-  turns = comparison.separate(ideas.map(cuts => timed_effect(cuts))).turns
-  for at, cuts in ideas[..3] {
-    for step in 0..3 {
-      if ideas[at + 1..].all(later => later[step] is none) { continue }
+fn Timed.effects(self) -> List<Effect> { @ideas.map(cuts => timed_effect(cuts)) }
 
-      before = hours_saved(turns[at].before[step])
-      kept = hours_saved(turns[at + 1].before[step]) - before
-      cut = cuts[step] else 0
-      expect min(cut, max(saved[step] - before, 0)) <= kept <= max(cut, 0)
+fn Timed.savings(self) -> List<Money> { savings(@comparison(), @effects()) }
+
+// These are in hours. `shown` is what the step saves beyond where the earlier ideas left it.
+data SharedStep { cut: Int, shown: Int, kept: Int }
+
+// Returns how the idea at this position fares at each step that a later one names.
+fn Timed.shared_steps(self, at: Int) -> List<SharedStep> {
+  turns = @comparison().separate(@effects()).turns
+  [0, 1, 2].filter(step => @ideas[at + 1..].any(later => later[step] is not none)).map(step => {
+    before = hours_saved(turns[at].before[step])
+    SharedStep {
+      cut: @ideas[at][step] else 0,
+      shown: @saved[step] - before,
+      kept: hours_saved(turns[at + 1].before[step]) - before,
+    }
+  })
+}
+
+test "at each shared step, an idea keeps what the step still shows, and bears only its own harm" (
+  line: Timed,
+) {
+  for at in 0..3 {
+    for SharedStep { cut, shown, kept } in line.shared_steps(at) {
+      expect min(cut, max(shown, 0)) <= kept <= max(cut, 0)
+    }
+  }
+}
+
+test "harm that a step still shows stays with the idea that was measured to do it" (line: Timed) {
+  for at in 0..3 {
+    for SharedStep { cut, shown, kept } in line.shared_steps(at) {
+      if cut < 0 { expect kept <= max(cut, min(shown, 0)) }
+    }
+  }
+}
+
+test "mended harm puts no idea at a loss, and a lapsed saving is kept only if others cover it" (
+  line: Timed,
+) {
+  for at, saving in line.savings()[..3] {
+    shared_steps = line.shared_steps(at)
+    if saving < 0 {
+      expect shared_steps.all(step => step.kept >= min(step.shown, 0))
+    }
+
+    if shared_steps.any(step => step.kept > max(step.shown, 0)) {
+      expect shared_steps.sum(step => step.kept) <= shared_steps.sum(step => step.shown)
+    }
+  }
+}
+
+test "no idea is credited with a saving while no step does better than its baseline" (
+  drawn: Timed,
+) {
+  line = Timed { ..drawn, saved: arrays.map(drawn.saved, hours => min(hours, 0)) }
+  expect line.savings().all(saving => saving <= 0)
+}
+
+test "a small change at one step makes only a small change in every credit" (line: Timed) {
+  before = line.savings()
+  for step in 0..3 {
+    // This is worth 0.01. Each earlier idea's turn can pass it on to a later one more than once.
+    var nudged = line.comparison()
+    nudged.actual[step].hours = nudged.actual[step].hours.minus(Fraction(1, 100))
+    for at, saving in savings(nudged, line.effects()) {
+      expect (saving - before[at]).units.abs() <= 8
     }
   }
 }
