@@ -14,6 +14,8 @@
 8. The number of setups changes no saving or award, beyond rounding, so long as each takes the baseline's time and no idea forecasts less.
 9. A minimum changes no saving, and no award of an idea that reaches it.
 10. Raising the minimum never raises an award.
+11. A later idea is never charged with harm that an earlier one was measured to do.
+12. No idea is credited with a saving while no step does better than its baseline.
 
 README.md gives the limits of these rules.
 
@@ -27,8 +29,8 @@ README.md gives the limits of these rules.
 - When a later idea changes the same step, an earlier one keeps the cut that it was measured to make before then, as far as the figures still show it. So if the step slips back, the later idea loses its credit first, and then the earlier one. An idea that was never measured as the newest at its step keeps up to its forecast cut instead.
 - A cut has three parts: scrap, machine time, and hours for each setup. Until an idea has been measured on a setup at a step, its forecast stands in for that part alone.
 - An earlier idea keeps at least as much of its cut as its own steps still show, each judged by itself, up to the whole cut. At one step, scrap, machine time and setup time count together, and a scrapped piece is valued as the idea leaves the steps before it. Its own harm at one step is still set against what it keeps at another.
-- In judging one of its steps, the pieces there are weighed against the setups with its own cut in scrap downstream. It keeps no less than the same judging gives with that scrap as the idea found it, up to its whole cut.
-- Its steps are also judged together with those that later ideas tie to them, by naming several. That may let it keep more, but never less. So an idea that has faded keeps its cut while the other steps save enough, at the cost of the newest idea at its own step.
+- In judging its saving at one of its steps, the pieces there are weighed against the setups with its own cut in scrap downstream. It keeps no less than the same judging gives with that scrap as the idea found it, up to its whole cut. Its harm is judged in that second way.
+- Its steps are also judged together with those that later ideas tie to them, by naming several. That may let it keep more of its savings, but never less, and only as far as those steps save between them, apart from its own harm that they still show. So an idea that has faded keeps its cut while the other steps save enough, at the cost of the newest idea at its own step.
 - A saving that an earlier idea gives up comes off at its own steps that no longer show it, upstream first, and no more at a step than its cut there. Any harm beyond that falls on the later ideas at the step that did worse.
 - An idea answers for scrap, machine time and setup time at the steps that it names, and changes elsewhere are nobody's. If an idea may cause scrap further down the line, name that step too.
 - The setups really made are costed at the step's machine-hour price, at the baseline's hours for each and at the actual hours. So making fewer saves nothing. A scrapped piece takes no setup cost with it.
@@ -40,7 +42,8 @@ README.md gives the limits of these rules.
 - An idea's measured cut is the average, by pieces, over the records in which it was the newest idea at the step. Its setup part is averaged over the same records, by setups. It keeps that, and not its latest cut, whether it was bedding in or fading. A record in which an idea came or went at that step is left out of the average. An idea that was withdrawn on the day of its adoption was never in use, so it leaves no record out.
 - Ideas are separated afresh after each adoption, withdrawal or anniversary on the process, even one at another step, so good and bad months don't cancel out across such a date. That leaves out an anniversary that comes after a withdrawal, and the dates of an idea that was never in use.
 - A credit can be negative. A loss lowers that idea's saving for the year, but never makes an award negative, and isn't set against the team's other ideas.
-- Undoing an earlier idea's harm isn't a saving, unless that harm bought a saving at another step. Then the earlier idea goes on bearing it.
+- An earlier idea bears its measured harm at a step as far as that step, judged by itself, still shows it. No other step's figures relieve it of that.
+- It bears harm that the step no longer shows only as far as it would otherwise be credited with a saving for those days. That much counts for the later ideas at the step, upstream first. Mending any more is no saving.
 - After its award year, an idea is still credited, so that its saving doesn't pass to a later one, but it earns no more award.
 - The award year of an idea adopted on 29 February ends on 27 February.
 - A withdrawn idea is settled at the end of its year, like any other. Its forecast output is scaled down to the days it was in use, but the minimum isn't.

@@ -1,5 +1,6 @@
 // Ideas that come and go on any day, and whose effects vary. Where records can show the truth, the
 // library has to find it. Elsewhere it has to agree with the plain rules.
+import arrays
 import ./daily_plant { Batches, Cut, Millions, StepNumber, Truth, World, all_days, month_days }
 import ./money { Amount, Money }
 import ./plain_award { final_award_for, total }
@@ -201,6 +202,33 @@ test "a steady idea gets what it really saved, whatever harm later ideas do at o
 
   idea = statement_of(world.process(splits_records: true), 0)
   expect (F64(idea.verified_saving) - total(world.true_savings(0))).abs() <= rounding(idea)
+}
+
+test "a later idea that does no harm is never charged with a steady idea's" (
+  first: Truth,
+  later: [Truth; 2],
+  output: [Millions; 14],
+  batches: [Batches; 14]?,
+) {
+  // The first idea has the first month to itself, so that it's measured.
+  steady = Truth { ..first, monthly: [first.monthly[0]; 14], adopted: 0, withdrawn_after: none }
+  var world = World { ideas: [steady], output, batches }
+  world.keep_busy(14)
+
+  // One later idea joins each of its steps, and saves only machine time.
+  for at, other in later {
+    world.ideas.push(Truth {
+      ..other,
+      step: (first.step + at) % 3,
+      monthly: arrays.map(other.monthly, cut => Cut { scrap: 0, time: cut.time.abs(), setup: 0 }),
+      at_next_step: none,
+      adopted: max(other.adopted, month_days),
+    })
+  }
+
+  for idea in true_up(plant_with(world.process(splits_records: true))).processes[0].ideas[1..] {
+    expect idea.credits.all(credit => credit.saving >= -0.01)
+  }
 }
 
 test "every credit is the plain rules', whatever the ideas do" (world: World) {

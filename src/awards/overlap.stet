@@ -20,6 +20,10 @@ pub data Comparison {
 // How far an idea is known to lower a step's rates. It's negative if the idea raises them.
 pub data Cut { scrap: Fraction, hours: Fraction, setup_hours: Fraction = Fraction(0) }
 
+fn Cut.raises_a_rate(self) -> Bool {
+  [@scrap, @hours, @setup_hours].any(part => part.is_below(Fraction(0)))
+}
+
 // An idea's cut at each step that it changed, by the step's position.
 pub data Effect { cuts: Map<Int, Cut> }
 
@@ -80,7 +84,7 @@ pub fn Comparison.separate(self, ideas: [Effect]) -> Separation {
     }
 
     later = ideas[at + 1..]
-    rates_after = @apply(idea, @fair_share(idea, rates, later), rates, later)
+    rates_after = @apply(idea, @fair_share(idea, rates, cost, later), rates, later)
     cost_after = @cost(rates_after)
     turns.push(Turn {
       saving: saving_between(cost, cost_after),
@@ -97,62 +101,148 @@ pub fn Comparison.separate(self, ideas: [Effect]) -> Separation {
   Separation { verified_saving, turns }
 }
 
-// What an idea keeps at the steps that later ideas changed too.
-type Share = nothing | own_cut | all_that_is_left(linked_steps: Set<Int>) | partway(List<Rates>)
+// Returns the rates at which an idea leaves the steps that later ideas changed too. It bears the
+// harm that they still show, keeps the savings that the figures bear out, and then pays for its
+// mended harm out of whatever it has left.
+fn Comparison.fair_share(
+  self,
+  idea: Effect,
+  before: [Rates],
+  cost_before: Fraction,
+  later: [Effect],
+) -> List<Rates> {
+  own_steps = idea.cuts.keys().filter(step => is_changed(step, later)).sorted()
+  if own_steps.is_empty() { return copy before }
 
-// An idea keeps its own cut, as far as the linked steps bear it out between them. So it gets no
-// more than they saved, and no loss but its own. That's the middle one, by cost, of its three
-// choices. But it never keeps less than its own steps still show, each judged by itself.
-fn Comparison.fair_share(self, idea: Effect, before: [Rates], later: [Effect]) -> Share {
-  if not idea.cuts.any((step, _) => is_changed(step, later)) { return :nothing }
+  nothing = @apply(idea, before, before, later)
+  own_cut = @apply(idea, with_cuts(before, idea), before, later)
 
-  linked = linked_steps(idea, later)
-  choices: List<Share> = [:nothing, :own_cut, :all_that_is_left(linked)]
-  var costs = choices.map(share => (share, @cost(@apply(idea, share, before, later))))
-  own_cost = copy costs[1].1
-
-  // Harm that paid for a saving at another step stays with the idea, whoever mends it later.
-  if @is_a_saving(@cost(before), costs[0].1) and costs[0].1.is_below(own_cost) { return :own_cut }
-
-  costs.sort_with((a, b) => a.1.is_below(b.1))
-  (share, fair_cost) = costs[1]
-  shared = linked.keys().filter(step => is_changed(step, later)).sorted()
-  if share is :own_cut or shared.size == 1 { return share }
-
-  // With several steps, that only settles the amount. The idea starts from its own cut, and gives
-  // up saving only where its step doesn't show it, or harm only where it did harm. Otherwise a
-  // later idea would gain or lose by a step that it doesn't name.
-  own_steps = shared.filter(step => idea.cuts.has(step))
-  own_cut = @apply(idea, :own_cut, before, later)
-  if fair_cost.is_below(own_cost) {
-    nothing = @apply(idea, :nothing, before, later)
-    return :partway(@rates_costing(fair_cost, own_cut, nothing, own_steps))
+  // With only one step to go by, it keeps just what that shows.
+  linked = linked_steps(idea, later).keys()
+  if linked.count(step => is_changed(step, later)) == 1 {
+    (shown, harmed) = @judge_each_step(nothing, own_cut, own_steps)
+    return @bear_up_to(cost_before, shown, own_cut, harmed)
   }
 
-  kept = @give_up_saving(fair_cost, own_cut, before, own_steps)
-  if own_steps.all(step => @setups[step].is_zero()) { return :partway(kept) }
+  // Judging is slow, so it stops at the last step where there could be harm.
+  last = own_steps.find_last_where(step => idea.cuts[step].raises_a_rate()) else -1
+  (shown, harmed) = @judge_each_step(nothing, own_cut, own_steps[..last + 1])
+  with_savings = @keep_savings(
+    with_steps(nothing, harmed, shown),
+    with_steps(own_cut, harmed, shown),
+    linked,
+    own_steps.filter(step => not harmed.has(step)),
+  )
 
-  // That weighs a step's pieces against its setups with the idea's cut in scrap downstream. If it
-  // then gives that cut up, it may be left with less than its steps still show.
-  shown = @cuts_still_shown(@apply(idea, :nothing, before, later), own_cut, own_steps)
-  if not @is_a_saving(@cost(kept), @cost(shown)) { return :partway(kept) }
-  if @cost(shown).is_below(own_cost) { :own_cut } else { :partway(shown) }
+  kept = @bear_up_to(cost_before, with_savings, own_cut, harmed)
+  if harmed.is_empty() and own_steps.all(step => @setups[step].is_zero()) { return kept }
+  @within_bounds(kept, nothing, own_cut, cost_before, own_steps)
 }
 
-// Starts from nothing, and gives an idea what each of its steps shows, up to its cut there. It goes
-// upstream first, so what it gets at one step isn't changed by the next.
-fn Comparison.cuts_still_shown(
+// Scrap makes one step's worth depend on the others, which may have moved since it was judged. This
+// sees that an idea isn't left with a saving above its whole cut, or with less than its steps show.
+fn Comparison.within_bounds(
+  self,
+  take kept: List<Rates>,
+  nothing: [Rates],
+  own_cut: [Rates],
+  cost_before: Fraction,
+  own_steps: [Int],
+) -> List<Rates> {
+  if kept == own_cut { return kept }
+
+  (kept_cost, own_cost) = (@cost(kept), @cost(own_cut))
+  if not @is_a_saving(kept_cost, own_cost) {
+    return @bear_up_to(own_cost.at_most(cost_before), kept, own_cut, own_steps)
+  }
+
+  least = @least_kept(nothing, own_cut, own_steps)
+  least_cost = @cost(least)
+  if not @is_a_saving(kept_cost, least_cost) { return kept }
+  if least_cost.is_below(own_cost) { copy own_cut } else { least }
+}
+
+// Starts from nothing, and gives an idea as much of its cut as each of these steps shows by itself,
+// whether that's a saving or harm. That's the middle one, by cost, of its three choices there. Also
+// returns the steps at which its cut is harm.
+fn Comparison.judge_each_step(
+  self,
+  nothing: [Rates],
+  own_cut: [Rates],
+  own_steps: [Int],
+) -> (List<Rates>, List<Int>) {
+  if own_steps.is_empty() { return (copy nothing, []) }
+
+  var rates = copy nothing, cost = @cost(nothing), harmed = List<Int>()
+  for step in own_steps {
+    with_its_cut = @cost(with_step(rates, step, own_cut[step]))
+    as_it_ran = @cost(with_step(rates, step, @actual[step]))
+    if @is_a_saving(with_its_cut, cost) { harmed.push(step) }
+
+    var choices = [(rates[step], cost), (own_cut[step], with_its_cut), (@actual[step], as_it_ran)]
+    choices.sort_with((a, b) => a.1.is_below(b.1))
+    (rates[step], cost) = choices[1]
+  }
+
+  (rates, harmed)
+}
+
+// An idea keeps its savings at these steps as far as the linked steps bear them out between them.
+// It bears the same harm with those savings as without, so nothing here can move that.
+fn Comparison.keep_savings(
+  self,
+  without_savings: [Rates],
+  with_savings: [Rates],
+  linked: [Int],
+  steps: [Int],
+) -> List<Rates> {
+  if steps.is_empty() { return copy without_savings }
+
+  fair_cost = @cost(with_steps(without_savings, linked, @actual)).at_most(@cost(without_savings))
+  if not @cost(with_savings).is_below(fair_cost) { return copy with_savings }
+
+  // That only settles the amount. The idea gives up saving only where its step doesn't show it.
+  // Otherwise a later idea would gain or lose by a step that it doesn't name.
+  @give_up_saving(fair_cost, with_savings, without_savings, steps)
+}
+
+// Moves these steps back to an idea's own cut, upstream first, until the cost has risen to the
+// limit. What the idea bears in this way is a saving for the later ideas there.
+fn Comparison.bear_up_to(
+  self,
+  limit: Fraction,
+  kept: [Rates],
+  own_cut: [Rates],
+  steps: [Int],
+) -> List<Rates> {
+  var rates = copy kept
+  mended = steps.filter(step => kept[step] != own_cut[step])
+  if mended.is_empty() or not @is_a_saving(limit, @cost(kept)) { return rates }
+
+  for step in mended {
+    moved = with_step(rates, step, own_cut[step])
+    if limit.is_below(@cost(moved)) { return @rates_costing(limit, rates, own_cut[step], step) }
+    rates = moved
+  }
+
+  rates
+}
+
+// Starts from nothing, and gives an idea all of its harm, and the saving that each of its steps
+// shows, up to its cut there. It goes upstream first, so what it gets at one step isn't changed by
+// the next.
+fn Comparison.least_kept(
   self,
   nothing: [Rates],
   own_cut: [Rates],
   own_steps: [Int],
 ) -> List<Rates> {
-  var rates = copy nothing
+  var rates = copy nothing, cost = @cost(nothing)
   for step in own_steps {
-    as_it_ran = with_step(rates, step, @actual[step])
-    if @cost(as_it_ran).is_below(@cost(rates)) { rates = as_it_ran }
-    with_its_cut = with_step(rates, step, own_cut[step])
-    if not @cost(with_its_cut).is_below(@cost(rates)) { rates = with_its_cut }
+    as_it_ran = @cost(with_step(rates, step, @actual[step]))
+    with_its_cut = @cost(with_step(rates, step, own_cut[step]))
+    if as_it_ran.is_below(cost) { (rates[step], cost) = (@actual[step], as_it_ran) }
+    if not with_its_cut.is_below(cost) { (rates[step], cost) = (own_cut[step], with_its_cut) }
   }
 
   rates
@@ -173,7 +263,7 @@ fn Comparison.give_up_saving(
     as_the_step_ran = @cost(with_step(rates, step, @actual[step]))
     without_its_cut = @cost(with_step(rates, step, before[step]))
     limit = fair_cost.at_most(as_the_step_ran).at_most(without_its_cut)
-    if @cost(rates).is_below(limit) { rates = @rates_costing(limit, rates, @actual, [step]) }
+    if @cost(rates).is_below(limit) { rates = @rates_costing(limit, rates, @actual[step], step) }
   }
 
   rates
@@ -186,42 +276,27 @@ fn Comparison.is_a_saving(self, cost_before: Fraction, cost_after: Fraction) -> 
   least_saving.times(@good_pieces).is_below(cost_before.minus(cost_after))
 }
 
-// Moves these steps from one set of rates to another until the cost reaches the target, which they
-// have to be able to do. They have to be upstream first, since a step's cost depends on what the
-// earlier ones spend. A step that leads away waits until no other leads toward the target. It can
-// still be needed, because scrap downstream changes what its pieces cost, but not its setups.
+// Moves one step toward other rates until the cost has risen to the target, which they have to
+// reach.
 fn Comparison.rates_costing(
   self,
   target: Fraction,
   from: [Rates],
-  to: [Rates],
-  order: [Int],
+  to: Rates,
+  step: Int,
 ) -> List<Rates> {
-  var rates = copy from, cost = @cost(from), left = copy order
-  direction = target.compare(cost)
-  if direction == 0 { return rates }
-
-  while not left.is_empty() {
-    costs = left.map(step => @cost(with_step(rates, step, to[step])))
-    next = costs.find_where(moved_cost => moved_cost.compare(cost) == direction) else 0
-    step = left.remove(next)
-    moved = with_step(rates, step, to[step])
-    moved_cost = costs[next]
-    if target.compare(moved_cost) == 0 { return moved }
-    if target.compare(moved_cost) != direction {
-      part = target.minus(cost).abs().over(moved_cost.minus(cost).abs())
-      return with_step(rates, step, rates[step].blended(to[step], part))
-    }
-
-    rates = moved
-    cost = moved_cost
-  }
-
-  panic("these steps can reach the target")
+  moved = with_step(from, step, to)
+  (cost, moved_cost) = (@cost(from), @cost(moved))
+  if target.compare(moved_cost) == 0 { return moved }
+  with_step(from, step, from[step].blended(to, target.minus(cost).over(moved_cost.minus(cost))))
 }
 
 fn with_step(rates: [Rates], step: Int, changed: Rates) -> List<Rates> {
   List.filled_by(rates.size, at => if at == step { changed } else { rates[at] })
+}
+
+fn with_steps(rates: [Rates], steps: [Int], changed: [Rates]) -> List<Rates> {
+  List.filled_by(rates.size, at => if steps.has(at) { changed[at] } else { rates[at] })
 }
 
 // Returns an idea's steps, and those that later ideas tie to them. They're judged together, or a
@@ -238,11 +313,12 @@ fn linked_steps(idea: Effect, later: [Effect]) -> Set<Int> {
   }
 }
 
-// Returns the rates after an idea's turn. The newest idea at a step takes it to its actual rates.
+// Returns the rates after an idea's turn, given its share of the steps that later ideas changed.
+// The newest idea at a step takes it to its actual rates.
 fn Comparison.apply(
   self,
   idea: Effect,
-  share: Share,
+  share: [Rates],
   before: [Rates],
   later: [Effect],
 ) -> List<Rates> {
@@ -256,24 +332,24 @@ fn Comparison.apply(
   }
 
   List.filled_by(@steps.size, step => {
-    if not is_changed(step, later) {
-      return if idea.cuts.has(step) { @actual[step] } else { before[step] }
-    }
+    if is_changed(step, later) { return share[step] }
+    if idea.cuts.has(step) { @actual[step] } else { before[step] }
+  })
+}
 
-    match share {
-      :own_cut if idea.cuts.get(step) is some(cut) => Rates {
-        scrap: lowered(before[step].scrap, cut.scrap),
-        hours: lowered(before[step].hours, cut.hours),
-        // Without a cut this isn't rounded, so that the number of setups can't tip a tie.
-        setup_hours: if cut.setup_hours.is_zero() {
-          before[step].setup_hours
-        } else {
-          lowered(before[step].setup_hours, cut.setup_hours)
-        },
-      }
-      :all_that_is_left(linked) if linked.has(step) => @actual[step]
-      :partway(rates) => rates[step]
-      else => before[step]
+// Returns the rates if the idea makes just its own cut at each of its steps.
+fn with_cuts(before: [Rates], idea: Effect) -> List<Rates> {
+  List.filled_by(before.size, step => {
+    cut = idea.cuts.get(step) else return before[step]
+    Rates {
+      scrap: lowered(before[step].scrap, cut.scrap),
+      hours: lowered(before[step].hours, cut.hours),
+      // Without a cut this isn't rounded, so that the number of setups can't tip a tie.
+      setup_hours: if cut.setup_hours.is_zero() {
+        before[step].setup_hours
+      } else {
+        lowered(before[step].setup_hours, cut.setup_hours)
+      },
     }
   })
 }

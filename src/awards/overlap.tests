@@ -330,6 +330,16 @@ fn Parts.saving(self, step: Int, so_far: F64) -> F64 {
   on_a_piece * F64(1.5).powi(2 - step) + F64(4 * @setup_hours)
 }
 
+fn full_line(actual: [Parts]) -> Comparison {
+  Comparison {
+    steps: timed_steps,
+    baseline: full_baseline,
+    actual: actual.map(parts => parts.rates()),
+    good_pieces: Fraction(1),
+    setups: List.filled(3, Fraction(1)),
+  }
+}
+
 test "with scrap and setups, the first idea keeps the sum of what its steps still show" (
   cuts: [Parts; 3],
   actual: [Parts; 3],
@@ -350,14 +360,48 @@ test "with scrap and setups, the first idea keeps the sum of what its steps stil
     with_whole_cut = cut.piece_cost(with_whole_cut)
   }
 
-  comparison = Comparison {
-    steps: timed_steps,
-    baseline: full_baseline,
-    actual: actual.map(parts => parts.rates()),
-    good_pieces: Fraction(1),
-    setups: List.filled(3, Fraction(1)),
+  saving = F64(savings(full_line(actual), ideas)[0])
+  expect min(least, whole_cut) - 0.0101 <= saving <= max(whole_cut, 0.0) + 0.0101
+}
+
+fn less(scrap: PartSaved, hours: PartSaved, setup_hours: PartSaved) -> Parts {
+  Parts { scrap, hours, setup_hours }
+}
+
+// Returns the savings of an idea with these cuts, and of a later one at each step by itself.
+fn followed_at_each_step(line: Comparison, cuts: [Parts]) -> List<Money> {
+  var ideas: List<Effect> = [Effect { cuts: Map() }]
+  for step, cut in cuts {
+    ideas[0].cuts[step] = cut.cut()
+    ideas.push(cutting(step))
   }
 
-  saving = F64(savings(comparison, ideas)[0])
-  expect min(least, whole_cut) - 0.0101 <= saving <= max(whole_cut, 0.0) + 0.0101
+  savings(line, ideas)
+}
+
+test "bearing mended harm in scrap doesn't cost an idea what its other steps still show" {
+  cuts = [less(0, 1, 0), less(1, 0, -1), less(0, 0, 1)]
+  line = full_line([less(0, 0, -1), unimproved, less(0, 0, 1)])
+  expect followed_at_each_step(line, cuts)[0] == 3.75
+}
+
+test "an idea whose whole cut is a loss has no saving, however its steps weigh on one another" {
+  cuts = [less(3, 2, 1), less(5, -5, -4), less(2, 3, -5)]
+  line = full_line([less(1, -2, 4), unimproved, less(-5, -1, 3)])
+  expect followed_at_each_step(line, cuts)[0] == 0
+}
+
+test "with no setups, a line at its baseline credits nobody, whatever scrap was traded for time" (
+  cuts: [Parts; 3],
+) {
+  line = Comparison { ..full_line([unimproved; 3]), setups: List.filled(3, Fraction(0)) }
+  expect followed_at_each_step(line, cuts) == [0, 0, 0, 0]
+}
+
+// README.md gives this as a limit.
+test "setups that were weighed with a cut in scrap that has lapsed can leave a small credit" {
+  // With its cut at the last step, the idea's first step loses 0.10. By itself, that step saves
+  // 0.50.
+  cuts = [less(2, 0, -1), unimproved, less(2, 0, 0)]
+  expect followed_at_each_step(full_line([unimproved; 3]), cuts) == [0.50, -0.50, 0, 0]
 }

@@ -143,77 +143,107 @@ fn after_turn(
     }
   }
 
-  // The margin is for the floats' rounding. Harm that bought a saving stays with the idea.
-  bought_a_saving = piece_cost(work, nothing) < piece_cost(work, before) - 1e-12
-  does_harm = piece_cost(work, own_cut) > piece_cost(work, nothing)
-  if bought_a_saving and does_harm { return own_cut }
-
-  choices: List<List<Rates>> = [nothing, own_cut, everything]
-  fair = choices.sorted_by(line => piece_cost(work, line))[1]
-  shared = linked.keys().filter(step => later.any(other => other.has(step))).sorted()
-  if shared.size <= 1 { return fair }
-
-  // It gets that amount by giving up some of its own harm, or else some of its own saving.
-  target = piece_cost(work, fair)
-  own_steps = shared.filter(step => own.has(step))
-  if target < piece_cost(work, own_cut) {
-    return give_up(work, own_cut, nothing, own_steps, target)
-  }
-
-  // It keeps at least what each step shows of that saving, judged as if it were the only one.
-  var least = copy own_cut
-  for step in own_steps {
-    var without = copy least, as_it_ran = copy least
-    (without[step], as_it_ran[step]) = (before[step], actual[step])
-    if piece_cost(work, least) < piece_cost(work, without) {
-      alone: List<List<Rates>> = [without, least, as_it_ran]
-      middle = alone.map(line => piece_cost(work, line)).sorted_by(cost => cost)[1]
-      least = give_up(work, least, actual, [step], middle)
-    }
-  }
-
-  kept = give_up(work, own_cut, least, own_steps, min(target, piece_cost(work, least)))
-
-  // That's never less than the steps show one after another, or else its whole cut.
-  var shown = copy nothing
+  // Each shared step is judged by itself, upstream first. The margin is for the floats' rounding.
+  own_steps = own.keys().filter(step => later.any(other => other.has(step))).sorted()
+  var shown = copy nothing, harmed = List<Int>()
   for step in own_steps {
     var with_cut = copy shown, as_it_ran = copy shown
     (with_cut[step], as_it_ran[step]) = (own_cut[step], actual[step])
-    better = if piece_cost(work, as_it_ran) < piece_cost(work, shown) { as_it_ran } else { shown }
-    shown = if piece_cost(work, with_cut) < piece_cost(work, better) { better } else { with_cut }
+    if piece_cost(work, with_cut) > piece_cost(work, shown) + 1e-9 { harmed.push(step) }
+    choices: List<List<Rates>> = [shown, with_cut, as_it_ran]
+    shown = choices.sorted_by(line => piece_cost(work, line))[1]
   }
 
-  if piece_cost(work, kept) <= piece_cost(work, shown) + 1e-9 { return kept }
-  if piece_cost(work, shown) < piece_cost(work, own_cut) { own_cut } else { shown }
+  // It bears the harm that's still shown, whatever it keeps of its savings.
+  var line = copy own_cut, harm_alone = copy nothing
+  for step in harmed { (line[step], harm_alone[step]) = (shown[step], shown[step]) }
+  if linked.count(step => later.any(other => other.has(step))) <= 1 {
+    line = shown
+  } else {
+    fair = min(piece_cost(work, harm_alone), piece_cost(work, everything))
+    saving_steps = own_steps.filter(step => not harmed.has(step))
+    line = give_up_savings(work, line, before, actual, saving_steps, fair)
+  }
+
+  // It bears the rest of its harm as far as it would otherwise have a saving, and it never has a
+  // saving beyond its whole cut.
+  (no_saving, whole_cut) = (piece_cost(work, before), piece_cost(work, own_cut))
+  line = moved_in_turn(work, line, harmed, own_cut, no_saving)
+  line = moved_in_turn(work, line, own_steps, own_cut, min(no_saving, whole_cut))
+
+  // That's never less than the steps show with all of its harm, or else its whole cut.
+  var least = copy nothing
+  for step in own_steps {
+    var with_cut = copy least, as_it_ran = copy least
+    (with_cut[step], as_it_ran[step]) = (own_cut[step], actual[step])
+    better = if piece_cost(work, as_it_ran) < piece_cost(work, least) { as_it_ran } else { least }
+    least = if piece_cost(work, with_cut) < piece_cost(work, better) { better } else { with_cut }
+  }
+
+  if piece_cost(work, line) <= max(piece_cost(work, least), whole_cut) + 1e-9 { return line }
+  if piece_cost(work, least) < whole_cut { own_cut } else { least }
 }
 
-// The first step that brings the cost nearer to the target moves to its limit, or else the first
-// that's left, and so on. One that would pass the target goes only part of the way.
-fn give_up(work: Work, start: [Rates], limit: [Rates], steps: [Int], target: F64) -> List<Rates> {
-  sign = if piece_cost(work, start) < target { 1.0 } else { -1.0 }
-  var line = copy start, left = copy steps
-  for _ in steps {
-    needed = sign * (target - piece_cost(work, line))
-    if needed < 1e-12 { break }
+// Takes each of these steps to its limit, until the cost has risen to the target.
+fn moved_in_turn(
+  work: Work,
+  start: [Rates],
+  steps: [Int],
+  limit: [Rates],
+  target: F64,
+) -> List<Rates> {
+  var line = copy start
+  for step in steps {
+    if piece_cost(work, line) > target - 1e-9 { break }
 
-    offers = left.map(step => {
-      var moved = copy line
-      moved[step] = limit[step]
-      sign * (piece_cost(work, moved) - piece_cost(work, line))
-    })
-
-    next = offers.find_where(offer => offer >= 1e-12) else 0
-    (step, offered) = (left.remove(next), offers[next])
-
-    // These are the pieces that enter the step at each of the rates, for one that leaves it good.
-    part = if offered > needed { needed / offered } else { 1.0 }
-    at_start = (1.0 - part) * (1.0 + line[step].scrap)
-    at_limit = part * (1.0 + limit[step].scrap)
-    line[step] = Rates {
-      scrap: at_start + at_limit - 1.0,
-      hours: (at_start * line[step].hours + at_limit * limit[step].hours) / (at_start + at_limit),
-      setup: (1.0 - part) * line[step].setup + part * limit[step].setup,
+    var moved = copy line
+    moved[step] = limit[step]
+    line = if piece_cost(work, moved) <= target {
+      moved
+    } else {
+      moved_up_to(work, line, step, limit[step], target)
     }
+  }
+
+  line
+}
+
+// Raises the cost to the target, upstream first, but leaves each step what it shows of its saving,
+// judged as if it were the only one.
+fn give_up_savings(
+  work: Work,
+  start: [Rates],
+  before: [Rates],
+  actual: [Rates],
+  steps: [Int],
+  target: F64,
+) -> List<Rates> {
+  var line = copy start
+  for step in steps {
+    var without = copy line
+    without[step] = before[step]
+    line = moved_up_to(work, line, step, actual[step], min(target, piece_cost(work, without)))
+  }
+
+  line
+}
+
+// Moves one step toward other rates, if that raises the cost, and stops if it reaches the target.
+fn moved_up_to(work: Work, start: [Rates], step: Int, limit: Rates, target: F64) -> List<Rates> {
+  var line = copy start
+  line[step] = limit
+  needed = target - piece_cost(work, start)
+  offered = piece_cost(work, line) - piece_cost(work, start)
+  if min(needed, offered) < 1e-12 { return copy start }
+
+  // These are the pieces that enter the step at each of the rates, for one that leaves it good.
+  part = min(needed / offered, 1.0)
+  at_start = (1.0 - part) * (1.0 + start[step].scrap)
+  at_limit = part * (1.0 + limit.scrap)
+  line[step] = Rates {
+    scrap: at_start + at_limit - 1.0,
+    hours: (at_start * start[step].hours + at_limit * limit.hours) / (at_start + at_limit),
+    setup: (1.0 - part) * start[step].setup + part * limit.setup,
   }
 
   line
