@@ -2,6 +2,7 @@
 
 ## Open questions for the owner
 1. Should an idea that's short of the minimum only because output was low give back its advance? The ticket for the minimum says that an idea below it does, but rule 3 and SPEC.md say that low output alone never costs an advance. For now rule 3 wins. Such an idea earns nothing and is shown as short, but keeps as much of its advance as it would have earned at the forecast. So with a minimum of 5,000.00 and a scale of 10%, one that saves 4,000.00 on half its forecast keeps 800.00. With no good piece, an idea keeps its days' share, whatever the minimum.
+2. Should a later idea be paid for mending harm, if it did so by giving back the saving that the harm bought? Say that A loses 4,000.00 at turning to save 10,000.00 at grinding, and B names both and moves 4,000.00 back to grinding. The rule for mended harm would give B 4,000.00 of A's 6,000.00, though the process costs the same, and rule 5 forbids that. For now rule 5 wins where the same later ideas name all of the steps that A shares, so A keeps 6,000.00. Elsewhere the records can't tell it from a saving that faded, and the mending is paid for.
 
 ## Rules that must always hold
 1. The savings credited to the ideas on one process add up exactly to its verified saving, setups included.
@@ -44,6 +45,7 @@ README.md gives the limits of these rules.
 - A credit can be negative. A loss lowers that idea's saving for the year, but never makes an award negative, and isn't set against the team's other ideas.
 - An earlier idea bears its measured harm at a step as far as that step, judged by itself, still shows it. No other step's figures relieve it of that.
 - It bears harm that the step no longer shows only as far as it would otherwise be credited with a saving for those days. That much counts for the later ideas at the step, upstream first. Mending any more is no saving.
+- If the same later ideas name every step that an earlier one shares, it bears mended harm only as far as it would otherwise be credited with more than its whole cut (see the open question).
 - After its award year, an idea is still credited, so that its saving doesn't pass to a later one, but it earns no more award.
 - The award year of an idea adopted on 29 February ends on 27 February.
 - A withdrawn idea is settled at the end of its year, like any other. Its forecast output is scaled down to the days it was in use, but the minimum isn't.

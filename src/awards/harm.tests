@@ -112,3 +112,19 @@ test "all of the mended harm counts if the earlier idea saves more than that" {
   expect outcomes([turning([640, 600, 600]), grinding([500, 500, 500])], [a(), b()])
     == [([6000, 6000, 6000], 1200), ([4000, 4000], 800)]
 }
+
+test "a later idea that mends harm by giving back the saving doesn't take the earlier one's" {
+  // A saves 6,000.00 on balance. B moves hours from turning to grinding, and saves the rest.
+  (turning_hours, grinding_hours, first, second): (Hours, Hours, Money, Money) =
+    each((600, 540, 6000, 0), (600, 520, 6000, 2000), (620, 550, 3000, 0))
+  line = [turning([640, turning_hours]), grinding([500, grinding_hours])]
+  expect outcomes(line, [a(), b(["turning", "grinding"])]).map(outcome => outcome.0)
+    == [[6000, first], [second]]
+}
+
+// README.md gives this as a limit.
+test "such mending is paid for if the two steps have different later ideas" {
+  line = [turning([640, 600]), grinding([500, 540])]
+  expect outcomes(line, [a(), each(b(), b(["turning", "grinding"])), c()]).map(outcome => outcome.0)
+    == [[6000, 2000], [4000], [0]]
+}

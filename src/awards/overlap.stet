@@ -50,6 +50,10 @@ pub fn compare(steps: [Step], baseline: [Rates], period: Period) -> Comparison? 
 
 fn is_changed(step: Int, ideas: [Effect]) -> Bool { ideas.any(idea => idea.cuts.has(step)) }
 
+fn have_the_same_ideas(steps: [Int], ideas: [Effect]) -> Bool {
+  ideas.all(idea => steps.all(step => idea.cuts.has(step) == idea.cuts.has(steps[0])))
+}
+
 // Returns the actual rates at the steps that these ideas changed, and the baseline's elsewhere. The
 // ideas' order and their cuts play no part.
 fn Comparison.verified_rates(self, ideas: [Effect]) -> List<Rates> {
@@ -134,7 +138,15 @@ fn Comparison.fair_share(
     own_steps.filter(step => not harmed.has(step)),
   )
 
-  kept = @bear_up_to(cost_before, with_savings, own_cut, harmed)
+  // Ideas that name all of its steps could mend its harm just by giving back its saving, and would
+  // take that saving if they were paid for it. So they're paid only for what's above its whole cut.
+  limit = if not harmed.is_empty() and have_the_same_ideas(own_steps, later) {
+    cost_before.at_most(@cost(own_cut))
+  } else {
+    cost_before
+  }
+
+  kept = @bear_up_to(limit, with_savings, own_cut, harmed)
   if harmed.is_empty() and own_steps.all(step => @setups[step].is_zero()) { return kept }
   @within_bounds(kept, nothing, own_cut, cost_before, own_steps)
 }

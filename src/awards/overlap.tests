@@ -226,7 +226,20 @@ fn Timed.effects(self) -> List<Effect> { @ideas.map(cuts => timed_effect(cuts)) 
 fn Timed.savings(self) -> List<Money> { savings(@comparison(), @effects()) }
 
 // These are in hours. `shown` is what the step saves beyond where the earlier ideas left it.
-data SharedStep { cut: Int, shown: Int, kept: Int }
+data SharedStep { cut: Int, shown: Int, kept: Int, is_tied: Bool }
+
+// Returns the steps of the idea at this position, and those that later ideas tie to them.
+fn Timed.tied_steps(self, at: Int) -> List<Int> {
+  named = @ideas.map(cuts => [0, 1, 2].filter(step => cuts[step] is not none))
+  var tied = copy named[at]
+  for _ in 0..2 {
+    for later in named[at + 1..] {
+      if later.any(step => tied.has(step)) { tied += later }
+    }
+  }
+
+  tied
+}
 
 // Returns how the idea at this position fares at each step that a later one names.
 fn Timed.shared_steps(self, at: Int) -> List<SharedStep> {
@@ -237,6 +250,7 @@ fn Timed.shared_steps(self, at: Int) -> List<SharedStep> {
       cut: @ideas[at][step] else 0,
       shown: @saved[step] - before,
       kept: hours_saved(turns[at + 1].before[step]) - before,
+      is_tied: @tied_steps(at).has(step),
     }
   })
 }
@@ -245,7 +259,7 @@ test "at each shared step, an idea keeps what the step still shows, and bears on
   line: Timed,
 ) {
   for at in 0..3 {
-    for SharedStep { cut, shown, kept } in line.shared_steps(at) {
+    for SharedStep { cut, shown, kept, .. } in line.shared_steps(at) {
       expect min(cut, max(shown, 0)) <= kept <= max(cut, 0)
     }
   }
@@ -253,7 +267,7 @@ test "at each shared step, an idea keeps what the step still shows, and bears on
 
 test "harm that a step still shows stays with the idea that was measured to do it" (line: Timed) {
   for at in 0..3 {
-    for SharedStep { cut, shown, kept } in line.shared_steps(at) {
+    for SharedStep { cut, shown, kept, .. } in line.shared_steps(at) {
       if cut < 0 { expect kept <= max(cut, min(shown, 0)) }
     }
   }
@@ -269,7 +283,8 @@ test "mended harm puts no idea at a loss, and a lapsed saving is kept only if ot
     }
 
     if shared_steps.any(step => step.kept > max(step.shown, 0)) {
-      expect shared_steps.sum(step => step.kept) <= shared_steps.sum(step => step.shown)
+      tied = shared_steps.filter(step => step.is_tied)
+      expect tied.sum(step => step.kept) <= tied.sum(step => step.shown)
     }
   }
 }
@@ -279,6 +294,16 @@ test "no idea is credited with a saving while no step does better than its basel
 ) {
   line = Timed { ..drawn, saved: arrays.map(drawn.saved, hours => min(hours, 0)) }
   expect line.savings().all(saving => saving <= 0)
+}
+
+test "an idea that only moves cost between an earlier one's steps takes none of its saving" (
+  cuts: [HoursSaved; 3],
+  saved: [HoursSaved; 3],
+) {
+  ideas = [timed_effect(cuts.map(cut => some(cut))), timed_effect([0, 0, 0])]
+  first = savings(Timed { ideas: [[none; 3]; 4], saved }.comparison(), ideas)[0]
+  (measured, shown) = (cuts.sum(cut => Int(cut)), saved.sum(hours => Int(hours)))
+  if 0 < measured <= shown { expect first == Money(measured) }
 }
 
 test "a small change at one step makes only a small change in every credit" (line: Timed) {

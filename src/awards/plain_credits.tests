@@ -165,10 +165,13 @@ fn after_turn(
     line = give_up_savings(work, line, before, actual, saving_steps, fair)
   }
 
-  // It bears the rest of its harm as far as it would otherwise have a saving, and it never has a
-  // saving beyond its whole cut.
+  // It bears the rest of its harm as far as it would otherwise have a saving, or just one beyond
+  // its whole cut if the same later ideas name all of its shared steps. It never has a saving
+  // beyond that.
   (no_saving, whole_cut) = (piece_cost(work, before), piece_cost(work, own_cut))
-  line = moved_in_turn(work, line, harmed, own_cut, no_saving)
+  at_some_only = later.any(other => 0 < own_steps.count(step => other.has(step)) < own_steps.size)
+  if at_some_only { line = moved_in_turn(work, line, harmed, own_cut, no_saving) }
+  line = moved_in_turn(work, line, harmed, own_cut, min(no_saving, whole_cut))
   line = moved_in_turn(work, line, own_steps, own_cut, min(no_saving, whole_cut))
 
   // That's never less than the steps show with all of its harm, or else its whole cut.
