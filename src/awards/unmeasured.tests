@@ -1,0 +1,82 @@
+// An idea that's joined at its step before it has been measured there. Each month from January 2026
+// is one record. A busy one makes 10,000 pieces, and grinding saves 1,000.00 on them.
+import time { Date }
+import ./checks { Problem }
+import ./money { Amount, Money }
+import ./plant { Plant, true_up }
+import ./process { Count, Forecast, Hours, Idea, Process, Record, Step, Usage }
+import ./samples { date, idea, idle, plant_with }
+import ./scale { Band, Scale }
+
+fn timed(from: Date, to: Date, good_pieces: Count, turning: Hours, grinding: Hours) -> Record {
+  steps = Map.of_pairs([
+    (Text("turning"), Usage { scrapped: 0, machine_hours: turning }),
+    ("grinding", Usage { scrapped: 0, machine_hours: grinding }),
+  ])
+
+  Record { from, to, good_pieces, steps }
+}
+
+fn first_of(month: Int) -> Date {
+  date("2026-01-01").plus_months(month) else panic("it's near 2026")
+}
+
+fn month(at: Int, thousands: Int) -> Record {
+  (from, to) = (first_of(at), first_of(at + 1).plus_days(-1) else panic("it's near 2026"))
+  if thousands == 0 { return idle("{from}", "{to}") }
+  timed(from, to, 1000 * thousands, Hours(10 * thousands), Hours(9 * thousands))
+}
+
+// The first few months are idle, and the rest are busy until the end of January 2027.
+fn months(idle_months: Int) -> List<Record> {
+  List.filled_by(13, at => month(at, if at < idle_months { 0 } else { 10 }))
+}
+
+fn a(
+  adopted: Str = "2026-01-01",
+  forecast: Forecast = Forecast {},
+  advance: Amount = 1200,
+) -> Idea {
+  Idea { ..idea("A", "grinding", adopted, forecast: forecast), forecast_pieces: 120_000, advance }
+}
+
+fn b(adopted: Str = "2026-02-01", step: Str = "grinding", withdrawn: Str? = none) -> Idea {
+  Idea { ..idea("B", step, adopted, withdrawn), forecast_pieces: 120_000, advance: 1200 }
+}
+
+// Returns each idea's final award, if it's settled. The scale pays a tenth.
+fn awards(output: [Record], ideas: [Idea]) -> List<Money?> {
+  process = Process {
+    name: "rings",
+    steps: ["turning", "grinding"].map(name => Step { name, machine_hour_price: 100 }),
+    baseline: timed(date("2025-01-01"), date("2025-12-31"), 120_000, 1200, 1200),
+    output: copy output,
+    ideas: copy ideas,
+  }
+
+  plant = Plant { ..plant_with(process), scale: Scale { bands: [Band { above: 0, percent: 10 }] } }
+  true_up(plant).processes[0].ideas.map(shown => {
+    shown.settlement.map(settlement => Money(settlement.final_award))
+  })
+}
+
+const a_at_grinding = `process "rings", idea "A", step "grinding"`
+
+test "a forecast is needed if the plant stood idle until a later idea joined the step" {
+  expect awards(months(1), [a(), b()]) fails Problem { place: a_at_grinding, .. }
+}
+
+test "with a forecast, or a busy first month, the idea keeps its advance" {
+  expect awards(months(1), [a(forecast: Forecast { time_cut_percent: 10 }), b()]) == [1200, 0]
+  expect awards(months(0), [a(), b()]) == [1200, 0]
+}
+
+test "a forecast is needed if the idea never had a whole record to itself" {
+  expect awards(months(0), [a("2026-01-02"), b()]) fails Problem { place: a_at_grinding, .. }
+  expect awards(months(0), [a(), b("2026-01-01")]) fails Problem { place: a_at_grinding, .. }
+}
+
+test "none is needed without an advance, or if the later idea is at another step" {
+  expect awards(months(1), [a(advance: 0), b()]) == [0, 1200]
+  expect awards(months(1), [a(), b(step: "turning")]) == [1200, 0]
+}
