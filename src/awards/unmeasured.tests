@@ -80,3 +80,30 @@ test "none is needed without an advance, or if the later idea is at another step
   expect awards(months(1), [a(advance: 0), b()]) == [0, 1200]
   expect awards(months(1), [a(), b(step: "turning")]) == [1200, 0]
 }
+
+type Thousands = Int where 0 <= it <= 10
+type Day = Int where 0 <= it <= 380
+
+fn day(number: Int) -> Text {
+  "{first_of(0).plus_days(number) else panic("it's near 2026")}"
+}
+
+test "however slow the months, and whenever it's joined, a steady idea never loses its advance" (
+  output: [Thousands; 13],
+  joined: Day,
+  left_after: Day?,
+  has_forecast: Bool,
+) {
+  first = a(forecast: Forecast { time_cut_percent: if has_forecast { 10 } else { 0 } })
+  var second = b(day(joined))
+  second.withdrawn = left_after.map(days => date(day(joined + days)))
+  records = List.filled_by(13, at => month(at, output[at]))
+
+  // If the records can't show what it saved, the plant may be asked for its forecast.
+  final_awards = awards(records, [first, second]) catch Problem(problem) {
+    expect not has_forecast and problem.place == a_at_grinding
+    return
+  }
+
+  expect final_awards[0] == 1200
+}
