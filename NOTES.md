@@ -28,6 +28,7 @@ README.md gives the limits of these rules.
 - Missing pieces don't count in how ideas divide a step's saving, since credits go by the real pieces. So slow months can still cost one of the ideas some of its advance.
 - To value its missing pieces, a record is measured by itself, with earlier ideas keeping the same cuts as in those days' credits. Good and bad records don't cancel out first.
 - When a later idea changes the same step, an earlier one keeps the cut that it was measured to make before then, as far as the figures still show it. So if the step slips back, the later idea loses its credit first, and then the earlier one. An idea that was never measured as the newest at its step keeps up to its forecast cut instead.
+- A plant is refused if an idea has an advance above 0, forecasts no cut above 0 of any kind at any step, and in its award year shares a step with a later idea while good pieces are made, before its scrap and machine time have been measured there. Any share of a record's good pieces counts, and only the first such idea and step are named.
 - A cut has three parts: scrap, machine time, and hours for each setup. Until an idea has been measured on a setup at a step, its forecast stands in for that part alone.
 - An earlier idea keeps at least as much of its cut as its own steps still show, each judged by itself, up to the whole cut. At one step, scrap, machine time and setup time count together, and a scrapped piece is valued as the idea leaves the steps before it. Its own harm at one step is still set against what it keeps at another.
 - In judging its saving at one of its steps, the pieces there are weighed against the setups with its own cut in scrap downstream. It keeps no less than the same judging gives with that scrap as the idea found it, up to its whole cut. Its harm is judged in that second way.

@@ -1,6 +1,6 @@
 // These tests run the real main on a simulated machine.
 import server/scenarios { CommandResult, run_command, start_command }
-import ./awards/process { Process }
+import ./awards/process { Forecast, Idea, Process }
 import ./awards/samples { with_setups }
 import ./awards/statement { Statement }
 
@@ -196,6 +196,19 @@ test "setups that can't be measured are refused, naming their place" with scenar
   place = `process "6204 outer ring", output from 2025-01-01, step "grinding"`
   with_tool(() => {
     expect run_with("1560", "1560, {figures}") == refused("{place}: {why}")
+  })
+}
+
+test "an idea that needs a forecast cut is named, with its step" with scenarios {
+  var plant = json.decode<Plant>(minimum_bytes)
+  edit ideas = plant.processes[0].ideas
+  ideas[0].changes["grinding"] = Forecast {}
+  ideas.push(Idea { ..ideas[0], name: "Later" })
+  with_tool(() => {
+    expect run_command("", input: json.encode(plant)) == refused(
+      `process "6204 inner ring", idea "Raise the feed", step "grinding": `
+        + "a later idea shares the step before it's measured; a forecast cut is needed"
+    )
   })
 }
 

@@ -1,12 +1,13 @@
 // Ideas that come and go on any day, and whose effects vary. Where records can show the truth, the
 // library has to find it. Elsewhere it has to agree with the plain rules.
 import arrays
+import ./checks { Problem }
 import ./daily_plant { Batches, Cut, Millions, StepNumber, Truth, World, all_days, month_days }
 import ./money { Amount, Money }
 import ./plain_award { final_award_for, total }
-import ./plain_credits { anniversary, days_in_use, plain_accounts }
+import ./plain_credits { anniversary, days_in_use, forecasts_needed, plain_accounts }
 import ./plant { true_up }
-import ./process { Process }
+import ./process { Forecast, Process }
 import ./samples { plant_with }
 import ./statement { IdeaStatement, ProcessStatement }
 
@@ -284,6 +285,29 @@ test "every award year and final award is the plain rules' too" (
     // The scale pays a fifth of the credits, and rounds that to a cent.
     expect (F64(settlement.final_award) - award).abs() <= rounding(idea) / 5.0 + 0.0071
   }
+}
+
+test "a plant is refused for want of a forecast just when the plain rule says so" (
+  world: World,
+  keeps_forecast: [Bool; 5],
+) {
+  var process = world.as_reported()
+  for at, edit idea in process.ideas {
+    if keeps_forecast[at] { continue }
+    idea.changes = Map.of(idea.changes.keys(), step => (step, Forecast {}))
+  }
+
+  problems = forecasts_needed(process).map(((idea, step)) => Problem {
+    place: "process \"rings\", idea \"{idea}\", step \"{step}\"",
+    reason: :forecast_needed,
+  })
+
+  _ = true_up(plant_with(process)) catch Problem(problem) {
+    expect problems.has(problem)
+    return
+  }
+
+  expect problems.is_empty()
 }
 
 fn ProcessStatement.without_settlements(self) -> ProcessStatement {

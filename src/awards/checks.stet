@@ -1,6 +1,6 @@
 // Refuses input that would give a wrong award. The other modules rely on these checks.
 import unicode
-import ./process { Idea, Process, Record, Usage }
+import ./process { Idea, Process, Record, Step, Usage }
 import ./team { Team }
 
 pub data Problem { place: Text, reason: Reason }
@@ -21,10 +21,17 @@ pub table Reason      | message: Str {
   adopted_too_early   | "it was adopted before the output records begin, or the baseline ended"
   adopted_too_late    | "its award year would end after the year 9999"
   withdrawn_too_early | "it was withdrawn before it was adopted"
+  forecast_needed     | "a later idea shares the step before it's measured; a forecast cut is needed"
 }
 
 Problem is Shown {
   fn text(self) -> Text { "{@place}: {@reason.message}" }
+}
+
+// Whether an idea was measured in time only shows as the ledger is drawn up, so it's refused there.
+pub fn forecast_needed(process: Process, idea: Idea, step: Step) -> Problem {
+  idea_place = named("{named("process", process.name)}, idea", idea.name)
+  Problem { place: named("{idea_place}, step", step.name), reason: :forecast_needed }
 }
 
 // Each idea belongs to one team, and only one.

@@ -4,6 +4,7 @@
 import time { Date }
 import ./line { Line, steps }
 import ./money { Money }
+import ./plain_credits { without_refused_advances }
 import ./process { Forecast, Idea, Percent, Process, Record }
 import ./samples { date }
 
@@ -78,8 +79,13 @@ pub fn World.true_savings(self, position: Int) -> List<F64> {
   })
 }
 
-// Returns the process as the plant would report it. An idea is named for its position.
+// Returns the process as the plant would report it, with no advance that would have it refused.
 pub fn World.process(self, splits_records: Bool = false) -> Process {
+  without_refused_advances(@as_reported(splits_records))
+}
+
+// An idea is named for its position.
+pub fn World.as_reported(self, splits_records: Bool = false) -> Process {
   var output = List<Record>(), first = 0, line = Line {}
   for today in 0..=all_days {
     is_change = today == all_days

@@ -25,6 +25,9 @@ pub fn Evidence.new(idea: Idea, steps: [Step], baseline: [Rates]) -> Evidence {
   Evidence { effect: Effect { cuts } }
 }
 
+// Returns true once the idea's cut in scrap and machine time has been measured at this step.
+pub fn Evidence.is_measured_at(self, step: Int) -> Bool { @measured_pieces.has(step) }
+
 // Adds a measurement of the idea's cut at one of its steps. The first replaces the forecast, and
 // later ones are averaged with it by their pieces. The setup part goes by setups instead, so
 // without one it stays as it was.

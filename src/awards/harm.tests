@@ -125,6 +125,6 @@ test "a later idea that mends harm by giving back the saving doesn't take the ea
 // README.md gives this as a limit.
 test "such mending is paid for if the two steps have different later ideas" {
   line = [turning([640, 600]), grinding([500, 540])]
-  expect outcomes(line, [a(), each(b(), b(["turning", "grinding"])), c()]).map(outcome => outcome.0)
-    == [[6000, 2000], [4000], [0]]
+  second = Idea { ..each(b(), b(["turning", "grinding"])), advance: 0 }
+  expect outcomes(line, [a(), second, c()]).map(outcome => outcome.0) == [[6000, 2000], [4000], [0]]
 }

@@ -2,12 +2,13 @@
 //
 // The recorded days are split into stretches in which the same ideas were in use. Each stretch is
 // measured as a whole, so that good and bad weeks cancel out before the ideas are separated.
+import ./checks { forecast_needed }
 import ./costing { Period, Rates }
 import ./days { Days }
 import ./evidence { Evidence }
 import ./fraction { Fraction }
 import ./money { Money }
-import ./overlap { Effect, Turn, compare }
+import ./overlap { Effect, Turn, compare, is_changed }
 import ./process { Idea, Process, Step }
 
 // What an idea saved in one stretch. It's negative for a loss.
@@ -57,7 +58,7 @@ pub type Ledger {
 }
   claim @accounts.sum(account => account.saving) == @verified_saving
 
-// The process has to have passed its checks.
+// The process has to have passed its checks. It's still refused if an idea needs a forecast cut.
 pub fn Ledger.new(process: Process) -> Ledger {
   claim if succeeds {
     identical(result.accounts.map(account => account.idea), process.ideas_by_adoption())
@@ -85,6 +86,7 @@ pub fn Ledger.new(process: Process) -> Ledger {
 
     period = Period(process.output, days)
     comparison = compare(steps, baseline, period) else continue
+    check_forecasts(process, ideas, evidence, stretch)
     separation = comparison.separate(effects)
 
     learn(edit evidence, stretch, separation.turns, period, steps, baseline, change_days)
@@ -164,6 +166,22 @@ fn positions_in_use(accounts: [Account], days: Days) -> List<Int> {
   }
 
   positions
+}
+
+// With neither a measurement nor a forecast, an idea's saving at a step would all go to a later
+// idea there, and its advance would be reclaimed. The stretch has to have some good pieces.
+fn check_forecasts(process: Process, ideas: [Idea], evidence: [Evidence], stretch: Stretch) {
+  for turn, at in stretch.in_use {
+    idea = ideas[at]
+    if idea.advance == 0 or idea.forecasts_a_cut() { continue }
+    if idea.award_year().last < stretch.days.first { continue }
+
+    for step, _ in stretch.effects[turn].cuts {
+      if is_changed(step, stretch.effects[turn + 1..]) and not evidence[at].is_measured_at(step) {
+        fail forecast_needed(process, idea, process.steps[step])
+      }
+    }
+  }
 }
 
 // Measures the newest idea at each step, so that it can keep its cut once another is adopted there.

@@ -48,7 +48,7 @@ pub fn compare(steps: [Step], baseline: [Rates], period: Period) -> Comparison? 
   }
 }
 
-fn is_changed(step: Int, ideas: [Effect]) -> Bool { ideas.any(idea => idea.cuts.has(step)) }
+pub fn is_changed(step: Int, ideas: [Effect]) -> Bool { ideas.any(idea => idea.cuts.has(step)) }
 
 fn have_the_same_ideas(steps: [Int], ideas: [Effect]) -> Bool {
   ideas.all(idea => steps.all(step => idea.cuts.has(step) == idea.cuts.has(steps[0])))

@@ -383,3 +383,47 @@ pub fn plain_accounts(process: Process) -> List<PlainAccount> {
 
   accounts
 }
+
+// Returns each idea that needs a forecast cut, by name, with a step where it does.
+pub fn forecasts_needed(process: Process) -> List<(Text, Text)> {
+  ideas = process.ideas.sorted_by(idea => idea.adopted)
+  var needed = List<(Text, Text)>()
+  for step in process.steps {
+    var measured = Set<Text>()
+    for days in stretches(process) {
+      here = ideas.filter(idea => {
+        idea.changes.has(step.name) and days_in_use(idea).within(days) == days
+      })
+
+      if here.is_empty() or good_pieces(process.output, days) == 0.0 { continue }
+      for idea in here[..here.size - 1] {
+        cuts = idea.changes.map((_, cut) => {
+          cut.scrap_cut_percent.units + cut.time_cut_percent.units + cut.setup_cut_percent.units
+        })
+
+        if idea.advance > 0
+            and cuts.sum() == 0
+            and days.end <= anniversary(idea)
+            and not measured.has(idea.name) {
+          needed.push((idea.name, step.name))
+        }
+      }
+
+      if good_pieces(unmixed_records(process, step.name), days) > 0.0 {
+        measured.add(here[here.size - 1].name)
+      }
+    }
+  }
+
+  needed
+}
+
+// Takes the advance from just the ideas that would have the process refused. No credit changes.
+pub fn without_refused_advances(take process: Process) -> Process {
+  needed = forecasts_needed(process)
+  for edit idea in process.ideas {
+    if needed.any(((name, _)) => name == idea.name) { idea.advance = 0 }
+  }
+
+  process
+}

@@ -110,6 +110,8 @@ pub fn Process.change_days(self, step: Step) -> List<Int> {
   @ideas.filter(idea => idea.changes.has(step.name)).flat_map(idea => idea.change_days())
 }
 
+pub fn Idea.forecasts_a_cut(self) -> Bool { @changes.any((_, forecast) => forecast != Forecast {}) }
+
 pub fn Idea.is_in_use(self, days: Days) -> Bool {
   @adopted.day_number() <= days.first and not @is_withdrawn_by(days.last)
 }

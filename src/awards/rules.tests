@@ -1,6 +1,7 @@
 // Tries the rules on untidy plants: idle and ruined months, ideas that do harm, ties, and dates in
 // the middle of a record.
 import time { Date }
+import ./plain_credits { without_refused_advances }
 import ./plant { true_up }
 import ./process { Forecast, Idea, Millionths, Percent, Record }
 import ./samples { date, idea, plant_with, record, rings, with_setups }
@@ -50,7 +51,7 @@ fn ideas(proposals: Proposals) -> List<Idea> {
 }
 
 fn statement_of(output: [Record], proposals: Proposals) -> ProcessStatement {
-  true_up(plant_with(rings(output, ideas(proposals)))).processes[0]
+  true_up(plant_with(without_refused_advances(rings(output, ideas(proposals))))).processes[0]
 }
 
 test "volume alone is never a saving or a loss" (runs: Runs, proposals: Proposals) {
@@ -76,7 +77,7 @@ test "the number of setups changes nothing, if each takes the baseline's time" (
   threes: [[u8; 2]; 12],
 ) {
   // A setup takes a third of an hour, which no decimal gives exactly.
-  var process = rings(records(runs), ideas(proposals))
+  var process = without_refused_advances(rings(records(runs), ideas(proposals)))
   for step_at, step in rings().steps {
     process.baseline = with_setups(process.baseline, step.name, 3, 1)
     for at, edit each_record in process.output {

@@ -81,6 +81,38 @@ test "none is needed without an advance, or if the later idea is at another step
   expect awards(months(1), [a(), b(step: "turning")]) == [1200, 0]
 }
 
+test "any cut above 0 will do, of any kind and at any step" {
+  var first = a()
+  first.changes[each("turning", "grinding")] = each(
+    Forecast { scrap_cut_percent: 0.01 },
+    Forecast { time_cut_percent: 0.01 },
+    Forecast { setup_cut_percent: 0.01 },
+  )
+
+  expect awards(months(1), [first, b()]) succeeds
+}
+
+test "none is needed if no good piece is made while the step is shared in the award year" {
+  expect awards(months(2), [a(), b(withdrawn: "2026-03-01")])[0] == 1200
+  expect awards(months(1), [a(), b(withdrawn: "2026-02-01")])[0] == 1200
+  expect awards(months(12), [a(), b()])[0] == 1200
+  expect awards(months(11), [a(), b()]) fails Problem { place: a_at_grinding, .. }
+}
+
+test "being measured after the later idea has gone is too late" {
+  expect awards(months(1), [a(), b(withdrawn: "2026-02-02")]) fails Problem {
+    place: a_at_grinding,
+    ..,
+  }
+}
+
+// README.md gives this as a limit.
+test "a wrong forecast can cost either idea its advance" {
+  // The saving is A's in the first of these, and B's in the second.
+  expect awards(months(1), [a(forecast: Forecast { time_cut_percent: 1 }), b()]) == [120, 1080]
+  expect awards(months(1), [a(forecast: Forecast { time_cut_percent: 50 }), b()]) == [1200, 0]
+}
+
 type Thousands = Int where 0 <= it <= 10
 type Day = Int where 0 <= it <= 380
 
