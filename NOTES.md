@@ -1,13 +1,12 @@
 # Notes
 
 ## Open questions for the owner
-1. Should an idea that's short of the minimum only because output was low give back its advance? The ticket for the minimum says that an idea below it does, but rule 3 and SPEC.md say that low output alone never costs an advance. For now rule 3 wins. Such an idea earns nothing and is shown as short, but keeps as much of its advance as it would have earned at the forecast. So with a minimum of 5,000.00 and a scale of 10%, one that saves 4,000.00 on half its forecast keeps 800.00. With no good piece, an idea keeps its days' share, whatever the minimum.
-2. Should a later idea be paid for mending harm, if it did so by giving back the saving that the harm bought? Say that A loses 4,000.00 at turning to save 10,000.00 at grinding, and B names both and moves 4,000.00 back to grinding. The rule for mended harm would give B 4,000.00 of A's 6,000.00, though the process costs the same, and rule 5 forbids that. For now rule 5 wins where the same later ideas name all of the steps that A shares, so A keeps 6,000.00. Elsewhere the records can't tell it from a saving that faded, and the mending is paid for.
+1. Should a later idea be paid for mending harm, if it did so by giving back the saving that the harm bought? Say that A loses 4,000.00 at turning to save 10,000.00 at grinding, and B names both and moves 4,000.00 back to grinding. The rule for mended harm would give B 4,000.00 of A's 6,000.00, though the process costs the same, and rule 5 forbids that. For now rule 5 wins where the same later ideas name all of the steps that A shares, so A keeps 6,000.00. Elsewhere the records can't tell it from a saving that faded, and the mending is paid for.
 
 ## Rules that must always hold
 1. The savings credited to the ideas on one process add up exactly to its verified saving, setups included.
 2. An idea earns nothing before its adoption or after its withdrawal.
-3. An advance is never reclaimed merely because the plant produced less than forecast, in fewer lots or in smaller ones, and whichever months were slow, within the limits that README.md gives.
+3. An advance is never reclaimed merely because the plant produced less than forecast, in fewer lots or in smaller ones, whichever months were slow, and even if that leaves it below the minimum, within the limits that README.md gives.
 4. Nobody gains or loses a saving because volume or material prices moved.
 5. A later idea never takes the saving that an earlier one was measured to make. Nor does it cost an earlier one the saving that the earlier one's own steps still show, whichever steps the later one names.
 6. The members' portions add up exactly to their team's award, and each is fair to the cent.
