@@ -1,6 +1,5 @@
 // Ideas that come and go on any day, and whose effects vary. Where records can show the truth, the
 // library has to find it. Elsewhere it has to agree with the plain rules.
-import arrays
 import ./checks { Problem }
 import ./daily_plant { Batches, Cut, Millions, StepNumber, Truth, World, all_days, month_days }
 import ./money { Amount, Money }
@@ -218,13 +217,10 @@ test "a later idea that does no harm is never charged with a steady idea's" (
 
   // One later idea joins each of its steps, and saves only machine time.
   for at, other in later {
-    world.ideas.push(Truth {
-      ..other,
-      step: (first.step + at) % 3,
-      monthly: arrays.map(other.monthly, cut => Cut { scrap: 0, time: cut.time.abs(), setup: 0 }),
-      at_next_step: none,
-      adopted: max(other.adopted, month_days),
-    })
+    var idea = Truth { ..other.harmless(), step: (first.step + at) % 3 }
+    idea.adopted = max(idea.adopted, month_days)
+    for edit cut in idea.monthly { (cut.scrap, cut.setup) = (0, 0) }
+    world.ideas.push(idea)
   }
 
   for idea in true_up(plant_with(world.process(splits_records: true))).processes[0].ideas[1..] {

@@ -1,4 +1,3 @@
-import arrays
 import ./costing { Period }
 import ./process { Count, Hours, Record }
 import ./samples { record, rings }
@@ -292,7 +291,8 @@ test "mended harm puts no idea at a loss, and a lapsed saving is kept only if ot
 test "no idea is credited with a saving while no step does better than its baseline" (
   drawn: Timed,
 ) {
-  line = Timed { ..drawn, saved: arrays.map(drawn.saved, hours => min(hours, 0)) }
+  var line = drawn
+  for edit hours in line.saved { hours = min(hours, 0) }
   expect line.savings().all(saving => saving <= 0)
 }
 
