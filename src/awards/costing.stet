@@ -140,13 +140,15 @@ pub fn cost(steps: [Step], rates: [Rates], good_pieces: Fraction) -> Fraction {
   require rates.size == steps.size
 
   var piece_cost = Fraction(0)
-  for at, step in steps {
-    material = Fraction.from_decimal(step.material_price)
-    machine = rates[at].hours.times(Fraction.from_decimal(step.machine_hour_price))
-    piece_cost = piece_cost.plus(material.plus(machine)).times(rates[at].scrap.plus(Fraction(1)))
-  }
-
+  for at, step in steps { piece_cost = rates[at].piece_cost(step, piece_cost) }
   piece_cost.times(good_pieces)
+}
+
+// Returns what a piece has cost when it leaves this step good, given what it had cost on entering.
+pub fn Rates.piece_cost(self, step: Step, so_far: Fraction) -> Fraction {
+  material = Fraction.from_decimal(step.material_price)
+  machine = @hours.times(Fraction.from_decimal(step.machine_hour_price))
+  so_far.plus(material.plus(machine)).times(@scrap.plus(Fraction(1)))
 }
 
 // Returns what this many setups at each step cost at the given rates. Scrap has no part in it.

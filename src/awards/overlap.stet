@@ -183,17 +183,29 @@ fn Comparison.judge_each_step(
   own_cut: [Rates],
   own_steps: [Int],
 ) -> (List<Rates>, List<Int>) {
-  if own_steps.is_empty() { return (copy nothing, []) }
+  last = own_steps.last() else return (copy nothing, [])
 
-  var rates = copy nothing, cost = @cost(nothing), harmed = List<Int>()
-  for step in own_steps {
-    with_its_cut = @cost(with_step(rates, step, own_cut[step]))
-    as_it_ran = @cost(with_step(rates, step, @actual[step]))
-    if @is_a_saving(with_its_cut, cost) { harmed.push(step) }
+  // Costing the whole line for each choice would be slow, so this counts only what the step
+  // changes.
+  var leaving = List.filled(@steps.size, @good_pieces)
+  for at in reverse own_steps[0] + 1..@steps.size {
+    leaving[at - 1] = leaving[at].times(nothing[at].scrap.plus(Fraction(1))).shortened()
+  }
 
-    var choices = [(rates[step], cost), (own_cut[step], with_its_cut), (@actual[step], as_it_ran)]
-    choices.sort_with((a, b) => a.1.is_below(b.1))
-    (rates[step], cost) = choices[1]
+  var rates = copy nothing, harmed = List<Int>(), so_far = Fraction(0)
+  for at, step in @steps[..last + 1] {
+    if own_steps.has(at) {
+      var choices = [nothing[at], own_cut[at], @actual[at]].map(choice => {
+        on_setups = costing.setup_cost([step], [choice], [@setups[at]])
+        (choice, choice.piece_cost(step, so_far).times(leaving[at]).plus(on_setups))
+      })
+
+      if @is_a_saving(choices[1].1, choices[0].1) { harmed.push(at) }
+      choices.sort_with((a, b) => a.1.is_below(b.1))
+      rates[at] = choices[1].0
+    }
+
+    so_far = rates[at].piece_cost(step, so_far).shortened()
   }
 
   (rates, harmed)
