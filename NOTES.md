@@ -1,8 +1,5 @@
 # Notes
 
-## Open questions for the owner
-1. Should a later idea be paid for mending harm, if it did so by giving back the saving that the harm bought? Say that A loses 4,000.00 at turning to save 10,000.00 at grinding, and B names both and moves 4,000.00 back to grinding. The rule for mended harm would give B 4,000.00 of A's 6,000.00, though the process costs the same, and rule 5 forbids that. For now rule 5 wins where the same later ideas name all of the steps that A shares, so A keeps 6,000.00. Elsewhere the records can't tell it from a saving that faded, and the mending is paid for.
-
 ## Rules that must always hold
 1. The savings credited to the ideas on one process add up exactly to its verified saving, setups included.
 2. An idea earns nothing before its adoption or after its withdrawal.
@@ -19,6 +16,15 @@
 
 README.md gives the limits of these rules.
 
+## Sharing a step
+An idea's cut at a step has three parts: scrap, machine time, and hours for each setup. The first two are averaged by pieces, and the third by setups, over the records in which it was the newest idea there. A record in which an idea came or went at that step is left out. Its forecast stands in for any part that hasn't been measured yet. A cut that raises the cost is harm.
+
+Where later ideas name its steps too, an idea keeps a share of its cut, and they get the rest. So if a step slips back, the later idea loses its credit first. At one step the three parts count together, and a scrapped piece is valued as the idea leaves the steps before it. Its harm at one step is set against what it keeps at another. The share is worked out in this order:
+1. **It bears the harm that each step still shows.** Each step is judged by itself, with the scrap downstream as the idea found it. No other step's figures relieve it of that harm.
+2. **It keeps the savings that the figures bear out.** With only one step to go by, it keeps just what that shows. Otherwise its steps are judged together with those that later ideas tie to them, by naming several. It keeps its savings as far as those steps save between them, apart from the harm in 1. What it gives up comes off at its own steps that no longer show it, upstream first, and no more at a step than its cut there. Any harm beyond that falls on the later ideas at the step that did worse. Here a step's pieces are weighed against its setups with the idea's own cut in scrap downstream.
+3. **It pays for its mended harm out of any saving that it has left** for those days. That much counts for the later ideas at the step, upstream first, and mending any more is no saving. But if the same later ideas name every step that it shares, it pays only out of what it has beyond its whole cut. So if A loses 4,000.00 at turning to save 10,000.00 at grinding, and B names both and moves 4,000.00 back to grinding, A keeps its 6,000.00.
+4. **Its share stays between two bounds.** It has no saving beyond its whole cut. Up to that, it keeps at least the savings that its steps show, each judged by itself as in 1, less all of its harm.
+
 ## Other rules
 - An advance may be reclaimed if the idea was withdrawn, or saved too little on each piece. What's taken back is the part that it wouldn't have earned even with the missing pieces, which README.md says how to value.
 - An idea whose saving in its award year is below the scale's minimum earns nothing. Its advance is reclaimed, except for what rule 3 protects: at low output, the saving with the missing pieces is held to the same minimum. How far short it is always goes by the real saving.
@@ -26,13 +32,7 @@ README.md gives the limits of these rules.
 - Missing pieces are valued twice: with the saving or loss on setups counted in what each piece saved, and with it left out. The real saving includes it both times, and the team keeps the larger amount.
 - Missing pieces don't count in how ideas divide a step's saving, since credits go by the real pieces. So slow months can still cost one of the ideas some of its advance.
 - To value its missing pieces, a record is measured by itself, with earlier ideas keeping the same cuts as in those days' credits. Good and bad records don't cancel out first.
-- When a later idea changes the same step, an earlier one keeps the cut that it was measured to make before then, as far as the figures still show it. So if the step slips back, the later idea loses its credit first, and then the earlier one. An idea that was never measured as the newest at its step keeps up to its forecast cut instead.
 - A plant is refused if an idea has an advance above 0, forecasts no cut above 0 of any kind at any step, and in its award year shares a step with a later idea while good pieces are made, before its scrap and machine time have been measured there. Any share of a record's good pieces counts, and only the first such idea and step are named.
-- A cut has three parts: scrap, machine time, and hours for each setup. Until an idea has been measured on a setup at a step, its forecast stands in for that part alone.
-- An earlier idea keeps at least as much of its cut as its own steps still show, each judged by itself, up to the whole cut. At one step, scrap, machine time and setup time count together, and a scrapped piece is valued as the idea leaves the steps before it. Its own harm at one step is still set against what it keeps at another.
-- In judging its saving at one of its steps, the pieces there are weighed against the setups with its own cut in scrap downstream. It keeps no less than the same judging gives with that scrap as the idea found it, up to its whole cut. Its harm is judged in that second way.
-- Its steps are also judged together with those that later ideas tie to them, by naming several. That may let it keep more of its savings, but never less, and only as far as those steps save between them, apart from its own harm that they still show. So an idea that has faded keeps its cut while the other steps save enough, at the cost of the newest idea at its own step.
-- A saving that an earlier idea gives up comes off at its own steps that no longer show it, upstream first, and no more at a step than its cut there. Any harm beyond that falls on the later ideas at the step that did worse.
 - An idea answers for scrap, machine time and setup time at the steps that it names, and changes elsewhere are nobody's. If an idea may cause scrap further down the line, name that step too.
 - The setups really made are costed at the step's machine-hour price, at the baseline's hours for each and at the actual hours. So making fewer saves nothing. A scrapped piece takes no setup cost with it.
 - An idea is measured against the baseline. If a step had already drifted when its first idea was adopted, the drift counts for that idea or against it from then on.
@@ -40,12 +40,8 @@ README.md gives the limits of these rules.
 - All machine time is taken to vary with the pieces. So record running hours, and setups apart from them, since fixed hours in a slow year would look like a slower machine.
 - A step gives both `setups` and `setup_hours`, or neither. Setup hours above 0 need a setup, and a setup in the output needs one at that step in the baseline.
 - Ideas that were adopted on the same day take their turns in the order they're listed.
-- An idea's measured cut is the average, by pieces, over the records in which it was the newest idea at the step. Its setup part is averaged over the same records, by setups. It keeps that, and not its latest cut, whether it was bedding in or fading. A record in which an idea came or went at that step is left out of the average. An idea that was withdrawn on the day of its adoption was never in use, so it leaves no record out.
 - Ideas are separated afresh after each adoption, withdrawal or anniversary on the process, even one at another step, so good and bad months don't cancel out across such a date. That leaves out an anniversary that comes after a withdrawal, and the dates of an idea that was never in use.
 - A credit can be negative. A loss lowers that idea's saving for the year, but never makes an award negative, and isn't set against the team's other ideas.
-- An earlier idea bears its measured harm at a step as far as that step, judged by itself, still shows it. No other step's figures relieve it of that.
-- It bears harm that the step no longer shows only as far as it would otherwise be credited with a saving for those days. That much counts for the later ideas at the step, upstream first. Mending any more is no saving.
-- If the same later ideas name every step that an earlier one shares, it bears mended harm only as far as it would otherwise be credited with more than its whole cut (see the open question).
 - After its award year, an idea is still credited, so that its saving doesn't pass to a later one, but it earns no more award.
 - The award year of an idea adopted on 29 February ends on 27 February.
 - A withdrawn idea is settled at the end of its year, like any other. Its forecast output is scaled down to the days it was in use, but the minimum isn't.
