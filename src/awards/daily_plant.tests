@@ -6,7 +6,7 @@ import ./line { Line, steps }
 import ./money { Money }
 import ./plain_credits { without_refused_advances }
 import ./process { Forecast, Idea, Percent, Process, Record }
-import ./samples { date }
+import ./samples { day }
 
 // A month is one record. The 14 of them take in 29 February 2028.
 pub const month_days = 40
@@ -43,9 +43,7 @@ fn World.batches_on(self, today: Int) -> Int {
   if @batches is some(monthly) { monthly[today / month_days] } else { 0 }
 }
 
-pub fn day(number: Int) -> Date {
-  date("2027-09-01").plus_days(number) else panic("it's near 2027")
-}
+const start = "2027-09-01"
 
 pub fn Truth.is_in_use(self, today: Int) -> Bool {
   @adopted <= today < @adopted + (@withdrawn_after else all_days)
@@ -117,8 +115,8 @@ pub fn World.as_reported(self, splits_records: Bool = false) -> Process {
 
 fn record(line: Line, first: Int, last: Int, millions: Int, batches: Int?) -> Record {
   Record {
-    from: day(first),
-    to: day(last),
+    from: day(start, first),
+    to: day(start, last),
     good_pieces: millions * 1_000_000,
     steps: line.usage(millions, batches),
   }
@@ -152,8 +150,8 @@ fn Truth.as_reported(self, name: Str) -> Idea {
     name,
     team: "days",
     changes,
-    adopted: day(@adopted),
-    withdrawn: @withdrawn_after.map(days => day(@adopted + days)),
+    adopted: day(start, @adopted),
+    withdrawn: @withdrawn_after.map(days => day(start, @adopted + days)),
     forecast_pieces: 1_460_000_000,
     advance: Money(2_000_000 * @advance),
   }

@@ -3,7 +3,7 @@
 import ./money { Amount, Money, TooLarge }
 import ./plant { Plant, true_up }
 import ./process { Count, Hours, Idea, Process, Record, Step, Usage }
-import ./samples { date, idea, idle, plant_with }
+import ./samples { date, idea, idle, plant_with, settled }
 import ./scale { Band, Scale }
 import ./settlement { Settlement }
 import ./statement { IdeaStatement }
@@ -47,13 +47,11 @@ fn grinding(output: [Record], minimum_saving: Amount = 5000, withdrawn: Str? = n
 
 fn shown(plant: Plant) -> IdeaStatement { true_up(plant).processes[0].ideas[0] }
 
-fn settled(plant: Plant) -> Settlement {
-  shown(plant).settlement else panic("the records cover its year")
-}
+fn settlement_of(plant: Plant) -> Settlement { settled(shown(plant)) }
 
 // Returns the idea's saving in its year, how far that's short of the minimum, and its final award.
 fn outcome(plant: Plant) -> (Money, Money, Money) {
-  settlement = settled(plant)
+  settlement = settlement_of(plant)
   (
     shown(plant).award_year.saving,
     Money(settlement.short_of_minimum),
@@ -63,7 +61,7 @@ fn outcome(plant: Plant) -> (Money, Money, Money) {
 
 test "an idea that's below the minimum earns nothing, and its advance is reclaimed" {
   expect outcome(grinding([year(1160)])) == (4000, 1000, 0)
-  expect settled(grinding([year(1160)])) == Settlement {
+  expect settlement_of(grinding([year(1160)])) == Settlement {
     short_of_minimum: 1000,
     earned: 0,
     protected: 0,
@@ -133,7 +131,7 @@ test "what's saved after the award year doesn't count toward the minimum" {
 
 test "an idea that's short only for low output keeps what it would have earned at the forecast" {
   expect outcome(grinding([year(1120)])) == (8000, 0, 800)
-  expect settled(grinding([year(560, 60_000)])) == Settlement {
+  expect settlement_of(grinding([year(560, 60_000)])) == Settlement {
     short_of_minimum: 1000,
     earned: 0,
     protected: 800,
@@ -145,7 +143,7 @@ test "an idea that's short only for low output keeps what it would have earned a
 test "it keeps no more than its advance, even if it would have earned more with no minimum" {
   var plant = grinding([year(560, 60_000)])
   plant.processes[0].ideas[0].advance = 300
-  expect settled(plant) == Settlement {
+  expect settlement_of(plant) == Settlement {
     short_of_minimum: 1000,
     earned: 0,
     protected: 300,

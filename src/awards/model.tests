@@ -7,7 +7,7 @@ import ./money { Money }
 import ./plain_award { Span, final_award, total }
 import ./plant { true_up }
 import ./process { Forecast, Idea, Millionths, Percent, Process, Record }
-import ./samples { date, plant_with }
+import ./samples { date, plant_with, settled }
 import ./statement { ProcessStatement }
 
 type StepNumber = Int where 0 <= it <= 2
@@ -137,7 +137,7 @@ test "an advance is reclaimed only if the idea wouldn't have earned it at the fo
     })
 
     earnable = if total(by_days) > total(evenly) { by_days } else { evenly }
-    award = (idea.settlement else panic("the records cover its year")).final_award
+    award = settled(idea).final_award
     if millions >= 5 or total(earned) >= 100_000.0 {
       expect is_close(award, earned)
     } else if total(earnable) >= 100_000.01 {
@@ -161,7 +161,7 @@ test "each missing piece counts for what the idea really saved in its quarter" (
     })
 
     forecast = (20e6 * days_in(adopted, in_use) / days_in(adopted, quarters: 4)).ceil()
-    award = (idea.settlement else panic("the records cover its year")).final_award
+    award = settled(idea).final_award
     expected = final_award(spans, forecast, 100_000.0, year_days: days_in(adopted, quarters: 4))
     expect (F64(award) - expected).abs() <= 0.02
   }

@@ -4,7 +4,7 @@ import ./money { Amount, Money }
 import ./plain_award { Span, final_award }
 import ./plant { true_up }
 import ./process { Count, Forecast, Idea, Record, Usage }
-import ./samples { date, idea, idle, plant_with, record, rings }
+import ./samples { date, day, idea, idle, plant_with, record, rings }
 
 // It names grinding, and is adopted on the first day of 2025.
 fn dresser(withdrawn: Str? = none) -> Idea {
@@ -112,13 +112,11 @@ type Cents = Int where 0 <= it <= 100_000
 type Lot = good | set_up_only | ruined_at_turning | ruined_at_grinding
 type Named = turning | grinding | both
 
-fn day(number: Int) -> Date {
-  date("2027-02-21").plus_days(number) else panic("it's near 2027")
-}
+const start = "2027-02-21"
 
 // A good lot is made at the baseline's rates, so no idea saves anything on it.
 fn lot_record(lot: Lot?, first_day: Int) -> Record {
-  (from, to) = ("{day(first_day)}", "{day(first_day + 9)}")
+  (from, to) = ("{day(start, first_day)}", "{day(start, first_day + 9)}")
   match lot {
     none => idle(from, to)
     some(:good) => record(from, to)
@@ -163,8 +161,8 @@ test "wherever the idle days and ruined lots fall, the award is the plain rule's
   tried = Idea {
     ..dresser(),
     changes: Map.of(steps, step => (step, Forecast {})),
-    adopted: day(adopted),
-    withdrawn: withdrawn_after.map(days => day(adopted + days)),
+    adopted: day(start, adopted),
+    withdrawn: withdrawn_after.map(days => day(start, adopted + days)),
     forecast_pieces: 1000 * year_days,
     advance: Money.units(advance),
   }

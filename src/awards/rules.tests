@@ -4,7 +4,7 @@ import time { Date }
 import ./plain_credits { without_refused_advances }
 import ./plant { true_up }
 import ./process { Forecast, Idea, Millionths, Percent, Record }
-import ./samples { date, idea, plant_with, record, rings, with_setups }
+import ./samples { date, day, idea, plant_with, record, rings, with_setups }
 import ./statement { CreditLine, IdeaStatement, ProcessStatement }
 
 type Small = Int where 0 <= it <= 4
@@ -18,16 +18,14 @@ data Proposal { steps: Where, adopted: Day, withdrawn_after: Day?, forecast: Per
 type Runs = [Run; 12]
 type Proposals = List<Proposal> where it.size <= 6
 
-fn day(number: Int) -> Date {
-  date("2025-01-01").plus_days(number) else panic("it's near 2025")
-}
+const start = "2025-01-01"
 
 fn records(runs: Runs) -> List<Record> {
   List.filled_by(
     runs.size,
     at => record(
-      "{day(50 * at)}",
-      "{day(50 * at + 49)}",
+      "{day(start, 50 * at)}",
+      "{day(start, 50 * at + 49)}",
       good: 100 * runs[at].hundreds,
       scrapped: runs[at].scrapped,
       turning_pace: Millionths(runs[at].turning_pace),
@@ -42,9 +40,9 @@ fn ideas(proposals: Proposals) -> List<Idea> {
     cuts = Forecast { scrap_cut_percent: forecast, time_cut_percent: forecast }
     names: List<Text> = if steps is :both { ["turning", "grinding"] } else { [steps.name] }
     Idea {
-      ..idea("{at}", "turning", "{day(adopted)}"),
+      ..idea("{at}", "turning", "{day(start, adopted)}"),
       changes: Map.of(names, name => (name, cuts)),
-      withdrawn: withdrawn_after.map(days => day(adopted + days)),
+      withdrawn: withdrawn_after.map(days => day(start, adopted + days)),
       advance: 50,
     }
   })
@@ -109,7 +107,7 @@ test "later records change no settled award, and nothing of a withdrawn idea" (
   finally = statement_of(records(runs), proposals).ideas
   for at, so_far in statement_of(records(runs)[..9], proposals).ideas {
     if so_far.settlement is not none { expect finally[at].settlement == so_far.settlement }
-    if so_far.withdrawn is some(withdrawn) and withdrawn <= day(450) {
+    if so_far.withdrawn is some(withdrawn) and withdrawn <= day(start, 450) {
       expect finally[at].credits == so_far.credits
     }
   }
@@ -148,8 +146,8 @@ test "undoing harm that bought nothing is never a saving, whatever the other ste
   output = List.filled_by(
     3,
     at => record(
-      "{day(50 * at)}",
-      "{day(50 * at + 49)}",
+      "{day(start, 50 * at)}",
+      "{day(start, 50 * at + 49)}",
       good,
       scrapped,
       turning_pace: Millionths(if at == 1 { 2 + harm } else { 1 }),

@@ -5,9 +5,20 @@ import time { Date }
 import ./plant { Plant }
 import ./process { Count, Forecast, Hours, Idea, Process, Record, Step, Usage }
 import ./scale { Band, Scale }
+import ./settlement { Settlement }
+import ./statement { IdeaStatement }
 import ./team { Member, Team }
 
 pub fn date(text: Str) -> Date { Date.read(text) else panic("{text} isn't a date") }
+
+// Returns the date that's this many days after the start, which is day 0.
+pub fn day(start: Str, number: Int) -> Date {
+  date(start).plus_days(number) else panic("it's near {start}")
+}
+
+pub fn settled(idea: IdeaStatement) -> Settlement {
+  idea.settlement else panic("the records cover its year")
+}
 
 // Its scale pays a fifth of every saving.
 pub fn plant_with(process: Process) -> Plant {

@@ -4,7 +4,7 @@ import ./money { Amount, Money }
 import ./plant { Plant, true_up }
 import ./process { Count, Forecast, Hours, Idea, Process, Record, Step, Usage }
 import ./reconciliation { Reconciliation }
-import ./samples { date, idea, plant_with, record, rings, with_setups }
+import ./samples { date, idea, plant_with, record, rings, settled, with_setups }
 import ./scale { Band, Scale }
 import ./statement { ProcessStatement }
 
@@ -53,7 +53,7 @@ fn credits(process: Process) -> List<List<Money>> {
 // Returns the first idea's saving in its year, what that earns, its final award and its balance.
 fn outcome(process: Process) -> (Money, Money, Money, Money) {
   first = statement_of(process).ideas[0]
-  settlement = first.settlement else panic("the records cover its year")
+  settlement = settled(first)
   (
     first.award_year.saving,
     Money(settlement.earned),

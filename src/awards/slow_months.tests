@@ -4,7 +4,7 @@ import ./money { Amount, Money }
 import ./plain_award { Span, final_award }
 import ./plant { Plant, true_up }
 import ./process { Count, Forecast, Hours, Idea, Millionths, Process, Record, Step, Usage }
-import ./samples { date, idea, idle, plant_with, record, rings, with_setups }
+import ./samples { date, day, idea, idle, plant_with, record, rings, settled, with_setups }
 import ./scale { Band, Scale }
 import ./settlement { Settlement }
 import ./statement { IdeaStatement }
@@ -43,7 +43,7 @@ fn outcomes(output: [Record], ideas: [Idea] = [faster()]) -> List<(Money, Money,
 
   plant = Plant { ..plant_with(process), scale: Scale { bands: [Band { above: 0, percent: 10 }] } }
   true_up(plant).processes[0].ideas.map(idea => {
-    settlement = idea.settlement else panic("the records cover its year")
+    settlement = settled(idea)
     (idea.award_year.saving, Money(settlement.final_award), settlement.balance)
   })
 }
@@ -181,23 +181,21 @@ data Year {
 type UpToForecast = Int where 1 <= it <= 4
 type AnyVolume = Int where 0 <= it <= 6
 
-fn day(number: Int) -> Date {
-  date("2025-01-01").plus_days(number) else panic("it's near 2025")
-}
+const start = "2025-01-01"
 
 // A month's setups at the grinding step, and the hours for each. They took 20 at the baseline.
 data Setups { count: Int, hours_each: Int }
 
 fn Year.settlement(self, volumes: [Int], setups: [Setups] = [], minimum: Amount = 0) -> Settlement {
-  @statement(volumes, setups, minimum).settlement else panic("the records cover its year")
+  settled(@statement(volumes, setups, minimum))
 }
 
 fn Year.statement(self, volumes: [Int], setups: [Setups], minimum: Amount = 0) -> IdeaStatement {
   output = List.filled_by(
     @months.size,
     at => record(
-      "{day(30 * at)}",
-      "{day(30 * at + 29)}",
+      "{day(start, 30 * at)}",
+      "{day(start, 30 * at + 29)}",
       good: 3000 * volumes[at],
       scrapped: 150 * volumes[at] * @months[at].scrap_in_fives,
       grinding_pace: Millionths(@months[at].grinding_pace),
@@ -206,14 +204,14 @@ fn Year.statement(self, volumes: [Int], setups: [Setups], minimum: Amount = 0) -
 
   var ideas: List<Idea> = [
     Idea {
-      ..idea("dresser", "grinding", "{day(@adopted)}"),
-      withdrawn: @withdrawn_after.map(days => day(@adopted + days)),
+      ..idea("dresser", "grinding", "{day(start, @adopted)}"),
+      withdrawn: @withdrawn_after.map(days => day(start, @adopted + days)),
       forecast_pieces: 400 * 365,
       advance: Money(1000 * @advance),
     },
   ]
 
-  if @other_adopted is some(other) { ideas.push(idea("insert", "turning", "{day(other)}")) }
+  if @other_adopted is some(other) { ideas.push(idea("insert", "turning", "{day(start, other)}")) }
   var process = rings(output, ideas)
   if not setups.is_empty() {
     process.baseline = with_setups(process.baseline, "grinding", 1, 20)

@@ -5,7 +5,7 @@ import ./checks { Problem }
 import ./money { Amount, Money }
 import ./plant { Plant, true_up }
 import ./process { Count, Forecast, Hours, Idea, Process, Record, Step, Usage }
-import ./samples { date, idea, idle, plant_with }
+import ./samples { date, day, idea, idle, plant_with }
 import ./scale { Band, Scale }
 
 fn timed(from: Date, to: Date, good_pieces: Count, turning: Hours, grinding: Hours) -> Record {
@@ -116,9 +116,7 @@ test "a wrong forecast can cost either idea its advance" {
 type Thousands = Int where 0 <= it <= 10
 type Day = Int where 0 <= it <= 380
 
-fn day(number: Int) -> Text {
-  "{first_of(0).plus_days(number) else panic("it's near 2026")}"
-}
+const start = "2026-01-01"
 
 test "however slow the months, and whenever it's joined, a steady idea never loses its advance" (
   output: [Thousands; 13],
@@ -127,8 +125,8 @@ test "however slow the months, and whenever it's joined, a steady idea never los
   has_forecast: Bool,
 ) {
   first = a(forecast: Forecast { time_cut_percent: if has_forecast { 10 } else { 0 } })
-  var second = b(day(joined))
-  second.withdrawn = left_after.map(days => date(day(joined + days)))
+  var second = b("{day(start, joined)}")
+  second.withdrawn = left_after.map(days => day(start, joined + days))
   records = List.filled_by(13, at => month(at, output[at]))
 
   // If the records can't show what it saved, the plant may be asked for its forecast.
