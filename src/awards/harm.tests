@@ -1,63 +1,19 @@
 // An earlier idea's own harm, on a line that's easy to follow by hand. Each half year makes 60,000
 // pieces, which take 600 hours at each step at the baseline. An hour costs 100.00.
 import ./money { Money }
-import ./plant { Plant, true_up }
-import ./process { Count, Forecast, Hours, Idea, Process, Record, Step, Usage }
-import ./samples { date, idea, plant_with }
-import ./scale { Band, Scale }
-
-// A step, and its hours in each half year from January 2026.
-data Ran { step: Text, hours: List<Hours> }
-
-fn turning(hours: [Hours]) -> Ran { Ran { step: "turning", hours: copy hours } }
-
-fn grinding(hours: [Hours]) -> Ran { Ran { step: "grinding", hours: copy hours } }
-
-fn honing(hours: [Hours]) -> Ran { Ran { step: "honing", hours: copy hours } }
-
-fn naming(name: Str, steps: [Str], adopted: Str = "2026-07-01") -> Idea {
-  Idea {
-    ..idea(name, steps[0], adopted),
-    changes: Map.of(steps, step => (Text(step), Forecast {})),
-    forecast_pieces: 120_000,
-    advance: 1200,
-  }
+import ./no_scrap_samples {
+  Ran, credits_and_awards, grinding, honing, naming, process_that_ran, turning,
 }
+import ./process { Hours, Idea }
 
 fn a(steps: [Str] = ["turning", "grinding"]) -> Idea { naming("A", steps, "2026-01-01") }
 
-fn b(steps: [Str] = ["turning"]) -> Idea { naming("B", steps) }
+fn b(steps: [Str] = ["turning"]) -> Idea { naming("B", steps, "2026-07-01") }
 
-fn c() -> Idea { naming("C", ["grinding"]) }
+fn c() -> Idea { naming("C", ["grinding"], "2026-07-01") }
 
-const half_years = [
-  ("2026-01-01", "2026-06-30"),
-  ("2026-07-01", "2026-12-31"),
-  ("2027-01-01", "2027-06-30"),
-]
-
-fn timed(from: Str, to: Str, good_pieces: Count, line: [Ran], hours: fn(Ran) -> Hours) -> Record {
-  steps = Map.of(line, ran => (ran.step, Usage { scrapped: 0, machine_hours: hours(ran) }))
-  Record { from: date(from), to: date(to), good_pieces, steps }
-}
-
-// Returns each idea's credits, and its final award if it's settled. The scale pays a tenth.
 fn outcomes(line: [Ran], ideas: [Idea] = [a(), b(), c()]) -> List<(List<Money>, Money?)> {
-  process = Process {
-    name: "rings",
-    steps: line.map(ran => Step { name: ran.step, machine_hour_price: 100 }),
-    baseline: timed("2025-01-01", "2025-12-31", 120_000, line, _ => 1200),
-    output: List.filled_by(line[0].hours.size, at => {
-      timed(half_years[at].0, half_years[at].1, 60_000, line, ran => ran.hours[at])
-    }),
-    ideas: copy ideas,
-  }
-
-  plant = Plant { ..plant_with(process), scale: Scale { bands: [Band { above: 0, percent: 10 }] } }
-  true_up(plant).processes[0].ideas.map(shown => {
-    award = shown.settlement.map(settlement => Money(settlement.final_award))
-    (shown.credits.map(credit => credit.saving), award)
-  })
+  credits_and_awards(process_that_ran(line, ideas, months: 6))
 }
 
 test "an idea whose saving has lapsed doesn't pass its harm to a later idea at that step" {

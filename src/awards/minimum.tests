@@ -1,17 +1,12 @@
 // The minimum saving for an award, at a grinding step where a piece took 1.00 of machine time at
 // the baseline. The scale pays a tenth, and its minimum is 5,000.00 unless a test changes it.
 import ./money { Amount, Money, TooLarge }
+import ./no_scrap_samples { baseline_year, ground, naming, paying_a_tenth, process_with }
 import ./plant { Plant, true_up }
-import ./process { Count, Hours, Idea, Process, Record, Step, Usage }
-import ./samples { date, idea, idle, plant_with, settled }
-import ./scale { Band, Scale }
+import ./process { Count, Hours, Idea, Process, Record }
+import ./samples { idle, settled }
 import ./settlement { Settlement }
 import ./statement { IdeaStatement }
-
-fn ground(from: Str, to: Str, good_pieces: Count, machine_hours: Hours) -> Record {
-  steps = Map.of_pairs([(Text("grinding"), Usage { scrapped: 0, machine_hours })])
-  Record { from: date(from), to: date(to), good_pieces, steps }
-}
 
 fn year(machine_hours: Hours, good_pieces: Count = 120_000) -> Record {
   ground("2026-01-01", "2026-12-31", good_pieces, machine_hours)
@@ -27,22 +22,9 @@ fn second_half(machine_hours: Hours, good_pieces: Count = 60_000) -> Record {
 
 // Its one idea is forecast to make 120,000 pieces, and has an advance of 1,200.00.
 fn grinding(output: [Record], minimum_saving: Amount = 5000, withdrawn: Str? = none) -> Plant {
-  process = Process {
-    name: "rings",
-    steps: [Step { name: "grinding", material_price: 1, machine_hour_price: 100 }],
-    baseline: ground("2025-01-01", "2025-12-31", 120_000, 1200),
-    output: copy output,
-    ideas: [
-      Idea {
-        ..idea("A", "grinding", "2026-01-01", withdrawn),
-        forecast_pieces: 120_000,
-        advance: 1200,
-      },
-    ],
-  }
-
-  scale = Scale { bands: [Band { above: 0, percent: 10 }], minimum_saving }
-  Plant { ..plant_with(process), scale }
+  ideas = [naming("A", ["grinding"], "2026-01-01", withdrawn)]
+  process = process_with(baseline_year(["grinding"]), output, ideas, material_price: 1)
+  paying_a_tenth(process, minimum_saving)
 }
 
 fn shown(plant: Plant) -> IdeaStatement { true_up(plant).processes[0].ideas[0] }

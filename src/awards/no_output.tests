@@ -1,5 +1,4 @@
 // What a team keeps of its advance when no good piece was made while its idea was in use.
-import time { Date }
 import ./money { Amount, Money }
 import ./plain_award { Span, final_award }
 import ./plant { true_up }

@@ -1,10 +1,9 @@
 // Tries the rules on untidy plants: idle and ruined months, ideas that do harm, ties, and dates in
 // the middle of a record.
-import time { Date }
 import ./plain_credits { without_refused_advances }
 import ./plant { true_up }
 import ./process { Forecast, Idea, Millionths, Percent, Record }
-import ./samples { date, day, idea, plant_with, record, rings, with_setups }
+import ./samples { day, idea, plant_with, record, rings, with_setups }
 import ./statement { CreditLine, IdeaStatement, ProcessStatement }
 
 type Small = Int where 0 <= it <= 4

@@ -1,53 +1,22 @@
 // Setups, at a grinding step that's easy to follow by hand. At the baseline, a piece takes 1.00 of
 // material and 0.80 of machine time, and each lot of 1,000 takes a setup that costs 200.00.
 import ./money { Amount, Money }
-import ./plant { Plant, true_up }
+import ./no_scrap_samples { credits, ground, naming, process_with, statement_of }
 import ./process { Count, Forecast, Hours, Idea, Process, Record, Step, Usage }
 import ./reconciliation { Reconciliation }
-import ./samples { date, idea, plant_with, record, rings, settled, with_setups }
-import ./scale { Band, Scale }
-import ./statement { ProcessStatement }
-
-fn ground(
-  from: Str,
-  to: Str,
-  good_pieces: Count,
-  machine_hours: Hours,
-  setups: Count,
-  setup_hours: Hours,
-) -> Record {
-  usage = Usage { scrapped: 0, machine_hours, setups, setup_hours }
-  steps = Map.of_pairs([(Text("grinding"), usage)])
-  Record { from: date(from), to: date(to), good_pieces, steps }
-}
+import ./samples { idea, record, rings, settled, with_setups }
 
 fn year(good_pieces: Count, machine_hours: Hours, setups: Count, setup_hours: Hours) -> Record {
   ground("2026-01-01", "2026-12-31", good_pieces, machine_hours, setups, setup_hours)
 }
 
 fn adopted(on: Str = "2026-01-01", advance: Amount = 1200) -> Idea {
-  Idea { ..idea("from {on}", "grinding", on), forecast_pieces: 120_000, advance }
+  naming("from {on}", ["grinding"], on, advance: advance)
 }
 
 fn grinding(output: [Record], ideas: [Idea] = [adopted()]) -> Process {
-  Process {
-    name: "rings",
-    steps: [Step { name: "grinding", material_price: 1, machine_hour_price: 100 }],
-    baseline: ground("2025-01-01", "2025-12-31", 120_000, 960, 120, 240),
-    output: copy output,
-    ideas: copy ideas,
-  }
-}
-
-// The scale pays a tenth.
-fn statement_of(process: Process) -> ProcessStatement {
-  scale = Scale { bands: [Band { above: 0, percent: 10 }] }
-  true_up(Plant { ..plant_with(process), scale }).processes[0]
-}
-
-// Returns each idea's savings, stretch by stretch.
-fn credits(process: Process) -> List<List<Money>> {
-  statement_of(process).ideas.map(idea => idea.credits.map(credit => credit.saving))
+  baseline = ground("2025-01-01", "2025-12-31", 120_000, 960, 120, 240)
+  process_with(baseline, output, ideas, material_price: 1)
 }
 
 // Returns the first idea's saving in its year, what that earns, its final award and its balance.

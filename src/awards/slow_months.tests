@@ -1,30 +1,24 @@
 // What a team keeps of its advance when the plant made less than forecast in some of its months.
-import time { Date }
 import ./money { Amount, Money }
+import ./no_scrap_samples { ground, process_with, statement_of }
 import ./plain_award { Span, final_award }
-import ./plant { Plant, true_up }
-import ./process { Count, Forecast, Hours, Idea, Millionths, Process, Record, Step, Usage }
-import ./samples { date, day, idea, idle, plant_with, record, rings, settled, with_setups }
-import ./scale { Band, Scale }
+import ./plant { true_up }
+import ./process { Count, Forecast, Hours, Idea, Millionths, Record }
+import ./samples { day, idea, idle, plant_with, record, rings, settled, with_setups }
 import ./settlement { Settlement }
 import ./statement { IdeaStatement }
 
-fn pressed(from: Str, to: Str, good_pieces: Count, machine_hours: Hours) -> Record {
-  steps = Map.of_pairs([(Text("press"), Usage { scrapped: 0, machine_hours })])
-  Record { from: date(from), to: date(to), good_pieces, steps }
-}
-
 fn first_half(pieces: Count = 181_000, hours: Hours = 1719.5) -> Record {
-  pressed("2025-01-01", "2025-06-30", pieces, hours)
+  ground("2025-01-01", "2025-06-30", pieces, hours)
 }
 
 fn second_half(pieces: Count, hours: Hours) -> Record {
-  pressed("2025-07-01", "2025-12-31", pieces, hours)
+  ground("2025-07-01", "2025-12-31", pieces, hours)
 }
 
 fn faster(adopted: Str = "2025-01-01", withdrawn: Str? = none, advance: Amount = 3600) -> Idea {
   Idea {
-    ..idea("from {adopted}", "press", adopted, withdrawn, Forecast { time_cut_percent: 10 }),
+    ..idea("from {adopted}", "grinding", adopted, withdrawn, Forecast { time_cut_percent: 10 }),
     forecast_pieces: 365_000,
     advance,
   }
@@ -33,16 +27,8 @@ fn faster(adopted: Str = "2025-01-01", withdrawn: Str? = none, advance: Amount =
 // Returns each idea's saving in its year, its final award and its balance. At the baseline, a piece
 // takes 1.00 of machine time, and the scale pays a tenth.
 fn outcomes(output: [Record], ideas: [Idea] = [faster()]) -> List<(Money, Money, Money)> {
-  process = Process {
-    name: "cages",
-    steps: [Step { name: "press", machine_hour_price: 100 }],
-    baseline: pressed("2024-01-01", "2024-12-31", 100_000, 1000),
-    output: copy output,
-    ideas: copy ideas,
-  }
-
-  plant = Plant { ..plant_with(process), scale: Scale { bands: [Band { above: 0, percent: 10 }] } }
-  true_up(plant).processes[0].ideas.map(idea => {
+  baseline = ground("2024-01-01", "2024-12-31", 100_000, 1000)
+  statement_of(process_with(baseline, output, ideas)).ideas.map(idea => {
     settlement = settled(idea)
     (idea.award_year.saving, Money(settlement.final_award), settlement.balance)
   })
@@ -73,8 +59,8 @@ test "an idea that fades keeps what the year's average gives it" {
 test "no piece is missing from the days after a withdrawal" {
   output = [
     first_half(),
-    pressed("2025-07-01", "2025-09-30", 23_000, 195.5),
-    pressed("2025-10-01", "2025-12-31", 92_000, 920),
+    ground("2025-07-01", "2025-09-30", 23_000, 195.5),
+    ground("2025-10-01", "2025-12-31", 92_000, 920),
   ]
 
   expect outcomes(output, [faster(withdrawn: "2025-10-01")]) == [(12_500, 2285, -1315)]
@@ -83,7 +69,7 @@ test "no piece is missing from the days after a withdrawal" {
 test "an idle record's missing pieces count for the year's average" {
   output = [
     first_half(),
-    pressed("2025-07-01", "2025-09-30", 23_000, 195.5),
+    ground("2025-07-01", "2025-09-30", 23_000, 195.5),
     idle("2025-10-01", "2025-12-31"),
   ]
 
@@ -94,7 +80,7 @@ test "a later idea's missing pieces count for its own part of the saving" {
   output = [
     first_half(),
     second_half(184_000, 1656),
-    pressed("2026-01-01", "2026-06-30", 45_250, 362),
+    ground("2026-01-01", "2026-06-30", 45_250, 362),
   ]
 
   expect outcomes(output, [faster(), faster("2025-07-01")])
@@ -107,8 +93,8 @@ test "a record is measured by itself, even if the slow months hide a later idea'
   output = [
     first_half(),
     second_half(184_000, 1803.2),
-    pressed("2026-01-01", "2026-03-31", 90_000, 882),
-    pressed("2026-04-01", "2026-06-30", 1000, 8),
+    ground("2026-01-01", "2026-03-31", 90_000, 882),
+    ground("2026-04-01", "2026-06-30", 1000, 8),
   ]
 
   expect outcomes(output, [faster(), faster("2025-07-01")])[1] == (0, 1350, -2250)
@@ -116,9 +102,9 @@ test "a record is measured by itself, even if the slow months hide a later idea'
 
 test "the order of the records doesn't matter, and nor does splitting an even one" {
   output = [
-    pressed("2025-10-01", "2025-12-31", 23_000, 195.5),
+    ground("2025-10-01", "2025-12-31", 23_000, 195.5),
     first_half(250_000, 2375),
-    pressed("2025-07-01", "2025-09-30", 23_000, 195.5),
+    ground("2025-07-01", "2025-09-30", 23_000, 195.5),
   ]
 
   expect outcomes(output) == [(19_400, 2975, -625)]
@@ -132,29 +118,29 @@ test "with no piece missing, slow months change nothing" {
 test "a forecast that's short only by rounding has a record to be missing from" {
   // It's in use for two days, whose forecast is 5.48 pieces, and 5.5 are made.
   brief = Idea { ..faster(withdrawn: "2025-01-03"), forecast_pieces: 1000 }
-  output = [pressed("2025-01-01", "2025-01-04", 11, 0), idle("2025-01-05", "2025-12-31")]
+  output = [ground("2025-01-01", "2025-01-04", 11, 0), idle("2025-01-05", "2025-12-31")]
   expect outcomes(output, [brief]) == [(5.50, 0.66, -3599.34)]
 }
 
 // These two show limits that README.md gives.
 test "slow months count for less in the cut that an idea keeps once a later one shares its step" {
   ideas = [faster(), faster("2025-07-01")]
-  first_quarter = pressed("2025-01-01", "2025-03-31", 90_000, 855)
+  first_quarter = ground("2025-01-01", "2025-03-31", 90_000, 855)
   rest: List<Record> = [first_quarter, second_half(184_000, 1472), idle("2026-01-01", "2026-06-30")]
-  expect outcomes(rest + [pressed("2025-04-01", "2025-06-30", 91_000, 773.5)], ideas)[0]
+  expect outcomes(rest + [ground("2025-04-01", "2025-06-30", 91_000, 773.5)], ideas)[0]
     == (36_600.83, 3660.08, 60.08)
-  expect outcomes(rest + [pressed("2025-04-01", "2025-06-30", 22_750, 193.375)], ideas)[0]
+  expect outcomes(rest + [ground("2025-04-01", "2025-06-30", 22_750, 193.375)], ideas)[0]
     == (20_825.14, 3106.26, -493.74)
 }
 
 test "where ideas share a step, a slow good month makes up less for a bad one" {
   // The first idea keeps up to 0.05 a piece. The step saves nothing, and then 0.10.
   ideas = [faster(advance: 1825), faster("2025-07-01")]
-  third_quarter = pressed("2025-07-01", "2025-09-30", 92_000, 920)
+  third_quarter = ground("2025-07-01", "2025-09-30", 92_000, 920)
   rest: List<Record> = [first_half(), third_quarter, idle("2026-01-01", "2026-06-30")]
-  expect outcomes(rest + [pressed("2025-10-01", "2025-12-31", 92_000, 828)], ideas)[0]
+  expect outcomes(rest + [ground("2025-10-01", "2025-12-31", 92_000, 828)], ideas)[0]
     == (18_250, 1825, 0)
-  expect outcomes(rest + [pressed("2025-10-01", "2025-12-31", 23_000, 207)], ideas)[0]
+  expect outcomes(rest + [ground("2025-10-01", "2025-12-31", 23_000, 207)], ideas)[0]
     == (11_350, 1480, -345)
 }
 

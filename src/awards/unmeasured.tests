@@ -1,30 +1,18 @@
 // An idea that's joined at its step before it has been measured there. Each month from January 2026
 // is one record. A busy one makes 10,000 pieces, and grinding saves 1,000.00 on them.
-import time { Date }
 import ./checks { Problem }
 import ./money { Amount, Money }
-import ./plant { Plant, true_up }
-import ./process { Count, Forecast, Hours, Idea, Process, Record, Step, Usage }
-import ./samples { date, day, idea, idle, plant_with }
-import ./scale { Band, Scale }
-
-fn timed(from: Date, to: Date, good_pieces: Count, turning: Hours, grinding: Hours) -> Record {
-  steps = Map.of_pairs([
-    (Text("turning"), Usage { scrapped: 0, machine_hours: turning }),
-    ("grinding", Usage { scrapped: 0, machine_hours: grinding }),
-  ])
-
-  Record { from, to, good_pieces, steps }
+import ./no_scrap_samples {
+  baseline_year, dates_of_months, final_awards, naming, process_with, timed,
 }
-
-fn first_of(month: Int) -> Date {
-  date("2026-01-01").plus_months(month) else panic("it's near 2026")
-}
+import ./process { Forecast, Hours, Idea, Record }
+import ./samples { day, idle }
 
 fn month(at: Int, thousands: Int) -> Record {
-  (from, to) = (first_of(at), first_of(at + 1).plus_days(-1) else panic("it's near 2026"))
-  if thousands == 0 { return idle("{from}", "{to}") }
-  timed(from, to, 1000 * thousands, Hours(10 * thousands), Hours(9 * thousands))
+  (from, to) = dates_of_months(at, 1)
+  if thousands == 0 { return idle(from, to) }
+  (turning, grinding) = (Hours(10 * thousands), Hours(9 * thousands))
+  timed(from, to, 1000 * thousands, [("turning", turning), ("grinding", grinding)])
 }
 
 // The first few months are idle, and the rest are busy until the end of January 2027.
@@ -37,27 +25,15 @@ fn a(
   forecast: Forecast = Forecast {},
   advance: Amount = 1200,
 ) -> Idea {
-  Idea { ..idea("A", "grinding", adopted, forecast: forecast), forecast_pieces: 120_000, advance }
+  naming("A", ["grinding"], adopted, forecast: forecast, advance: advance)
 }
 
 fn b(adopted: Str = "2026-02-01", step: Str = "grinding", withdrawn: Str? = none) -> Idea {
-  Idea { ..idea("B", step, adopted, withdrawn), forecast_pieces: 120_000, advance: 1200 }
+  naming("B", [step], adopted, withdrawn)
 }
 
-// Returns each idea's final award, if it's settled. The scale pays a tenth.
 fn awards(output: [Record], ideas: [Idea]) -> List<Money?> {
-  process = Process {
-    name: "rings",
-    steps: ["turning", "grinding"].map(name => Step { name, machine_hour_price: 100 }),
-    baseline: timed(date("2025-01-01"), date("2025-12-31"), 120_000, 1200, 1200),
-    output: copy output,
-    ideas: copy ideas,
-  }
-
-  plant = Plant { ..plant_with(process), scale: Scale { bands: [Band { above: 0, percent: 10 }] } }
-  true_up(plant).processes[0].ideas.map(shown => {
-    shown.settlement.map(settlement => Money(settlement.final_award))
-  })
+  final_awards(process_with(baseline_year(["turning", "grinding"]), output, ideas))
 }
 
 const a_at_grinding = `process "rings", idea "A", step "grinding"`
@@ -130,10 +106,10 @@ test "however slow the months, and whenever it's joined, a steady idea never los
   records = List.filled_by(13, at => month(at, output[at]))
 
   // If the records can't show what it saved, the plant may be asked for its forecast.
-  final_awards = awards(records, [first, second]) catch Problem(problem) {
+  awarded = awards(records, [first, second]) catch Problem(problem) {
     expect not has_forecast and problem.place == a_at_grinding
     return
   }
 
-  expect final_awards[0] == 1200
+  expect awarded[0] == 1200
 }
