@@ -1,6 +1,6 @@
-// A second imaginary plant, which is run a day at a time. Unlike the one in model.tests, its ideas
-// come and go on any day, do better and worse from month to month, and may do harm. Nothing here
-// calls the library's arithmetic.
+// A second imaginary plant, which is run a day at a time for any_day.tests. Unlike the one in
+// quarterly_plant.tests, its ideas come and go on any day, do better and worse from month to month,
+// and may do harm. Nothing here calls the library's arithmetic.
 import ./line { Line, steps }
 import ./money { Money }
 import ./plain_credits { without_refused_advances }
