@@ -3,16 +3,17 @@
 import ./checks { Problem }
 import ./money { Amount, Money }
 import ./no_scrap_samples {
-  baseline_year, dates_of_months, final_awards, naming, process_with, timed,
+  baseline_year, credits_and_awards, dates_of_months, final_awards, grinding, naming,
+  process_that_ran, process_with, timed, turning,
 }
-import ./process { Forecast, Hours, Idea, Record }
-import ./samples { day, idle }
+import ./process { Forecast, Hours, Idea, Percent, Record }
+import ./samples { day, idle, with_setups }
 
 fn month(at: Int, thousands: Int) -> Record {
   (from, to) = dates_of_months(at, 1)
   if thousands == 0 { return idle(from, to) }
-  (turning, grinding) = (Hours(10 * thousands), Hours(9 * thousands))
-  timed(from, to, 1000 * thousands, [("turning", turning), ("grinding", grinding)])
+  hours = [(Text("turning"), Hours(10 * thousands)), ("grinding", Hours(9 * thousands))]
+  timed(from, to, 1000 * thousands, hours)
 }
 
 // The first few months are idle, and the rest are busy until the end of January 2027.
@@ -82,7 +83,31 @@ test "being measured after the later idea has gone is too late" {
   }
 }
 
-// README.md gives this as a limit.
+test "only the first idea that needs a forecast is named, with its step that's furthest upstream" {
+  (time_cut_percent, refused): (Percent, Text) = each((0, "A"), (10, "B"))
+  ideas = [
+    naming("A", ["grinding", "turning"], "2026-01-01", forecast: Forecast { time_cut_percent }),
+    naming("B", ["turning", "grinding"], "2026-01-01"),
+    naming("C", ["turning", "grinding"], "2026-01-01"),
+  ]
+
+  process = process_that_ran([turning([1200]), grinding([1080])], ideas, months: 12)
+  place = "process \"rings\", idea \"{refused}\", step \"turning\""
+  expect final_awards(process) fails Problem { place, reason: :forecast_needed }
+}
+
+// README.md gives each of these as a limit.
+test "an idea that was measured on pieces but on no setup isn't asked for a forecast" {
+  line = [turning([600, 600, 600]), grinding([600, 600, 600])]
+  var process = process_that_ran(line, [a(), b("2026-07-01")], months: 6)
+  process.baseline = with_setups(process.baseline, "grinding", 120, 240)
+  for at in 1..3 {
+    process.output[at] = with_setups(process.output[at], "grinding", 60, 60)
+  }
+
+  expect credits_and_awards(process) == [([0, 0, 0], 0), ([6000, 6000], 1200)]
+}
+
 test "a wrong forecast can cost either idea its advance" {
   // The saving is A's in the first of these, and B's in the second.
   expect awards(months(1), [a(forecast: Forecast { time_cut_percent: 1 }), b()]) == [120, 1080]
