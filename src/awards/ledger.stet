@@ -10,15 +10,10 @@ import ./fraction { Fraction }
 import ./money { Money }
 import ./overlap { Effect, Turn, compare, is_changed }
 import ./process { Idea, Process, Step }
+import ./saving { PreciseSaving }
 
 // What an idea saved in one stretch. It's negative for a loss.
-pub data Credit {
-  days: Days,
-  good_pieces: Fraction,
-  saving: Money,
-  unrounded_saving: Fraction,
-  setup_saving: Fraction,  // the part of that which is on setups
-}
+pub data Credit { days: Days, good_pieces: Fraction, saving: Money, precise: PreciseSaving }
 
 pub type Account {
   pub readonly idea: Idea,
@@ -31,7 +26,7 @@ pub type Account {
   claim if @idea.withdrawn is some(withdrawn) {
     every credit in @credits { credit.days.last < withdrawn.day_number() }
   }
-  claim every credit in @credits { credit.unrounded_saving.is_within_a_cent_of(credit.saving) }
+  claim every credit in @credits { credit.precise.in_all.is_within_a_cent_of(credit.saving) }
   // No day is credited twice, and each credit is either in the award year or after it.
   claim every at in 1..@credits.size { @credits[at - 1].days.last < @credits[at].days.first }
   claim every credit in @credits { not spans_anniversary(credit.days, @idea) }
@@ -97,9 +92,6 @@ pub fn Ledger.new(process: Process) -> Ledger {
   Ledger { accounts, verified_saving, stretches, baseline }
 }
 
-// What an idea saved, and how much of that was on setups, for each good piece.
-pub data PieceSaving { in_all: Fraction, on_setups: Fraction }
-
 // Measures a part of a stretch by itself. Returns what each account in use saved on a good piece
 // there, by its position, or none if the part has no good piece.
 pub fn Ledger.savings_per_piece(
@@ -107,17 +99,11 @@ pub fn Ledger.savings_per_piece(
   steps: [Step],
   stretch: Stretch,
   part: Period,
-) -> Map<Int, PieceSaving>? {
+) -> Map<Int, PreciseSaving>? {
   turns = try stretch.turns_in(part, steps, @baseline)
   good_pieces = part.good_pieces()
-  var savings = Map<Int, PieceSaving>()
-  for at, turn in turns {
-    savings[stretch.in_use[at]] = PieceSaving {
-      in_all: turn.unrounded_saving.over(good_pieces),
-      on_setups: turn.setup_saving.over(good_pieces),
-    }
-  }
-
+  var savings = Map<Int, PreciseSaving>()
+  for at, turn in turns { savings[stretch.in_use[at]] = turn.precise.over(good_pieces) }
   savings
 }
 
@@ -222,7 +208,7 @@ fn post(
   good_pieces: Fraction,
 ) {
   proved require turns.size == in_use.size
-  proved require every turn in turns { turn.unrounded_saving.is_within_a_cent_of(turn.saving) }
+  proved require every turn in turns { turn.precise.in_all.is_within_a_cent_of(turn.saving) }
   proved require every at in in_use {
     0 <= at < accounts.size and accounts[at].idea.is_in_use(days)
   }
@@ -249,15 +235,15 @@ fn post(
         and if at < in_use.size and in_use[at] <= position { account.ends_before(days.first) }
     }
 
-    Turn { saving, unrounded_saving, setup_saving, .. } = turn
-    accounts[in_use[at]].add(Credit { days, good_pieces, saving, unrounded_saving, setup_saving })
+    Turn { saving, precise, .. } = turn
+    accounts[in_use[at]].add(Credit { days, good_pieces, saving, precise })
   }
 }
 
 fn Account.add(edit self, take credit: Credit) {
   proved require @idea.is_in_use(credit.days) and not spans_anniversary(credit.days, @idea)
   proved require @ends_before(credit.days.first)
-  proved require credit.unrounded_saving.is_within_a_cent_of(credit.saving)
+  proved require credit.precise.in_all.is_within_a_cent_of(credit.saving)
 
   @saving = money.add(@saving, credit.saving)
   @credits.push(credit)

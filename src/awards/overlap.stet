@@ -9,6 +9,7 @@ import ./costing { Period, Rates }
 import ./fraction { Fraction, rounded_difference }
 import ./money { Money }
 import ./process { Step }
+import ./saving { PreciseSaving }
 
 // One period's actual rates beside the baseline's.
 pub data Comparison {
@@ -30,12 +31,7 @@ fn Cut.raises_a_rate(self) -> Bool {
 pub data Effect { cuts: Map<Int, Cut> }
 
 // What one idea saved, and the rates that the ideas before it had reached.
-pub data Turn {
-  saving: Money,
-  unrounded_saving: Fraction,
-  setup_saving: Fraction,  // the part of that which is on setups
-  before: List<Rates>,
-}
+pub data Turn { saving: Money, precise: PreciseSaving, before: List<Rates> }
 
 pub data Separation { verified_saving: Money, turns: List<Turn> }
 
@@ -66,7 +62,7 @@ pub fn Comparison.separate(self, ideas: [Effect]) -> Separation {
   }
 
   claim if succeeds {
-    every turn in result.turns { turn.unrounded_saving.is_within_a_cent_of(turn.saving) }
+    every turn in result.turns { turn.precise.in_all.is_within_a_cent_of(turn.saving) }
   }
 
   baseline_cost = @cost(@baseline)
@@ -90,8 +86,10 @@ pub fn Comparison.separate(self, ideas: [Effect]) -> Separation {
     cost_after = @cost(rates_after)
     turns.push(Turn {
       saving: saving_between(cost, cost_after),
-      unrounded_saving: unrounded_saving_between(cost, cost_after),
-      setup_saving: @setup_cost(rates).minus(@setup_cost(rates_after)).shortened(),
+      precise: PreciseSaving {
+        in_all: precise_saving_between(cost, cost_after),
+        on_setups: @setup_cost(rates).minus(@setup_cost(rates_after)).shortened(),
+      },
       before: rates,
     })
 
@@ -132,7 +130,7 @@ fn saving_between(cost_before: Fraction, cost_after: Fraction) -> Money {
   money.subtract(cost_before.to_money(), cost_after.to_money())
 }
 
-fn unrounded_saving_between(cost_before: Fraction, cost_after: Fraction) -> Fraction {
+fn precise_saving_between(cost_before: Fraction, cost_after: Fraction) -> Fraction {
   claim if saving_between(cost_before, cost_after) returns saving {
     result.is_within_a_cent_of(saving)
   } by {

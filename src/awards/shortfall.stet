@@ -3,9 +3,10 @@
 import ./costing { Period }
 import ./days { Days }
 import ./fraction { Fraction }
-import ./ledger { Ledger, PieceSaving }
+import ./ledger { Ledger }
 import ./money { Money }
 import ./process { Idea, Process }
+import ./saving { PreciseSaving }
 import ./settlement { Performance }
 
 // How far the records of one idea's award year fell short of their shares of its forecast.
@@ -13,8 +14,7 @@ type Shortfall {
   idea: Idea,
   year: Performance,
   pieces: Fraction = Fraction(0),
-  saving: Fraction = Fraction(0),        // on those pieces, at what each record's own pieces saved
-  setup_saving: Fraction = Fraction(0),  // the part of that which is on setups
+  saving: PreciseSaving = PreciseSaving {},  // on those pieces, at what each record's own saved
 }
 
 // Returns each of these years' real saving plus that of its missing pieces. Both Maps go by an
@@ -63,28 +63,22 @@ fn Shortfall.share(self, days: Days) -> Fraction {
 }
 
 // Adds a record that made less than its share. It has no saving per piece if it has no good piece.
-fn Shortfall.add(edit self, part: Period, saving_per_piece: PieceSaving?) {
+fn Shortfall.add(edit self, part: Period, saving_per_piece: PreciseSaving?) {
   pieces = @share(part.days).minus(part.good_pieces())
-  PieceSaving { in_all, on_setups } = (saving_per_piece else @average())
   @pieces = @pieces.plus(pieces)
-  @saving = @saving.plus(pieces.times(in_all))
-
-  // Even adding nothing would make the fraction longer.
-  if not on_setups.is_zero() { @setup_saving = @setup_saving.plus(pieces.times(on_setups)) }
+  @saving.add((saving_per_piece else @average()).times(pieces))
 }
 
-fn Shortfall.average(self) -> PieceSaving {
-  pieces = Fraction(@year.pieces)
-  PieceSaving {
-    in_all: Fraction.from_decimal(@year.precise_saving).over(pieces),
-    on_setups: Fraction.from_decimal(@year.precise_setup_saving).over(pieces),
-  }
+fn Shortfall.average(self) -> PreciseSaving {
+  in_all = Fraction.from_decimal(@year.precise_saving)
+  on_setups = Fraction.from_decimal(@year.precise_setup_saving)
+  PreciseSaving { in_all, on_setups }.over(Fraction(@year.pieces))
 }
 
 // Busy records make up for some of the shortfall, so there may be fewer pieces missing than that.
 // They may have needed more setups or not, so the setups are left out if that gives the team more.
 fn Shortfall.saving_with_missing_pieces(self) -> Money {
   missing = Fraction(@year.forecast_pieces - @year.pieces)
-  saving = @saving.minus(@setup_saving.at_most(Fraction(0)))
+  saving = @saving.in_all.minus(@saving.on_setups.at_most(Fraction(0)))
   Fraction.from_decimal(@year.precise_saving).plus(missing.times(saving.over(@pieces))).to_money()
 }

@@ -249,8 +249,8 @@ test "nor is more reclaimed for making fewer lots, or smaller ones" (
 
   // Credits that were rounded up at the forecast may earn a cent more, as README.md says.
   busy = year.statement([4; 14], planned)
-  unrounded = Money.units((busy.award_year.precise_saving.units + 5000) / 10_000)
-  saving = max(min(busy.award_year.saving, unrounded), 0)
+  rounded_once = Money.units((busy.award_year.precise_saving.units + 5000) / 10_000)
+  saving = max(min(busy.award_year.saving, rounded_once), 0)
   at_forecast = plant_with(rings()).scale.award(saving)
   setups = if are_smaller { planned } else { fewer }
   for minimum in [0, saving] {

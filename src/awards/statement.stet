@@ -6,10 +6,11 @@ import time { Date }
 import ./checks { gives_each_idea_one_team }
 import ./days { Days }
 import ./fraction { Fraction, short_units_in_a_cent, short_units_in_one }
-import ./ledger { Account, Credit, Ledger }
+import ./ledger { Account, Ledger }
 import ./money { Money, TooLarge }
 import ./process { Count, Idea, Millionths, Process }
 import ./reconciliation { Reconciliation, reconcile }
+import ./saving { PreciseSaving }
 import ./scale { Scale }
 import ./settlement { Performance, Settlement, Trial, may_keep_more, settle }
 import ./shortfall { savings_with_missing_pieces }
@@ -214,26 +215,36 @@ fn performance(account: Account) -> Performance {
   idea = account.idea
   year = idea.award_year()
   credits = account.credits.filter(credit => credit.days.last <= year.last)
-  var pieces = Fraction(0), saving = Fraction(0)
+  var pieces = Fraction(0), precise = PreciseSaving {}
   for at, credit in credits {
     invariant if at == 0 {
-      saving.top() == 0 and saving.bottom() == 1
+      precise.in_all.top() == 0 and precise.in_all.bottom() == 1
     } else {
-      saving.bottom() == short_units_in_one
+      precise.in_all.bottom() == short_units_in_one
     }
 
     invariant (
-      saving.top() - credits[..at].sum(done => done.saving.units) * short_units_in_a_cent
+      precise.in_all.top() - credits[..at].sum(done => done.saving.units) * short_units_in_a_cent
     ).abs() <= at * short_units_in_a_cent
 
     pieces = pieces.plus(credit.good_pieces)
-    saving = saving.plus(credit.unrounded_saving)
+    spec so_far = precise.in_all.top()
+    precise.add(credit.precise)
+
+    // Each credit adds at most a cent to the gap. These steps make the proof quick.
+    prove precise.in_all.top() == so_far + credit.precise.in_all.top()
+    prove credit.precise.in_all.is_within_a_cent_of(credit.saving)
   }
 
-  (setup_saving, precise_setup_saving) = saving_on_setups(credits)
+  // Rounding the setups down favors the team when they're left out of the missing pieces' saving.
+  setup_saving = precise.on_setups.to_money()
+  precise_setup_saving = to_millionths(precise.on_setups, :floor)
+  spec bottom = precise.on_setups.bottom()
+  spec gap = precise_setup_saving.units - setup_saving.units * 10_000
+  prove -5_001 * bottom < gap * bottom <= 5_000 * bottom
   Performance {
     saving: money.total(credits.map(credit => credit.saving)),
-    precise_saving: Millionths.units(saving.times(Fraction(1_000_000)).to_int(:ceiling)),
+    precise_saving: to_millionths(precise.in_all, :ceiling),
     setup_saving,
     precise_setup_saving,
     pieces: pieces.to_int(:floor),
@@ -243,18 +254,8 @@ fn performance(account: Account) -> Performance {
   }
 }
 
-// Returns it to the nearest cent, and also precisely. That's rounded down, which favors the team
-// when it's left out of what the missing pieces would have saved.
-fn saving_on_setups(credits: [Credit]) -> (Money, Millionths) {
-  claim if succeeds { (result.1.units - result.0.units * 10_000).abs() <= 10_000 }
-
-  var saving = Fraction(0)
-  for credit in credits { saving = saving.plus(credit.setup_saving) }
-  cents = saving.to_money()
-  millionths = saving.times(Fraction(1_000_000)).to_int(:floor)
-  spec bottom = saving.bottom()
-  prove -5_001 * bottom < (millionths - cents.units * 10_000) * bottom <= 5_000 * bottom
-  (cents, Millionths.units(millionths))
+fn to_millionths(amount: Fraction, rounding: Round) -> Millionths {
+  Millionths.units(amount.times(Fraction(1_000_000)).to_int(rounding))
 }
 
 pub fn TeamStatement.new(team: Team, processes: [ProcessStatement]) -> TeamStatement {
