@@ -72,12 +72,14 @@ spec fn banded(bands: [Band], saving: Int) -> Int {
     + banded(bands[..bands.size - 1], min(saving, top.above.units))
 }
 
-pub proof fn saving_more_never_earns_less(scale: Scale, less: Int, more: Int) {
-  require less <= more
-
-  claim scale.award_in_cents(less) <= scale.award_in_cents(more)
-
-  banded_rises(scale.bands, less, more)
+pub proof fn saving_more_never_earns_less(scale: Scale) {
+  claim every less: Int {
+    every more: Int {
+      if less <= more { scale.award_in_cents(less) <= scale.award_in_cents(more) }
+    }
+  } by {
+    if less <= more { banded_rises(scale.bands, less, more) }
+  }
 }
 
 proof fn banded_rises(bands: [Band], less: Int, more: Int) {
