@@ -1,6 +1,9 @@
 // Refuses input that would give a wrong award. The other modules rely on these checks.
 import unicode
-import ./process { Idea, Process, Record, Step, Usage }
+import ./account { Account }
+import ./overlap { is_changed }
+import ./process { Idea, Process, Record, Usage }
+import ./stretch { Stretch }
 import ./team { Team }
 
 pub data Problem { place: Text, reason: Reason }
@@ -26,12 +29,6 @@ pub table Reason      | message: Str {
 
 Problem is Shown {
   fn text(self) -> Text { "{@place}: {@reason.message}" }
-}
-
-// Whether an idea was measured in time only shows as the ledger is drawn up, so it's refused there.
-pub fn forecast_needed(process: Process, idea: Idea, step: Step) -> Problem {
-  idea_place = named("{named("process", process.name)}, idea", idea.name)
-  Problem { place: named("{idea_place}, step", step.name), reason: :forecast_needed }
 }
 
 // Each idea belongs to one team, and only one.
@@ -172,6 +169,25 @@ fn check_idea(place: Str, process: Process, idea: Idea) {
   if idea.adopted.plus_months(12) is none { fail Problem { place, reason: :adopted_too_late } }
   if idea.withdrawn is some(withdrawn) and withdrawn < idea.adopted {
     fail Problem { place, reason: :withdrawn_too_early }
+  }
+}
+
+// With neither a measurement nor a forecast, an idea's saving at a step would all go to a later
+// idea there, and its advance would be reclaimed. Whether it was measured in time only shows as the
+// ledger is drawn up, so the ledger calls this, for each stretch that has some good pieces.
+pub fn check_forecasts(process: Process, accounts: [Account], stretch: Stretch) {
+  for turn, position in stretch.in_use {
+    Account { idea, evidence, .. } = accounts[position]
+    if idea.advance == 0 or idea.forecasts_a_cut() { continue }
+    if idea.award_year().last < stretch.days.first { continue }
+
+    for step, _ in stretch.effects[turn].cuts {
+      if is_changed(step, stretch.effects[turn + 1..]) and not evidence.is_measured_at(step) {
+        idea_place = named("{named("process", process.name)}, idea", idea.name)
+        place = named("{idea_place}, step", process.steps[step].name)
+        fail Problem { place, reason: :forecast_needed }
+      }
+    }
   }
 }
 

@@ -1,4 +1,4 @@
-import ./process { Count, Forecast, Hours, Record }
+import ./process { Count, Forecast, Hours, Idea, Record }
 import ./samples { idea, idle, record, rings }
 
 // Returns each idea's savings, stretch by stretch.

@@ -5,7 +5,7 @@
 // measured against a process that the earlier ones have already improved.
 part fair_share
 
-import ./costing { Period, Rates }
+import ./costing { Rates }
 import ./fraction { Fraction, rounded_difference }
 import ./money { Money }
 import ./process { Step }
@@ -34,17 +34,6 @@ pub data Effect { cuts: Map<Int, Cut> }
 pub data Turn { saving: Money, precise: PreciseSaving, before: List<Rates> }
 
 pub data Separation { verified_saving: Money, turns: List<Turn> }
-
-// Returns none if the period has no good piece, since there's then nothing to compare.
-pub fn compare(steps: [Step], baseline: [Rates], period: Period) -> Comparison? {
-  Comparison {
-    steps,
-    baseline,
-    actual: try period.rates(steps),
-    good_pieces: period.good_pieces(),
-    setups: steps.map(step => period.setups(step)),
-  }
-}
 
 pub fn is_changed(step: Int, ideas: [Effect]) -> Bool { ideas.any(idea => idea.cuts.has(step)) }
 

@@ -47,7 +47,7 @@ pub fn savings_with_missing_pieces(
       if short.is_empty() { continue }
 
       // This is the slow part, so it's done once for all the ideas.
-      per_piece = ledger.savings_per_piece(process.steps, stretch, part)
+      per_piece = ledger.savings_per_piece(stretch, part)
       for at in short { shortfalls[at].add(part, per_piece?.get(at)) }
     }
   }

@@ -3,10 +3,11 @@ part promises, proofs/totals
 
 import json { Json }
 import time { Date }
+import ./account { Account }
 import ./checks { gives_each_idea_one_team }
 import ./days { Days }
 import ./fraction { Fraction, short_units_in_a_cent, short_units_in_one }
-import ./ledger { Account, Ledger }
+import ./ledger { Ledger }
 import ./money { Money, TooLarge }
 import ./process { Count, Idea, Millionths, Process }
 import ./reconciliation { Reconciliation, reconcile }
