@@ -1,13 +1,13 @@
 // The library's entry point: describe a Plant, and pass it to `true_up`.
 import json { Json }
+import ./award_year { given_trial }
 import ./checks { Problem, check_plant, records_each_day_once }
 import ./ledger { Ledger }
 import ./money { Amount, TooLarge }
 import ./process { Process }
 import ./scale { Scale }
-import ./statement {
-  ProcessStatement, Statement, TeamStatement, all_is_handed_out, given_trial, value_missing_pieces,
-}
+import ./shortfall { value_missing_pieces }
+import ./statement { ProcessStatement, Statement, TeamStatement, all_is_handed_out }
 import ./team { Team }
 
 pub data Plant is Json { scale: Scale, teams: List<Team>, processes: List<Process> }
@@ -68,8 +68,8 @@ pub fn true_up(plant: Plant) -> Statement fails Problem | TooLarge {
   // output it keeps no more than its days are worth. The year's count of pieces is only tested.
   claim if succeeds {
     every at, process in plant.processes {
-      every turn, idea in process.ideas_by_adoption() {
-        shown = result.processes[at].ideas[turn]
+      every position, idea in process.ideas_by_adoption() {
+        shown = result.processes[at].ideas[position]
         shown.loses_nothing_to_low_output(plant.scale, given_trial(idea, process))
           and shown.gains_nothing_by_no_output(given_trial(idea, process))
       }

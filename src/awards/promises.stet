@@ -1,4 +1,5 @@
-// What `true_up` promises of a statement, in terms of the plant that it was given.
+// What `true_up` promises of a statement, in terms of the plant that it was given. The terms for
+// one settlement are in settlement_promises.stet, and those for its year in award_year.stet.
 part of statement
 
 // The ideas' savings add up to the process's, and each is made of credits within the idea's dates.
@@ -122,34 +123,6 @@ pub spec fn IdeaStatement.gains_nothing_by_no_output(self, trial: Trial) -> Bool
   }
 }
 
-// An idea's trial, as its dates and the process's records give it.
-pub spec fn given_trial(idea: Idea, process: Process) -> Trial {
-  opaque
-  Trial {
-    days_in_use: max(days_in_use(idea), 0),  // An idea for which it would be less is refused.
-    days_in_year: days_in_year(idea),
-    ruined_a_lot: ruined_a_lot(idea, process),
-  }
-}
-
-spec fn days_in_year(idea: Idea) -> Int { idea.anniversary() - idea.adopted.day_number() }
-
-spec fn days_in_use(idea: Idea) -> Int {
-  min(idea.withdrawn?.day_number() else idea.anniversary(), idea.anniversary())
-    - idea.adopted.day_number()
-}
-
-// A record that covers one of those days has no good piece, and scrap at a step that it names.
-spec fn ruined_a_lot(idea: Idea, process: Process) -> Bool {
-  first = idea.adopted.day_number()
-  any record in process.output {
-    max(record.from.day_number(), first)
-        < min(record.to.day_number() + 1, first + days_in_use(idea))
-      and record.good_pieces == 0
-      and any step, usage in record.steps { usage.scrapped > 0 and idea.changes.has(step) }
-  }
-}
-
 // It shows each of the process's ideas once, in order of adoption, just as it was given.
 pub spec fn ProcessStatement.is_about(self, process: Process) -> Bool {
   given = process.ideas_by_adoption()
@@ -166,14 +139,6 @@ spec fn IdeaStatement.is_about(self, idea: Idea) -> Bool {
     and @advance == idea.advance
     and @award_year_ends.day_number() == idea.anniversary() - 1
     and is_forecast_for(@award_year.forecast_pieces, idea)
-}
-
-// The year's forecast is the idea's own, scaled down to the days it was in use, and rounded up.
-spec fn is_forecast_for(pieces: Count, idea: Idea) -> Bool {
-  opaque
-  (pieces - 1) * days_in_year(idea)
-    < idea.forecast_pieces * days_in_use(idea)
-    <= pieces * days_in_year(idea)
 }
 
 pub spec fn TeamStatement.is_sound(self) -> Bool {

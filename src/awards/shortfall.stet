@@ -1,5 +1,6 @@
 // Works out what ideas would have saved, had the plant made the pieces that are missing from their
 // forecasts. An idea may do better in some months than in others, so it matters which were slow.
+import ./award_year { is_due, performance }
 import ./costing { Period }
 import ./days { Days }
 import ./fraction { Fraction }
@@ -7,7 +8,8 @@ import ./ledger { Ledger }
 import ./money { Money }
 import ./process { Idea, Process }
 import ./saving { PreciseSaving }
-import ./settlement { Performance }
+import ./scale { Scale }
+import ./settlement { Performance, may_keep_more }
 
 // How far the records of one idea's award year fell short of their shares of its forecast.
 type Shortfall {
@@ -17,43 +19,78 @@ type Shortfall {
   saving: PreciseSaving = PreciseSaving {},  // on those pieces, at what each record's own saved
 }
 
+// Returns the savings of award years with their missing pieces, by the account's position. That
+// means measuring records one by one, which is slow, so it's only done where it could change a
+// settlement.
+pub fn value_missing_pieces(process: Process, ledger: Ledger, scale: Scale) -> Map<Int, Money> {
+  claim if succeeds {
+    every position, account in ledger.accounts {
+      if is_due(account.idea, process.recorded_days()) and performance(account) returns year {
+        if year.is_at_stake(scale, account.idea.advance) { result.has(position) }
+      }
+    }
+  }
+
+  recorded = process.recorded_days()
+  var years = Map<Int, Performance>()
+  for position, account in ledger.accounts {
+    invariant every earlier, other in ledger.accounts[..position] {
+      if is_due(other.idea, recorded) and performance(other) returns its_year {
+        if its_year.is_at_stake(scale, other.idea.advance) { years.has(earlier) }
+      }
+    }
+
+    year = performance(account)
+    if is_due(account.idea, recorded) and may_keep_more(scale, account.idea.advance, year) {
+      years[position] = year
+    }
+  }
+
+  savings_with_missing_pieces(process, ledger, years)
+}
+
 // Returns each of these years' real saving plus that of its missing pieces. Both Maps go by an
 // account's position in the ledger. Each year has to have some pieces, but fewer than its forecast,
 // and the records have to reach its end.
-pub fn savings_with_missing_pieces(
+fn savings_with_missing_pieces(
   process: Process,
   ledger: Ledger,
   years: Map<Int, Performance>,
 ) -> Map<Int, Money> {
   claim if succeeds {
-    every at, _ in years { result.has(at) }
+    every position, _ in years { result.has(position) }
   }
 
   var shortfalls = Map<Int, Shortfall>()
-  for at, year in years {
-    shortfalls[at] = Shortfall { idea: ledger.accounts[at].idea, year }
+  for position, year in years {
+    shortfalls[position] = Shortfall { idea: ledger.accounts[position].idea, year }
   }
 
   for stretch in ledger.stretches {
-    covered = stretch.in_use.filter(at => {
-      shortfalls.get(at) is some(shortfall)
+    covered = stretch.in_use.filter(position => {
+      shortfalls.get(position) is some(shortfall)
         and stretch.days.last <= shortfall.idea.award_year().last
     })
 
     if covered.is_empty() { continue }
 
     for part in Period(process.output, stretch.days).by_record() {
-      short = covered.filter(at => part.good_pieces().is_below(shortfalls[at].share(part.days)))
+      short = covered.filter(
+        position => part.good_pieces().is_below(shortfalls[position].share(part.days))
+      )
       if short.is_empty() { continue }
 
       // This is the slow part, so it's done once for all the ideas.
       per_piece = ledger.savings_per_piece(stretch, part)
-      for at in short { shortfalls[at].add(part, per_piece?.get(at)) }
+      for position in short { shortfalls[position].add(part, per_piece?.get(position)) }
     }
   }
 
   var savings = Map<Int, Money>()
-  for at, _ in years { savings[at] = shortfalls[at].saving_with_missing_pieces() }
+  for position, _ in years {
+    savings[position] = shortfalls[position].saving_with_missing_pieces()
+  }
+
   savings
 }
 
