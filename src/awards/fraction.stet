@@ -49,10 +49,6 @@ pub fn Fraction.at_most(self, limit: Fraction) -> Fraction {
   if limit.is_below(self) { limit } else { self }
 }
 
-pub fn Fraction.abs(self) -> Fraction {
-  Fraction { numerator: @numerator.abs(), denominator: copy @denominator }
-}
-
 pub fn Fraction.plus(self, other: Fraction) -> Fraction {
   claim result.top() * @bottom() * other.bottom()
     == (@top() * other.bottom() + other.top() * @bottom()) * result.bottom()
