@@ -67,7 +67,7 @@ fn World.measurable(self) -> World {
       idea.monthly = [idea.monthly[0]; 14]
     }
 
-    // Scrap that varies changes how the earlier steps' months are weighed, as README.md says.
+    // Scrap that varies changes how the earlier steps' months are weighed, as RULES.md says.
     scrap = idea.monthly[0].scrap
     for edit cut in idea.monthly {
       if idea.step > 0 { cut.scrap = scrap }

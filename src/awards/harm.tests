@@ -78,7 +78,7 @@ test "a later idea that mends harm by giving back the saving doesn't take the ea
     == [[6000, first], [second]]
 }
 
-// README.md gives this as a limit.
+// RULES.md gives this as a limit.
 test "such mending is paid for if the two steps have different later ideas" {
   line = [turning([640, 600]), grinding([500, 540])]
   second = Idea { ..each(b(), b(["turning", "grinding"])), advance: 0 }

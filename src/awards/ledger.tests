@@ -50,7 +50,7 @@ test "good and bad months cancel out before ideas are separated" {
   expect credits(output, [first, idea("b", "grinding", "2025-01-01")]) == [[400], [0]]
 }
 
-// README.md gives this as a limit.
+// RULES.md gives this as a limit.
 test "good and bad months don't cancel out across another idea's adoption" {
   // The first idea is measured to save 200.00 a month. The step then saves 280.00 and 120.00.
   output = [
@@ -296,7 +296,7 @@ test "harm at one of an idea's steps doesn't cost it the cut at another" {
   expect credits(output, ideas) == [[400, 400, 400], [0, -500], [0]]
 }
 
-// README.md gives each of these as a limit.
+// RULES.md gives each of these as a limit.
 test "a ruined lot is nobody's loss if another idea's dates set it apart" {
   output = [
     record("2025-01-01", "2025-01-31", scrapped: 0),

@@ -1,4 +1,4 @@
-// Limits of the credits that README.md gives, on a line of turning and grinding. A month makes
+// Limits of the credits that RULES.md gives, on a line of turning and grinding. A month makes
 // 10,000 pieces, which take 100 hours at each step at the baseline. An hour costs 100.00.
 import ./no_scrap_samples {
   credits, credits_and_awards, final_awards, grinding, naming, process_that_ran, statement_of,

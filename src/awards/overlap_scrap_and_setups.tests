@@ -110,7 +110,7 @@ test "with no setups, a line at its baseline credits nobody, whatever scrap was 
   expect followed_at_each_step(line, cuts) == [0, 0, 0, 0]
 }
 
-// README.md gives this as a limit.
+// RULES.md gives this as a limit.
 test "setups that were weighed with a cut in scrap that has lapsed can leave a small credit" {
   // With its cut at the last step, the idea's first step loses 0.10. By itself, that step saves
   // 0.50.

@@ -1,4 +1,4 @@
-// The rules for crediting ideas, as README.md and NOTES.md give them, worked out plainly in floats.
+// The rules for crediting ideas, as RULES.md and NOTES.md give them, worked out plainly in floats.
 // It reads only the process's input, and calls nothing in the library.
 import ./plain_award { Span, total }
 import ./process { Idea, Process, Record, Step }

@@ -1,7 +1,7 @@
 // What `settle` promises: the terms of its claims, and then how two settlements compare.
 part of settlement
 
-// The rule for a final award, as README.md gives it. Its amounts are in cents.
+// The rule for a final award, as RULES.md gives it. Its amounts are in cents.
 pub spec fn Settlement.follows_the_rule(
   self,
   scale: Scale,

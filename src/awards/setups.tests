@@ -219,7 +219,7 @@ test "with no good piece, setups change nothing that's kept" {
   expect outcome(grinding([year(0, 0, 10, each(0, 20, 90))])) == (0, 0, 1200, 0)
 }
 
-// README.md gives each of these as a limit.
+// RULES.md gives each of these as a limit.
 test "larger lots leave an idea fewer setups to save on, whatever the output" {
   expect outcome(grinding([year(120_000, 960, 60, 60)])) == (6000, 600, 600, -600)
   expect outcome(grinding([year(60_000, 480, 30, 30)])) == (3000, 300, 600, -600)

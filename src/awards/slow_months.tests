@@ -122,7 +122,7 @@ test "a forecast that's short only by rounding has a record to be missing from" 
   expect outcomes(output, [brief]) == [(5.50, 0.66, -3599.34)]
 }
 
-// These two show limits that README.md gives.
+// These two show limits that RULES.md gives.
 test "slow months count for less in the cut that an idea keeps once a later one shares its step" {
   ideas = [faster(), faster("2025-07-01")]
   first_quarter = ground("2025-01-01", "2025-03-31", 90_000, 855)
@@ -247,7 +247,7 @@ test "nor is more reclaimed for making fewer lots, or smaller ones" (
   planned = List.filled_by(14, at => Setups { count: 4, hours_each: hours[at] })
   fewer = List.filled_by(14, at => Setups { count: volumes[at], hours_each: hours[at] })
 
-  // Credits that were rounded up at the forecast may earn a cent more, as README.md says.
+  // Credits that were rounded up at the forecast may earn a cent more, as RULES.md says.
   busy = year.statement([4; 14], planned)
   rounded_once = Money.units((busy.award_year.precise_saving.units + 5000) / 10_000)
   saving = max(min(busy.award_year.saving, rounded_once), 0)
@@ -260,7 +260,7 @@ test "nor is more reclaimed for making fewer lots, or smaller ones" (
   }
 }
 
-// README.md gives this as a limit.
+// RULES.md gives this as a limit.
 test "credits that were rounded up at the forecast can earn a cent more than low output keeps" {
   // At the forecast, each of its two days saves 1,213.333, and is credited with 1,213.34.
   months = [Month { scrap_in_fives: 0, grinding_pace: 0 }; 14]

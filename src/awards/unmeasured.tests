@@ -96,7 +96,7 @@ test "only the first idea that needs a forecast is named, with its step that's f
   expect final_awards(process) fails Problem { place, reason: :forecast_needed }
 }
 
-// README.md gives each of these as a limit.
+// RULES.md gives each of these as a limit.
 test "an idea that was measured on pieces but on no setup isn't asked for a forecast" {
   line = [turning([600, 600, 600]), grinding([600, 600, 600])]
   var process = process_that_ran(line, [a(), b("2026-07-01")], months: 6)
