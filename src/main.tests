@@ -10,6 +10,10 @@ const setups_bytes: [u8] = embed "../examples/setups.json"
 const setups_report_bytes: [u8] = embed "../examples/setups.txt"
 const minimum_bytes: [u8] = embed "../examples/minimum.json"
 const minimum_report_bytes: [u8] = embed "../examples/minimum.txt"
+const rings_bytes: [u8] = embed "../examples/rings.json"
+const rings_report_bytes: [u8] = embed "../examples/rings.txt"
+const demo_bytes: [u8] = embed "../examples/demo.stet"
+const readme_bytes: [u8] = embed "../README.md"
 
 fn example() -> Text { example_bytes.utf8_lossy() }
 
@@ -32,6 +36,14 @@ test "the command prints the library's statement, from a file or standard input"
     expect result.exit_code == 0
     expect json.decode<Statement>(result.stdout) == true_up(json.decode<Plant>(example()))
     expect run_command("--json", input: example()) == result
+  })
+}
+
+test "the README shows its examples as they are, and the report that's printed" with scenarios {
+  expect [rings_bytes, rings_report_bytes, demo_bytes].all(file => readme_bytes.contains(file))
+  with_tool(() => {
+    expect run_command("", input: rings_bytes.utf8_lossy())
+      == CommandResult { stdout: rings_report_bytes.utf8_lossy() }
   })
 }
 
