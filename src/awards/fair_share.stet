@@ -94,6 +94,10 @@ fn Sharing.steps_worth_judging(self) -> [Int] {
   @shared_steps[..last + 1]
 }
 
+fn Cut.raises_a_rate(self) -> Bool {
+  [@scrap, @hours, @setup_hours].any(part => part.is_below(Fraction(0)))
+}
+
 // 2. It keeps the savings that the figures bear out. It bears the same harm with those savings as
 // without, so nothing here can move that.
 fn Sharing.keep_savings(self, shown: Judged) -> List<Rates> {

@@ -23,10 +23,6 @@ pub data Comparison {
 // How far an idea is known to lower a step's rates. It's negative if the idea raises them.
 pub data Cut { scrap: Fraction, hours: Fraction, setup_hours: Fraction = Fraction(0) }
 
-fn Cut.raises_a_rate(self) -> Bool {
-  [@scrap, @hours, @setup_hours].any(part => part.is_below(Fraction(0)))
-}
-
 // An idea's cut at each step that it changed, by the step's position.
 pub data Effect { cuts: Map<Int, Cut> }
 
